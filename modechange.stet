@@ -4,6 +4,7 @@
 pub module
 
 import ./controller
+import ./plan
 
 // Declaring a controller.
 pub type Controller = controller.Controller
@@ -12,3 +13,9 @@ pub type Task = controller.Task
 pub type Output = controller.Output
 pub type Percent = controller.Percent
 pub type Invalid = controller.Invalid
+
+// What a change will do.
+pub type Plan = plan.Plan
+pub type Continuing = plan.Continuing
+pub type Retiring = plan.Retiring
+pub type Newcomer = plan.Newcomer
