@@ -37,6 +37,12 @@ pub Invalid is Shown {
   }
 }
 
+pub data UnknownMode { name: Text }
+
+pub UnknownMode is Shown {
+  fn text(self) -> Text { "there's no mode called {@name}" }
+}
+
 // Positions in a Controller's lists.
 pub type OutputId = Size
 pub type TaskId = Size
@@ -54,6 +60,8 @@ pub data Version {
 
 // A mode's versions in the order that they were declared, and again as a set.
 pub data Lineup { name: Text, versions: List<VersionId>, members: BitSet }
+
+const no_tasks = Lineup { name: "", versions: [], members: BitSet() }
 
 // A declaration that has been checked: each mode fits, and gives no output to two tasks.
 pub type Controller {
@@ -102,6 +110,15 @@ pub fn Controller.new(
   }
 
   controller
+}
+
+internal fn Controller.mode_id(self, name: Str) -> ModeId fails UnknownMode {
+  @mode_ids.get(name) else fail UnknownMode { name }
+}
+
+// A controller that's in no mode is stopped.
+internal fn Controller.lineup(self, mode: ModeId?) -> read Lineup {
+  if mode is some(id) { @modes[id] } else { no_tasks }
 }
 
 fn Task.share(self) -> Share { Share { part: @cost.micros(), whole: @period.micros() } }

@@ -4,6 +4,8 @@
 pub module
 
 import ./controller
+import ./coordinator
+import ./cycle
 import ./plan
 
 // Declaring a controller.
@@ -13,6 +15,12 @@ pub type Task = controller.Task
 pub type Output = controller.Output
 pub type Percent = controller.Percent
 pub type Invalid = controller.Invalid
+
+// Running it.
+pub type Coordinator = coordinator.Coordinator
+pub type Cycle = cycle.Cycle
+pub type NotOwner = cycle.NotOwner
+pub type UnknownMode = controller.UnknownMode
 
 // What a change will do.
 pub type Plan = plan.Plan

@@ -1,0 +1,117 @@
+import ./controller { Task }
+import ./cycle { NotOwner }
+import ./samples { abc, task, three_outputs }
+
+// A coordinator, and all that has come out of it.
+type Rig {
+  coordinator: Coordinator,
+  releases: List<(Text, Duration)> = [],
+  writes: List<Text> = [],
+}
+
+// Starts in mode a.
+fn Rig.new(a: [Task], b: [Task], c: [Task] = []) -> Rig {
+  var rig = Rig { coordinator: Coordinator(abc(a, b, c)) }
+  rig.request_at(0ms, "a")
+  rig.writes.clear()
+  rig
+}
+
+// Each task sets its outputs to its period in milliseconds.
+fn Rig.run_until(edit self, until: Duration) {
+  @coordinator.advance(
+    until - @coordinator.now,
+    (edit cycle) => {
+      @releases.push((cycle.task, cycle.at))
+      for output in three_outputs {
+        if cycle.owns(output.name) { cycle.set(output.name, cycle.period.ms()) }
+      }
+    },
+    (at, output, value) => @writes.push("{at} {output}={value}"),
+  )
+}
+
+fn Rig.request_at(edit self, at: Duration, mode: Str) {
+  @run_until(at)
+  @coordinator.request(mode)
+}
+
+fn Rig.times(self, name: Str) -> List<Int> {
+  @releases.filter(release => release.0 == name).map(release => release.1.ms())
+}
+
+const dose = task("dose", 20ms, 2ms, ["valve", "pump"])
+const rinse = task("rinse", 10ms, 2ms, ["valve"])
+const watch = task("watch", 7ms, 1ms)
+
+test "every output is written safe before any task runs" {
+  var rig = Rig { coordinator: Coordinator(abc([rinse], [])) }
+  rig.coordinator.request("a")
+  rig.run_until(1ms)
+  expect rig.writes == ["0s heater=0", "0s valve=-1", "0s pump=-2", "0s valve=10"]
+}
+
+test "a common task keeps its rhythm, while another finishes its cycle and hands over" {
+  var rig = Rig([watch, dose], [watch, rinse])
+  rig.request_at(25ms, "b")
+  rig.run_until(40ms)
+  expect rig.coordinator.owner("valve") == "dose" and rig.coordinator.mode() == "b"
+  rig.run_until(55ms)
+  expect rig.times("watch") == [0, 7, 14, 21, 28, 35, 42, 49]
+  expect rig.times("dose") == [0, 20] and rig.times("rinse") == [40, 50]
+  expect rig.writes[2..] == ["40ms pump=-2", "40ms valve=10"]
+  expect rig.coordinator.owner("pump") is none and rig.coordinator.value("pump") == -2
+}
+
+test "an output is held safe while its next owner waits for budget" {
+  var rig = Rig([dose, task("log", 50ms, 40ms)], [task("rinse", 10ms, 5ms, ["valve"])])
+  rig.run_until(1ms)
+  expect rig.coordinator.preview("b").newcomers[0].starts_at == 50ms
+  rig.request_at(1ms, "b")
+  rig.run_until(60ms)
+  expect rig.writes[2..] == ["20ms valve=-1", "20ms pump=-2", "50ms valve=10"]
+}
+
+test "a newcomer doesn't inherit the last owner's value" {
+  var rig = Rig([dose], [rinse])
+  rig.request_at(1ms, "b")
+  rig.coordinator.advance(20ms, (edit _cycle) => {}, (_, _, _) => {})
+  expect rig.coordinator.owner("valve") == "rinse" and rig.coordinator.value("valve") == -1
+}
+
+test "a request just as a cycle ends doesn't wait for another" {
+  var rig = Rig([dose], [rinse])
+  rig.request_at(20ms, "b")
+  rig.run_until(21ms)
+  expect rig.times("dose") == [0] and rig.times("rinse") == [20]
+}
+
+test "stopping lets cycles finish, and leaves every output safe" {
+  var rig = Rig([dose], [])
+  rig.run_until(5ms)
+  rig.coordinator.stop()
+  rig.run_until(1h)
+  expect rig.writes[2..] == ["20ms valve=-1", "20ms pump=-2"] and rig.coordinator.mode() is none
+}
+
+test "a request for an unknown mode changes nothing" {
+  var rig = Rig([dose], [])
+  expect rig.coordinator.request("z") fails UnknownMode { name: "z" }
+  expect rig.coordinator.mode() == "a"
+}
+
+test "a task that sets another's output fails, and everything is made safe at once" {
+  var rig = Rig([watch, dose], [])
+  rig.run_until(1ms)
+  var writes = List<Text>()
+  expect rig.coordinator.advance(
+    1s,
+    (edit cycle) => cycle.set("valve", 99),
+    (at, output, value) => writes.push("{at} {output}={value}"),
+  ) fails NotOwner { task: "watch", output: "valve" }
+  expect writes == ["7ms valve=-1", "7ms pump=-2"] and rig.coordinator.mode() is none
+
+  rig.request_at(30ms, "a")
+  rig.run_until(31ms)
+  expect rig.times("dose") == [0, 30]
+}
