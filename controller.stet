@@ -116,6 +116,8 @@ internal fn Controller.mode_id(self, name: Str) -> ModeId fails UnknownMode {
   @mode_ids.get(name) else fail UnknownMode { name }
 }
 
+internal fn Controller.mode_name(self, mode: ModeId?) -> Str? { @modes[try mode].name }
+
 // A controller that's in no mode is stopped.
 internal fn Controller.lineup(self, mode: ModeId?) -> read Lineup {
   if mode is some(id) { @modes[id] } else { no_tasks }

@@ -1,13 +1,22 @@
 // Carries out plans on a simulated clock. This module decides everything, and has no threads.
-import ./controller { Controller, ModeId, TaskId, UnknownMode }
+import ./controller { Controller, ModeId, OutputId, TaskId, UnknownMode, VersionId }
 import ./cycle { Cycle, Effect, Release, perform }
 import ./ledger { Ledger }
 import ./plan { Entry, Plan, Schedule }
 import ./publisher { Publisher }
+import ./timeline { Event, Outcome, TimedEvent, Timeline }
 
 type CycleEnd { at: Duration, task: TaskId }
 
 fn is_sooner(a: CycleEnd, b: CycleEnd) -> Bool { (a.at, a.task) < (b.at, b.task) }
+
+type Transition {
+  number: Int,
+  from: ModeId?,
+  plan: Plan,
+  exits_left: Size,
+  events: List<TimedEvent> = [],
+}
 
 pub type Coordinator {
   pub readonly now: Duration = 0s,
@@ -17,6 +26,9 @@ pub type Coordinator {
   target: ModeId? = none,
   cycle_ends: Heap<CycleEnd> = Heap(),  // There's one for each running task.
   entries: Deque<Entry> = Deque(),      // These are the newcomers that have yet to start, in order.
+  transition: Transition? = none,
+  last_number: Int = 0,
+  timelines: List<Timeline> = [],
 }
 
 // Returns a coordinator at time 0, in no mode and with every output at its safe value.
@@ -29,7 +41,7 @@ pub fn Coordinator.new(take plant: Controller) -> Coordinator {
 }
 
 // Returns the mode that it's in or on its way to, or none if it's stopped or stopping.
-pub fn Coordinator.mode(self) -> Str? { @plant.modes[try @target].name }
+pub fn Coordinator.mode(self) -> Str? { @plant.mode_name(@target) }
 
 // Returns none if there's no such output.
 pub fn Coordinator.value(self, output: Str) -> Int? {
@@ -46,11 +58,19 @@ pub fn Coordinator.preview(self, mode: Str) -> Plan fails UnknownMode {
   @schedule(@plant.mode_id(mode)).plan(@plant.value, @running)
 }
 
-// Heads for `mode`. The request comes before any release that's due at this very time.
-pub fn Coordinator.request(edit self, mode: Str) fails UnknownMode { @begin(@plant.mode_id(mode)) }
+pub fn Coordinator.is_changing(self) -> Bool { @transition is not none }
+
+// Hands over the timelines of the transitions that have ended since the last call.
+pub fn Coordinator.take_timelines(edit self) -> List<Timeline> { replace(edit @timelines, []) }
+
+// Heads for `mode`, and returns the number of the transition that serves the request. It comes
+// before any release that's due at this very time.
+pub fn Coordinator.request(edit self, mode: Str) -> ignorable Int fails UnknownMode {
+  @submit(@plant.mode_id(mode))
+}
 
 // Retires every task, which leaves every output at its safe value.
-pub fn Coordinator.stop(edit self) { @begin(none) }
+pub fn Coordinator.stop(edit self) -> ignorable Int { @submit(none) }
 
 // Moves the clock on by `time`, and leaves what's due exactly then for the next call. It calls
 // `step` on this thread for each release, and `write(at, output, value)` when an output changes.
@@ -92,6 +112,7 @@ fn Coordinator.drive<E>(
       fail failure
     }
 
+    @settle()
     for effect in effects { @apply(effect) }
     if @next_instant() != at { @publish(write) }
   }
@@ -107,13 +128,55 @@ fn Coordinator.schedule(self, target: ModeId?) -> Schedule {
   Schedule(@plant.value, @running, @plant.lineup(target), @now)
 }
 
-fn Coordinator.begin(edit self, target: ModeId?) {
-  @entries = Deque.of(@schedule(target).entries)
+fn Coordinator.submit(edit self, target: ModeId?) -> Int {
+  if target == @target { return @last_number }
+  @last_number += 1
+  @end_transition(:superseded(@last_number))
+  @begin(@last_number, target)
+  @settle()
+  @last_number
+}
+
+fn Coordinator.begin(edit self, number: Int, target: ModeId?) {
+  schedule = @schedule(target)
+  @transition = Transition {
+    number,
+    from: @target,
+    plan: schedule.plan(@plant.value, @running),
+    exits_left: schedule.exits.size,
+  }
+
+  @entries = Deque.of(take schedule.entries)
   @target = target
+}
+
+// Completes the transition if nothing is left of it.
+fn Coordinator.settle(edit self) {
+  if @transition?.exits_left == 0 and @entries.is_empty() { @end_transition(:completed) }
+}
+
+// Does nothing if no transition is under way.
+fn Coordinator.end_transition(edit self, outcome: Outcome) {
+  ended = @transition.take() else return
+  @timelines.push(Timeline {
+    number: ended.number,
+    from: @plant.mode_name(ended.from),
+    to: @mode(),
+    ended_at: @now,
+    outcome,
+    plan: take ended.plan,
+    events: take ended.events,
+  })
+}
+
+fn Coordinator.record(edit self, take event: Event) {
+  edit transition = @transition else panic("tasks only come and go in a transition")
+  transition.events.push(TimedEvent { at: @now, event })
 }
 
 // Does all that's due now. Cycles end first, since newcomers may be waiting for what they free.
 fn Coordinator.tick(edit self, edit releases: List<Release>) {
+  var freed = List<OutputId>()
   while @cycle_ends.peek() is some(due) and due.at == @now {
     task = due.task
     if @plant.lineup(@target).members.has(@running.run(task).version.id) {
@@ -122,17 +185,33 @@ fn Coordinator.tick(edit self, edit releases: List<Release>) {
       releases.push(@release_of(task))
     } else {
       @cycle_ends.pop(is_sooner)
+      freed.extend(@running.run(task).version.outputs)
       @retire(task)
     }
   }
 
   while @entries.first() is some(entry) and entry.at == @now {
-    version = @plant.versions[entry.version]
-    if not @running.start(version, @now) { panic("a plan starts a task only when it's free to") }
+    releases.push(@start(entry.version))
     @entries.pop_front()
-    @cycle_ends.push(@cycle_end(version.task), is_sooner)
-    releases.push(@release_of(version.task))
   }
+
+  for output in freed {
+    @publisher.touch(output)
+    if @running.outputs[output].owner is none { @record(:held_safe(@plant.outputs[output].name)) }
+  }
+}
+
+fn Coordinator.start(edit self, id: VersionId) -> Release {
+  version = copy @plant.versions[id]
+  if not @running.start(version, @now) { panic("a plan starts a task only when it's free to") }
+  task = version.task
+  @cycle_ends.push(@cycle_end(task), is_sooner)
+  @record(:started(@plant.task_names[task]))
+  for output in version.outputs {
+    @record(:acquired(@plant.outputs[output].name, @plant.task_names[task]))
+  }
+
+  @release_of(task)
 }
 
 fn Coordinator.cycle_end(self, task: TaskId) -> CycleEnd {
@@ -146,8 +225,10 @@ fn Coordinator.release_of(self, task: TaskId) -> Release {
 }
 
 fn Coordinator.retire(edit self, task: TaskId) {
-  for output in @running.run(task).version.outputs { @publisher.touch(output) }
   @running.retire(task, @now)
+  @record(:retired(@plant.task_names[task]))
+  edit transition = @transition else panic("tasks only retire in a transition")
+  transition.exits_left -= 1
 }
 
 fn Coordinator.apply(edit self, effect: Effect) {
@@ -161,6 +242,7 @@ fn Coordinator.apply(edit self, effect: Effect) {
 
 // After a fault nobody's commands can be trusted, so this doesn't wait for cycles to end.
 fn Coordinator.halt(edit self) {
+  @end_transition(:halted)
   @running = Ledger(@plant.value)
   for output in 0..@plant.outputs.size { @publisher.touch(output) }
   @target = none

@@ -115,3 +115,55 @@ test "a task that sets another's output fails, and everything is made safe at on
   rig.run_until(31ms)
   expect rig.times("dose") == [0, 30]
 }
+
+fn Rig.outcomes(edit self) -> List<(Int, Outcome)> {
+  @coordinator.take_timelines().map(ended => (ended.number, ended.outcome))
+}
+
+test "a timeline says what happened, and why each newcomer waited" {
+  var rig =
+    Rig([watch, dose, task("log", 50ms, 30ms)], [watch, rinse, task("drain", 10ms, 5ms, ["pump"])])
+  rig.request_at(5ms, "b")
+  rig.run_until(50ms)
+  expect rig.coordinator.is_changing() and rig.outcomes() == [(1, :completed)]
+  rig.run_until(51ms)
+  expect "{rig.coordinator.take_timelines()[0]}" == """
+    transition 2: a -> b
+           5ms  begins
+           5ms  watch carries on, every 7ms from 7ms
+          20ms  dose retires
+          20ms  rinse starts, waited 15ms for dose to retire
+          20ms  valve goes to rinse
+          20ms  pump is held safe
+          50ms  log retires
+          50ms  drain starts, waited 15ms for dose to retire, waited 30ms for budget
+          50ms  pump goes to drain
+          50ms  completed in 45ms
+    """
+}
+
+test "turning back midway reprieves a retiring task, and lets a newcomer finish its cycle" {
+  var rig = Rig([dose], [rinse, watch])
+  rig.request_at(2ms, "b")
+  rig.request_at(4ms, "a")
+  rig.run_until(41ms)
+  expect rig.times("dose") == [0, 20, 40] and rig.times("watch") == [2]
+  expect rig.times("rinse").is_empty() and rig.writes.size == 2
+  expect rig.coordinator.timelines[2].events == [TimedEvent { at: 9ms, event: :retired("watch") }]
+  expect rig.outcomes() == [(1, :completed), (2, :superseded(3)), (3, :completed)]
+}
+
+test "a repeated request joins the transition that serves it" {
+  var rig = Rig([dose], [rinse])
+  rig.request_at(2ms, "b")
+  rig.run_until(each(3ms, 30ms))
+  expect rig.coordinator.request("b") == 2
+  rig.run_until(40ms)
+  expect rig.outcomes() == [(1, :completed), (2, :completed)]
+}
+
+test "a change between modes with the same tasks completes at once" {
+  var rig = Rig([dose], [dose])
+  rig.request_at(2ms, "b")
+  expect rig.outcomes() == [(1, :completed), (2, :completed)]
+}

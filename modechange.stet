@@ -7,6 +7,7 @@ import ./controller
 import ./coordinator
 import ./cycle
 import ./plan
+import ./timeline
 
 // Declaring a controller.
 pub type Controller = controller.Controller
@@ -27,3 +28,9 @@ pub type Plan = plan.Plan
 pub type Continuing = plan.Continuing
 pub type Retiring = plan.Retiring
 pub type Newcomer = plan.Newcomer
+
+// What a change did.
+pub type Timeline = timeline.Timeline
+pub type TimedEvent = timeline.TimedEvent
+pub type Event = timeline.Event
+pub type Outcome = timeline.Outcome

@@ -1,0 +1,83 @@
+// The record of one transition.
+import ./plan { Plan }
+
+pub type Event =
+  | retired(task: Text)
+  | started(task: Text)
+  | acquired(output: Text, task: Text)
+  | held_safe(output: Text)  // Its owner retired, and no newcomer was ready to take over.
+
+pub data TimedEvent { at: Duration, event: Event }
+
+pub type Outcome =
+  | completed
+  | superseded(successor: Int)  // The transition with that number took over midway.
+  | halted                      // A fault ended every task.
+
+// Transitions are numbered from 1. `from` is the mode that the controller was in or on its way to,
+// and a mode of none means stopped. `plan` is what was meant to happen, and `events` is what did.
+pub data Timeline {
+  number: Int,
+  from: Text?,
+  to: Text?,
+  ended_at: Duration,
+  outcome: Outcome,
+  plan: Plan,
+  events: List<TimedEvent>,
+}
+
+pub Timeline is Shown {
+  fn text(self) -> Text {
+    var out = "transition {@number}: {@from else "(stopped)"} -> {@to else "(stopped)"}"
+    add_line(edit out, @plan.begins_at, "begins")
+    for kept in @plan.continuing {
+      add_line(
+        edit out,
+        @plan.begins_at,
+        "{kept.task} carries on, every {kept.period} from {kept.next_release}",
+      )
+    }
+
+    // Newcomers start in the plan's order, so this pairs each start with its reasons.
+    var started = 0
+    for timed in @events {
+      add_line(edit out, timed.at, describe(timed.event))
+      if timed.event is :started(_) {
+        add_waits(edit out, @plan, started)
+        started += 1
+      }
+    }
+
+    add_line(edit out, @ended_at, match @outcome {
+      :completed => "completed in {@ended_at - @plan.begins_at}"
+      :superseded(successor) => "superseded by transition {successor}"
+      :halted => "halted, with every output safe"
+    })
+
+    out
+  }
+}
+
+fn add_line(edit out: Text, at: Duration, words: Str) {
+  out.add("\n{"{at}".pad_start(10)}  {words}")
+}
+
+fn describe(event: Event) -> Text {
+  match event {
+    :retired(task) => "{task} retires"
+    :started(task) => "{task} starts"
+    :acquired(output, task) => "{output} goes to {task}"
+    :held_safe(output) => "{output} is held safe"
+  }
+}
+
+fn add_waits(edit out: Text, planned: Plan, index: Size) {
+  newcomer = planned.newcomers[index]
+  if newcomer.waits_for is some(task) and newcomer.ready_at > planned.begins_at {
+    out.add(", waited {newcomer.ready_at - planned.begins_at} for {task} to retire")
+  }
+
+  if newcomer.starts_at > newcomer.ready_at {
+    out.add(", waited {newcomer.starts_at - newcomer.ready_at} for budget")
+  }
+}
