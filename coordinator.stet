@@ -1,6 +1,6 @@
 // Carries out plans on a simulated clock. This module decides everything, and has no threads.
 import ./controller { Controller, ModeId, OutputId, TaskId, UnknownMode, VersionId }
-import ./cycle { Cycle, Effect, Release, perform }
+import ./cycle { Cycle, Effects, Midway, Release, perform }
 import ./ledger { Ledger }
 import ./plan { Entry, Plan, Schedule }
 import ./publisher { Publisher }
@@ -10,20 +10,19 @@ type CycleEnd { at: Duration, task: TaskId }
 
 fn is_sooner(a: CycleEnd, b: CycleEnd) -> Bool { (a.at, a.task) < (b.at, b.task) }
 
-type Transition {
-  number: Int,
-  from: ModeId?,
-  plan: Plan,
-  exits_left: Size,
-  events: List<TimedEvent> = [],
-}
+type Request { number: Int, target: ModeId?, at: Duration }
+
+const at_rest = Request { number: 0, target: none, at: 0s }
+
+type Transition { from: ModeId?, plan: Plan, exits_left: Size, events: List<TimedEvent> = [] }
 
 pub type Coordinator {
   pub readonly now: Duration = 0s,
   internal plant: Frozen<Controller>,
   running: Ledger,
   publisher: Publisher,
-  target: ModeId? = none,
+  serving: Request = at_rest,  // This is the last request to have begun.
+  queue: Deque<Request> = Deque(),
   cycle_ends: Heap<CycleEnd> = Heap(),  // There's one for each running task.
   entries: Deque<Entry> = Deque(),      // These are the newcomers that have yet to start, in order.
   transition: Transition? = none,
@@ -41,7 +40,7 @@ pub fn Coordinator.new(take plant: Controller) -> Coordinator {
 }
 
 // Returns the mode that it's in or on its way to, or none if it's stopped or stopping.
-pub fn Coordinator.mode(self) -> Str? { @plant.mode_name(@target) }
+pub fn Coordinator.mode(self) -> Str? { @plant.mode_name(@serving.target) }
 
 // Returns none if there's no such output.
 pub fn Coordinator.value(self, output: Str) -> Int? {
@@ -65,12 +64,13 @@ pub fn Coordinator.take_timelines(edit self) -> List<Timeline> { replace(edit @t
 
 // Heads for `mode`, and returns the number of the transition that serves the request. It comes
 // before any release that's due at this very time.
-pub fn Coordinator.request(edit self, mode: Str) -> ignorable Int fails UnknownMode {
-  @submit(@plant.mode_id(mode))
+pub fn Coordinator.request(edit self, mode: Str, midway: Midway = :redirect) -> ignorable Int
+    fails UnknownMode {
+  @submit(@plant.mode_id(mode), midway)
 }
 
-// Retires every task, which leaves every output at its safe value.
-pub fn Coordinator.stop(edit self) -> ignorable Int { @submit(none) }
+// Retires every task, which leaves every output at its safe value. It always redirects.
+pub fn Coordinator.stop(edit self) -> ignorable Int { @submit(none, :redirect) }
 
 // Moves the clock on by `time`, and leaves what's due exactly then for the next call. It calls
 // `step` on this thread for each release, and `write(at, output, value)` when an output changes.
@@ -96,15 +96,14 @@ pub fn Coordinator.advance<E>(
 fn Coordinator.drive<E>(
   edit self,
   until: Duration,
-  work: fn([Release], edit List<Effect>) fails E,
+  work: fn([Release], edit Effects) fails E,
   write: fn(Duration, Str, Int),
 ) fails E {
-  var releases = List<Release>(), effects = List<Effect>()
+  var releases = List<Release>(), effects = Effects {}
   @publish(write)
   while @next_instant() is some(at) and at < until {
     @now = at
     releases.clear()
-    effects.clear()
     @tick(edit releases)
     work(releases, edit effects) catch failure {
       @halt()
@@ -113,7 +112,7 @@ fn Coordinator.drive<E>(
     }
 
     @settle()
-    for effect in effects { @apply(effect) }
+    @apply(edit effects)
     if @next_instant() != at { @publish(write) }
   }
 }
@@ -128,40 +127,67 @@ fn Coordinator.schedule(self, target: ModeId?) -> Schedule {
   Schedule(@plant.value, @running, @plant.lineup(target), @now)
 }
 
-fn Coordinator.submit(edit self, target: ModeId?) -> Int {
-  if target == @target { return @last_number }
+fn Coordinator.submit(edit self, target: ModeId?, midway: Midway) -> Int {
+  if midway is :redirect { @drop_queue() }
+  previous = @queue.last() else @serving
+  if target == previous.target { return previous.number }
+
   @last_number += 1
-  @end_transition(:superseded(@last_number))
-  @begin(@last_number, target)
+  @queue.push_back(Request { number: @last_number, target, at: @now })
+  if midway is :redirect { @end_transition(:superseded(@last_number)) }
   @settle()
   @last_number
 }
 
-fn Coordinator.begin(edit self, number: Int, target: ModeId?) {
-  schedule = @schedule(target)
+// Completes the transition if nothing is left of it, and then begins the next that's queued.
+fn Coordinator.settle(edit self) {
+  loop {
+    if @transition is some(current) {
+      if current.exits_left > 0 or not @entries.is_empty() { return }
+      @end_transition(:completed)
+    }
+
+    next = @queue.pop_front() else return
+    @begin(next)
+  }
+}
+
+fn Coordinator.begin(edit self, request: Request) {
+  schedule = @schedule(request.target)
   @transition = Transition {
-    number,
-    from: @target,
+    from: @serving.target,
     plan: schedule.plan(@plant.value, @running),
     exits_left: schedule.exits.size,
   }
 
   @entries = Deque.of(take schedule.entries)
-  @target = target
-}
-
-// Completes the transition if nothing is left of it.
-fn Coordinator.settle(edit self) {
-  if @transition?.exits_left == 0 and @entries.is_empty() { @end_transition(:completed) }
+  @serving = request
 }
 
 // Does nothing if no transition is under way.
 fn Coordinator.end_transition(edit self, outcome: Outcome) {
   ended = @transition.take() else return
+  @add_timeline(@serving, ended, outcome)
+}
+
+// A request that never began still gets a timeline, with nothing in its plan.
+fn Coordinator.drop_queue(edit self) {
+  while @queue.pop_front() is some(request) {
+    empty = Plan { begins_at: @now, continuing: [], retiring: [], newcomers: [] }
+    @add_timeline(
+      request,
+      Transition { from: @serving.target, plan: empty, exits_left: 0 },
+      :dropped,
+    )
+  }
+}
+
+fn Coordinator.add_timeline(edit self, request: Request, take ended: Transition, outcome: Outcome) {
   @timelines.push(Timeline {
-    number: ended.number,
+    number: request.number,
     from: @plant.mode_name(ended.from),
-    to: @mode(),
+    to: @plant.mode_name(request.target),
+    requested_at: request.at,
     ended_at: @now,
     outcome,
     plan: take ended.plan,
@@ -179,7 +205,7 @@ fn Coordinator.tick(edit self, edit releases: List<Release>) {
   var freed = List<OutputId>()
   while @cycle_ends.peek() is some(due) and due.at == @now {
     task = due.task
-    if @plant.lineup(@target).members.has(@running.run(task).version.id) {
+    if @plant.lineup(@serving.target).members.has(@running.run(task).version.id) {
       @running.release(task, @now)
       @cycle_ends.replace_first(@cycle_end(task), is_sooner)
       releases.push(@release_of(task))
@@ -220,7 +246,7 @@ fn Coordinator.cycle_end(self, task: TaskId) -> CycleEnd {
 
 fn Coordinator.release_of(self, task: TaskId) -> Release {
   run = @running.run(task)
-  mode = @target else panic("only the target mode's tasks are released")
+  mode = @serving.target else panic("only the target mode's tasks are released")
   Release { version: run.version.id, mode, at: @now, number: run.cycles }
 }
 
@@ -231,21 +257,26 @@ fn Coordinator.retire(edit self, task: TaskId) {
   transition.exits_left -= 1
 }
 
-fn Coordinator.apply(edit self, effect: Effect) {
-  match effect {
-    :set(task, output, value) => {
-      @running.write(task, output, value)
-      @publisher.touch(output)
-    }
+// Tasks' requests count in the order that the tasks were first declared. But a stop comes last, so
+// that a task that couldn't have known of it doesn't undo it.
+fn Coordinator.apply(edit self, edit effects: Effects) {
+  for write in effects.writes {
+    @running.write(write.task, write.output, write.value)
+    @publisher.touch(write.output)
   }
+
+  effects.requests.sort_by(request => (request.target is none, request.task))
+  for request in effects.requests { _ = @submit(request.target, request.midway) }
+  effects.clear()
 }
 
 // After a fault nobody's commands can be trusted, so this doesn't wait for cycles to end.
 fn Coordinator.halt(edit self) {
   @end_transition(:halted)
+  @drop_queue()
   @running = Ledger(@plant.value)
   for output in 0..@plant.outputs.size { @publisher.touch(output) }
-  @target = none
+  @serving = at_rest
   @cycle_ends.clear()
   @entries.clear()
 }

@@ -129,7 +129,7 @@ test "a timeline says what happened, and why each newcomer waited" {
   rig.run_until(51ms)
   expect "{rig.coordinator.take_timelines()[0]}" == """
     transition 2: a -> b
-           5ms  begins
+           5ms  requested
            5ms  watch carries on, every 7ms from 7ms
           20ms  dose retires
           20ms  rinse starts, waited 15ms for dose to retire
@@ -166,4 +166,73 @@ test "a change between modes with the same tasks completes at once" {
   var rig = Rig([dose], [dose])
   rig.request_at(2ms, "b")
   expect rig.outcomes() == [(1, :completed), (2, :completed)]
+}
+
+test "queued requests take turns, and each mode's tasks get at least one cycle" {
+  var rig = Rig([dose], [rinse], [watch])
+  rig.request_at(2ms, "b")
+  expect rig.coordinator.request("c", :queue) == 3
+  expect rig.coordinator.request("c", :queue) == 3
+  expect rig.coordinator.request("a", :queue) == 4
+  rig.run_until(40ms)
+  expect rig.times("rinse") == [20] and rig.times("watch") == [20, 27]
+  expect rig.times("dose") == [0, 30]
+  expect "{rig.coordinator.timelines[2]}".contains("2ms  requested\n      20ms  leaves the queue")
+  expect rig.outcomes() == [(1, :completed), (2, :completed), (3, :completed), (4, :completed)]
+}
+
+test "a redirect drops the queue, even if it's for the mode that's being entered" {
+  var rig = Rig([dose], [rinse], [watch])
+  rig.request_at(2ms, "b")
+  rig.coordinator.request("c", :queue)
+  rig.request_at(3ms, "b")
+  rig.run_until(1s)
+  expect rig.times("watch").is_empty()
+  expect rig.outcomes() == [(1, :completed), (3, :dropped), (2, :completed)]
+}
+
+test "a fault midway ends the transition and the queue, each with a timeline" {
+  var rig = Rig([watch, dose], [watch, rinse])
+  rig.request_at(2ms, "b")
+  rig.coordinator.request("c", :queue)
+  expect rig.coordinator.advance(
+    1s,
+    (edit cycle) => cycle.request("z"),
+    (_, _, _) => {},
+  ) fails UnknownMode { name: "z" }
+  expect rig.outcomes() == [(1, :completed), (2, :halted), (3, :dropped)]
+}
+
+test "tasks that keep asking for each other's modes can't stop the clock" {
+  var rig = Rig([dose], [watch])
+  rig.coordinator.advance(
+    30ms,
+    (edit cycle) => {
+      rig.releases.push((cycle.task, cycle.at))
+      cycle.request(if cycle.mode == "a" { "b" } else { "a" })
+    },
+    (_, _, _) => {},
+  )
+
+  expect rig.times("dose") == [0, 20] and rig.times("watch") == [0, 20]
+}
+
+test "of tasks that ask together, a stop wins, or else the last declared" {
+  stops = each(false, true)
+  var rig = Rig([watch, dose], [], [])
+  rig.coordinator.advance(
+    1s,
+    (edit cycle) => {
+      if cycle.task == "dose" {
+        cycle.request("c")
+      } else if stops {
+        cycle.stop()
+      } else {
+        cycle.request("b")
+      }
+    },
+    (_, _, _) => {},
+  )
+
+  expect (rig.coordinator.mode() else "stopped") == if stops { "stopped" } else { "c" }
 }

@@ -1,11 +1,25 @@
 // What a task's code sees, and may do, each time that it's released.
-import ./controller { Controller, ModeId, OutputId, TaskId, Version, VersionId }
+import ./controller { Controller, ModeId, OutputId, TaskId, UnknownMode, Version, VersionId }
 
 pub data Release { version: VersionId, mode: ModeId, at: Duration, number: Int }
 
-// Something that a task did. The coordinator applies these once all the tasks that were released
+// What a request does if a transition is under way.
+pub type Midway =
+  | redirect  // It takes over from that transition, and drops any requests that are queued.
+  | queue     // It waits for that transition, and for the requests that were queued before it.
+
+pub data Write { task: TaskId, output: OutputId, value: Int }
+
+pub data TaskRequest { task: TaskId, target: ModeId?, midway: Midway }
+
+// What tasks did. The coordinator applies these once all the tasks that were released
 // together have returned, so the order in which they really ran makes no difference.
-pub type Effect = set(task: TaskId, output: OutputId, value: Int)
+pub data Effects { writes: List<Write> = [], requests: List<TaskRequest> = [] }
+
+pub fn Effects.clear(edit self) {
+  @writes.clear()
+  @requests.clear()
+}
 
 pub data NotOwner { task: Text, output: Text }
 
@@ -21,14 +35,25 @@ pub unique type Cycle {
   pub readonly number: Int,  // This counts from 1 each time that the task starts.
   plant: read Controller,
   version: read Version,
-  effects: List<Effect>,
+  effects: Effects,
 }
 
 // Gives one of this task's outputs a value, which it keeps until it's set again or the task
 // retires.
 pub fn Cycle.set(edit self, output: Str, value: Int) fails NotOwner {
   id = @own_output(output) else fail NotOwner { task: @task, output }
-  @effects.push(:set(@version.task, id, value))
+  @effects.writes.push(Write { task: @version.task, output: id, value })
+}
+
+// Asks for a mode. The request is made at this time, just after the releases that were due.
+pub fn Cycle.request(edit self, mode: Str, midway: Midway = :redirect) fails UnknownMode {
+  @effects.requests.push(TaskRequest { task: @version.task, target: @plant.mode_id(mode), midway })
+}
+
+// Asks for every task to retire. It wins over the requests of tasks that were released with this
+// one.
+pub fn Cycle.stop(edit self) {
+  @effects.requests.push(TaskRequest { task: @version.task, target: none, midway: :redirect })
 }
 
 pub fn Cycle.owns(self, output: Str) -> Bool { @own_output(output) is not none }
@@ -43,7 +68,7 @@ fn Cycle.own_output(self, name: Str) -> OutputId? {
 pub fn perform<E>(
   plant: Controller,
   release: Release,
-  edit effects: List<Effect>,
+  edit effects: Effects,
   step: fn(edit Cycle) fails E,
 ) fails E {
   version = plant.versions[release.version].value
@@ -55,7 +80,7 @@ pub fn perform<E>(
     number: release.number,
     plant,
     version,
-    effects: replace(edit effects, []),
+    effects: replace(edit effects, Effects {}),
   }
 
   step(edit cycle)

@@ -20,6 +20,7 @@ pub type Invalid = controller.Invalid
 // Running it.
 pub type Coordinator = coordinator.Coordinator
 pub type Cycle = cycle.Cycle
+pub type Midway = cycle.Midway
 pub type NotOwner = cycle.NotOwner
 pub type UnknownMode = controller.UnknownMode
 

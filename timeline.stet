@@ -12,6 +12,7 @@ pub data TimedEvent { at: Duration, event: Event }
 pub type Outcome =
   | completed
   | superseded(successor: Int)  // The transition with that number took over midway.
+  | dropped                     // It was still queued at a redirect or a fault, so it never began.
   | halted                      // A fault ended every task.
 
 // Transitions are numbered from 1. `from` is the mode that the controller was in or on its way to,
@@ -20,6 +21,7 @@ pub data Timeline {
   number: Int,
   from: Text?,
   to: Text?,
+  requested_at: Duration,
   ended_at: Duration,
   outcome: Outcome,
   plan: Plan,
@@ -29,7 +31,11 @@ pub data Timeline {
 pub Timeline is Shown {
   fn text(self) -> Text {
     var out = "transition {@number}: {@from else "(stopped)"} -> {@to else "(stopped)"}"
-    add_line(edit out, @plan.begins_at, "begins")
+    add_line(edit out, @requested_at, "requested")
+    if @plan.begins_at > @requested_at and @outcome is not :dropped {
+      add_line(edit out, @plan.begins_at, "leaves the queue")
+    }
+
     for kept in @plan.continuing {
       add_line(
         edit out,
@@ -51,6 +57,7 @@ pub Timeline is Shown {
     add_line(edit out, @ended_at, match @outcome {
       :completed => "completed in {@ended_at - @plan.begins_at}"
       :superseded(successor) => "superseded by transition {successor}"
+      :dropped => "dropped from the queue"
       :halted => "halted, with every output safe"
     })
 
