@@ -84,16 +84,13 @@ pub fn Coordinator.advance<E>(
   require time >= 0s
 
   plant = copy @plant
-  until = @now + time
-  @drive(until, (releases, edit effects) => {
+  @drive(@now + time, (releases, edit effects) => {
     for release in releases { perform(plant.value, release, edit effects, step) }
   }, write)
-
-  @now = until
 }
 
 // Goes through the instants before `until`. `work` runs the tasks that are released together.
-fn Coordinator.drive<E>(
+internal fn Coordinator.drive<E>(
   edit self,
   until: Duration,
   work: fn([Release], edit Effects) fails E,
@@ -106,8 +103,7 @@ fn Coordinator.drive<E>(
     releases.clear()
     @tick(edit releases)
     work(releases, edit effects) catch failure {
-      @halt()
-      @publish(write)
+      @halt(write)
       fail failure
     }
 
@@ -115,9 +111,11 @@ fn Coordinator.drive<E>(
     @apply(edit effects)
     if @next_instant() != at { @publish(write) }
   }
+
+  @now = until
 }
 
-fn Coordinator.next_instant(self) -> Duration? {
+internal fn Coordinator.next_instant(self) -> Duration? {
   cycle_end = @cycle_ends.peek()?.at
   entry = @entries.first() else return cycle_end
   min(entry.at, cycle_end else entry.at)
@@ -270,15 +268,17 @@ fn Coordinator.apply(edit self, edit effects: Effects) {
   effects.clear()
 }
 
-// After a fault nobody's commands can be trusted, so this doesn't wait for cycles to end.
-fn Coordinator.halt(edit self) {
+// After a fault nobody's commands can be trusted, so this doesn't wait for cycles to end. It
+// writes every output, since a cancel may have cut an earlier write short.
+internal fn Coordinator.halt(edit self, write: fn(Duration, Str, Int)) {
   @end_transition(:halted)
   @drop_queue()
   @running = Ledger(@plant.value)
-  for output in 0..@plant.outputs.size { @publisher.touch(output) }
+  @publisher = Publisher(@plant.outputs.size)
   @serving = at_rest
   @cycle_ends.clear()
   @entries.clear()
+  as_cleanup(() => @publish(write))
 }
 
 fn Coordinator.publish(edit self, write: fn(Duration, Str, Int)) {

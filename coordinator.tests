@@ -109,7 +109,8 @@ test "a task that sets another's output fails, and everything is made safe at on
     (edit cycle) => cycle.set("valve", 99),
     (at, output, value) => writes.push("{at} {output}={value}"),
   ) fails NotOwner { task: "watch", output: "valve" }
-  expect writes == ["7ms valve=-1", "7ms pump=-2"] and rig.coordinator.mode() is none
+  expect writes == ["7ms heater=0", "7ms valve=-1", "7ms pump=-2"]
+    and rig.coordinator.mode() is none
 
   rig.request_at(30ms, "a")
   rig.run_until(31ms)

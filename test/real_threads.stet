@@ -1,0 +1,90 @@
+// Checks what simulated threads can't: that tasks really run side by side, that there may be more
+// tasks than threads, and that a real panic leaves the outputs safe.
+import tasks
+import ../modechange { Controller, Mode, Output, Task }
+import ../threads { Request }
+
+type Bench { arrived: Int = 0, values: Map<Text, List<Int>> = Map() }
+
+fn Bench.arrive(edit self) { @arrived += 1 }
+fn Bench.arrivals(self) -> Int { @arrived }
+fn Bench.write(edit self, output: Str, value: Int) { @values.get_or_insert(output, []).push(value) }
+fn Bench.history(self, output: Str) -> List<Int> { @values.get(output) else [] }
+
+locked port Probe = Bench { arrive, arrivals, write, history }
+
+// In mode b, each task takes over its neighbor's output.
+fn ring(count: Size) -> Controller {
+  modes = [("a", 0), ("b", 1)].map(((name, shift)) => Mode {
+    name,
+    tasks: List.filled_by(count, i => Task {
+      name: "{i}",
+      period: 10ms,
+      cost: 10us,
+      outputs: ["{(i + shift) % count}"],
+    }),
+  })
+
+  Controller(List.filled_by(count, i => Output { name: "{i}", safe: -1 }), modes)
+}
+
+// Each task writes its own number to its output, after it has called `first`.
+fn run_ring(count: Size, first: concurrent fn(Duration)) {
+  threads.run(
+    ring(count),
+    [Request { at: 0ms, mode: "a" }, Request { at: 505ms, mode: "b" }],
+    1s,
+    name => name.to_int() else panic("tasks are named by numbers"),
+    (edit index, edit cycle) => {
+      first(cycle.at)
+      cycle.set("{(index + Int(cycle.mode == "b")) % count}", index)
+    },
+    (_, output, value) => Probe.write(output, value),
+    _ => {},
+  )
+}
+
+// This never yields, so it only ends if each task has a thread of its own.
+fn spin_until_all_arrive(count: Int) {
+  deadline = Clock.monotonic() + 30s
+  Probe.arrive()
+  while Probe.arrivals() < count {
+    if Clock.monotonic() > deadline { panic("the tasks didn't run side by side") }
+  }
+}
+
+fn check_handovers(count: Size) {
+  for i in 0..count {
+    if Probe.history("{i}") != [-1, i, (i + count - 1) % count, -1] {
+      panic("an output wasn't handed straight over")
+    }
+  }
+}
+
+fn check_panic() {
+  run_ring(3, at => if at == 20ms {
+    panic("this one is meant to happen")
+  }) catch tasks.StopReport(_) {
+    for i in 0..3 {
+      if Probe.history("{i}") != [-1, i, -1] { panic("an output wasn't left safe") }
+    }
+
+    return
+  }
+
+  panic("a task's panic went unreported")
+}
+
+fn main() {
+  with Probe = Bench {} {
+    run_ring(6, at => if at == 0ms { spin_until_all_arrive(6) })
+    check_handovers(6)
+  }
+
+  with Probe = Bench {} {
+    run_ring(600, _ => {})
+    check_handovers(600)
+  }
+
+  with Probe = Bench {} { check_panic() }
+}

@@ -1,0 +1,189 @@
+// Runs a controller with a real thread for each task, on a simulated clock.
+//
+// One more thread has the coordinator. It hands out the releases of one instant, and moves the
+// clock on only when all of them have returned, so a run's results don't depend on the threads'
+// timing. This is a module of its own because only a trusted package may start threads.
+
+pub module
+
+import cores
+import tasks { CancelReason, Notify, StopReport }
+import ./controller { TaskId }
+import ./cycle { Effects, Release, perform }
+import ./modechange { Controller, Coordinator, Cycle, Midway, Timeline, UnknownMode }
+
+// A Duration stops at its largest value, which is about 36,000 years.
+const end_of_time = Duration.from_seconds(Int.max_value())
+
+// A request from outside the controller, such as an operator's.
+pub data Request { at: Duration, mode: Text, midway: Midway = :redirect }
+
+pub data OutsideRun { at: Duration }
+
+pub OutsideRun is Shown {
+  fn text(self) -> Text { "a request at {@at} is outside the run" }
+}
+
+// Makes each request at its time, stops at `until`, and returns once the last cycles have ended and
+// every output is safe. Call it from main's own task.
+//
+// A task's thread calls `new_state(task)` before the task's first release, and then `step` for each
+// release. The state lasts for the whole run. The coordinator's thread calls
+// `write(at, output, value)` when an output changes, and `report` when a transition ends.
+//
+// If a step fails or panics, or the caller is canceled, every output is written safe at once, and
+// this fails with the step's failure, a StopReport or a CancelReason.
+pub fn run<S: Owned, E: Copy>(
+  plant: Controller,
+  requests: [Request],
+  until: Duration,
+  new_state: concurrent fn(Str) -> S,
+  step: concurrent fn(edit S, edit Cycle) fails E,
+  write: concurrent fn(Duration, Str, Int),
+  report: concurrent fn(Timeline),
+) fails E | UnknownMode | OutsideRun | StopReport | CancelReason uses tasks {
+  require until >= 0s
+
+  for request in requests {
+    _ = plant.mode_id(request.mode)
+    if not 0s <= request.at < until { fail OutsideRun { at: request.at } }
+  }
+
+  bells =
+    List.filled_by(thread_count(plant), _ => Bells { posted: Notify.new(), finished: Notify.new() })
+  with Mailboxes = bells.map(_ => Mailbox {}) {
+    cores.each(bells.size + 1, core => {
+      if core == 0 {
+        conduct(plant, requests, until, bells, write, report)
+        for thread in 0..bells.size { post(bells, thread, :quit) }
+      } else {
+        tasks.isolated(() => serve(plant, core - 1, bells[core - 1], new_state, step))
+      }
+    })
+  }
+}
+
+// If there are more tasks than the runtime has threads, some share one. There's one even if there
+// are no tasks, since a port can't be provided by an empty list.
+fn thread_count(plant: Controller) -> Size { plant.task_names.size.clamp(1, cores.most_threads) }
+
+fn thread_of(plant: Controller, release: Release) -> Size {
+  plant.versions[release.version].task % thread_count(plant)
+}
+
+// The coordinator's thread.
+fn conduct(
+  plant: Controller,
+  requests: [Request],
+  until: Duration,
+  bells: [Bells],
+  write: fn(Duration, Str, Int),
+  report: fn(Timeline),
+) {
+  var lead = Coordinator(plant)
+  for request in requests.sorted_by(request => request.at) {
+    run_until(edit lead, request.at, bells, write, report)
+    lead.request(request.mode, request.midway)
+  }
+
+  run_until(edit lead, until, bells, write, report)
+  lead.stop()
+  run_until(edit lead, end_of_time, bells, write, report)
+
+  // A cycle may outlast the clock itself, and its outputs still have to end up safe.
+  if lead.is_changing() {
+    lead.halt(write)
+    report_all(edit lead, report)
+  }
+}
+
+// Goes one instant at a time, so that each timeline is reported as soon as it's ready.
+fn run_until(
+  edit lead: Coordinator,
+  until: Duration,
+  bells: [Bells],
+  write: fn(Duration, Str, Int),
+  report: fn(Timeline),
+) {
+  plant = copy lead.plant
+  loop {
+    next = min((lead.next_instant() else until) + 1us, until)
+    {
+      lead.drive(
+        next,
+        (releases, edit effects) => dispatch(plant.value, bells, releases, edit effects),
+        write,
+      )
+    } catch reason {
+      as_cleanup(() => report_all(edit lead, report))
+      fail reason
+    }
+
+    // A cancel that came outside `dispatch` may have cut a write short, so it's a fault too.
+    if tasks.cancel_reason() is some(reason) {
+      lead.halt(write)
+      as_cleanup(() => report_all(edit lead, report))
+      fail reason
+    }
+
+    report_all(edit lead, report)
+    if next == until { return }
+  }
+}
+
+fn report_all(edit lead: Coordinator, report: fn(Timeline)) {
+  for ended in lead.take_timelines() { report(ended) }
+}
+
+// Starts all of the releases, and then gathers their effects in the same order.
+fn dispatch(plant: Controller, bells: [Bells], releases: [Release], edit effects: Effects) {
+  for release in releases { post(bells, thread_of(plant, release), :run(release)) }
+  for release in releases {
+    thread = thread_of(plant, release)
+    :ok(done) = bells[thread].finished.wait_for_item(() => Mailboxes.take_effects(thread)) else {
+      fail tasks.cancel_reason() else panic("only a cancel ends this wait")
+    }
+
+    effects.writes.extend(done.writes)
+    effects.requests.extend(done.requests)
+  }
+}
+
+// A task's thread. If it fails, `cores.each` cancels the coordinator's wait, which halts the rest.
+fn serve<S: Owned, E>(
+  plant: Controller,
+  thread: Int,
+  bells: Bells,
+  new_state: fn(Str) -> S,
+  step: fn(edit S, edit Cycle) fails E,
+) fails E {
+  var states = Map<TaskId, S>()
+  while bells.posted.wait_for_item(() => Mailboxes.take_order(thread)) is :ok(:run(release)) {
+    task = plant.versions[release.version].task
+    edit state = states.get_or_insert_by(task, () => new_state(plant.task_names[task]))
+    var effects = Effects {}
+    perform(plant, release, edit effects, (edit current) => step(edit state, edit current))
+    Mailboxes.put_effects(thread, effects)
+    bells.finished.wake_all()
+  }
+}
+
+fn post(bells: [Bells], thread: Size, order: Order) {
+  Mailboxes.put_order(thread, order)
+  bells[thread].posted.wake_all()
+}
+
+type Order = run(Release) | quit
+
+// These are rung outside the mailbox's lock, so that a woken thread doesn't find it held.
+type Bells { posted: Notify, finished: Notify }
+
+// Each thread has its own mailbox and lock, which an operation's first argument picks.
+locked port Mailboxes = Mailbox { put_order, take_order, put_effects, take_effects }
+
+type Mailbox { orders: Deque<Order> = Deque(), done: Deque<Effects> = Deque() }
+
+fn Mailbox.put_order(edit self, _thread: Int, order: Order) { @orders.push_back(order) }
+fn Mailbox.take_order(edit self, _thread: Int) -> Order? { @orders.pop_front() }
+fn Mailbox.put_effects(edit self, _thread: Int, take effects: Effects) { @done.push_back(effects) }
+fn Mailbox.take_effects(edit self, _thread: Int) -> Effects? { @done.pop_front() }

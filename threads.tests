@@ -1,0 +1,138 @@
+import sim
+import ./cycle { NotOwner }
+import ./samples { abc, task, three_outputs }
+
+data Record { writes: List<Text> = [], timelines: List<Timeline> = [] }
+
+fn Record.write(edit self, at: Duration, output: Str, value: Int) {
+  @writes.push("{at} {output}={value}")
+}
+
+fn Record.report(edit self, ended: Timeline) { @timelines.push(ended) }
+fn Record.all(self) -> Record { self }
+
+locked port Seen = Record { write, report, all }
+
+with Seen = Record {}
+
+fn sample() -> Controller {
+  watch = task("watch", 7ms, 1ms, ["heater"])
+  abc(
+    [watch, task("dose", 20ms, 2ms, ["valve", "pump"])],
+    [watch, task("rinse", 10ms, 2ms, ["valve"])],
+    [task("drain", 5ms, 4ms, ["pump"])],
+  )
+}
+
+const script: List<Request> = [
+  Request { at: 0ms, mode: "a" },
+  Request { at: 3ms, mode: "b" },
+  Request { at: 4ms, mode: "c", midway: :queue },
+]
+
+// Sets the task's outputs to how many cycles it has had in the whole run.
+fn count_up(edit count: Int, edit current: Cycle) {
+  count += 1
+  for output in three_outputs {
+    if current.owns(output.name) { current.set(output.name, count) }
+  }
+
+  if current.task == "drain" { current.request("a") }
+}
+
+fn run_seen<E: Copy>(
+  plant: Controller,
+  requests: [Request],
+  step: concurrent fn(edit Int, edit Cycle) fails E,
+) fails E | UnknownMode | OutsideRun | StopReport | CancelReason {
+  run(
+    plant,
+    requests,
+    40ms,
+    _ => 0,
+    step,
+    (at, output, value) => Seen.write(at, output, value),
+    ended => Seen.report(ended),
+  )
+}
+
+fn without_threads() -> Record {
+  var lead = Coordinator(sample()), counts = Map<Text, Int>(), record = Record {}
+  for ms in 0..100 {
+    for request in script.filter(request => request.at.ms() == ms) {
+      lead.request(request.mode, request.midway)
+    }
+
+    if ms == 40 { lead.stop() }
+    lead.advance(
+      1ms,
+      (edit current) => count_up(edit counts.get_or_insert(current.task, 0), edit current),
+      (at, output, value) => record.write(at, output, value),
+    )
+  }
+
+  Record { ..record, timelines: lead.take_timelines() }
+}
+
+test "in whatever order the threads run, the results are those of one thread" {
+  simulate(only: [], () => run_seen(sample(), script.reversed(), count_up))
+  expect Seen.all() == without_threads()
+  expect Seen.all().timelines.size == 5
+}
+
+fn expect_halt_at(at: Duration) {
+  expect Seen.all().writes.last_items(3) == ["{at} heater=0", "{at} valve=-1", "{at} pump=-2"]
+  expect Seen.all().timelines.map(ended => ended.outcome) == [:completed, :halted, :dropped]
+}
+
+test "a task that fails midway leaves every output safe" {
+  expect simulate(only: [], () => run_seen(sample(), script, (edit count, edit current) => {
+    count_up(edit count, edit current)
+    if count == 2 { current.set("valve", 99) }
+  })) fails NotOwner { task: "watch", output: "valve" }
+
+  expect_halt_at(7ms)
+}
+
+test "a task that panics midway leaves every output safe" {
+  sim.allow_panics(1)
+  expect run_seen(sample(), script, (edit count, edit current) => {
+    count_up(edit count, edit current)
+    if count == 2 { panic("a bug in a task") }
+  }) fails StopReport { .. }
+
+  expect_halt_at(7ms)
+}
+
+test "a deadline ends a run whose task is stuck, and leaves every output safe" {
+  expect tasks.limit_waits(1m, () => run_seen(sample(), script, (edit count, edit current) => {
+    count_up(edit count, edit current)
+    if count == 2 { _ = tasks.uncanceled(2m, () => tasks.sleep(61s)) }
+  })) fails CancelReason.timed_out
+
+  expect_halt_at(7ms)
+}
+
+test "a bad request is refused before anything runs" {
+  expect run_seen(sample(), script + [Request { at: 9ms, mode: "z" }], count_up) fails UnknownMode {
+    name: "z",
+  }
+
+  expect run_seen(
+    sample(),
+    [Request { at: each(-1us, 40ms), mode: "a" }],
+    count_up,
+  ) fails OutsideRun { .. }
+  expect Seen.all() == Record {}
+}
+
+test "a controller with no tasks just holds its outputs safe" {
+  run_seen(abc([], []), script, count_up)
+  expect Seen.all().writes == ["0s heater=0", "0s valve=-1", "0s pump=-2"]
+  expect Seen.all().timelines.size == 4
+}
+
+test "an output ends up safe even if its owner's cycle outlasts the clock" {
+  run_seen(abc([task("slow", end_of_time, 1ms, ["pump"])], []), script[..1], count_up)
+  expect Seen.all().writes.last() == "{end_of_time} pump=-2"
+}
