@@ -3,6 +3,7 @@
 
 pub module
 
+import ./bounds
 import ./controller
 import ./coordinator
 import ./cycle
@@ -35,3 +36,9 @@ pub type Timeline = timeline.Timeline
 pub type TimedEvent = timeline.TimedEvent
 pub type Event = timeline.Event
 pub type Outcome = timeline.Outcome
+
+// Plans a change without running anything. Each time in the plan is an upper bound, counted from a
+// request for `to` that's made at any time when the controller has settled in `from`.
+pub fn worst_case(plant: Controller, from: Str, to: Str) -> Plan fails UnknownMode {
+  bounds.worst_case(plant, from, to)
+}

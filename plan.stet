@@ -119,7 +119,7 @@ fn share_budget(waiting: [Entry], exits: [Exit], spare_now: Load, now: Duration)
 }
 
 // The lightest newcomer goes first, since that starts the most tasks on the budget that's free.
-fn goes_first(a: Entry, b: Entry) -> Bool { (a.load, a.position) < (b.load, b.position) }
+pub fn goes_first(a: Entry, b: Entry) -> Bool { (a.load, a.position) < (b.load, b.position) }
 
 // Puts names to the schedule. `running` is the ledger that it was made from.
 pub fn Schedule.plan(self, plant: Controller, running: Ledger) -> Plan {

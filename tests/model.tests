@@ -12,7 +12,7 @@ const safe = -1
 
 fn load_of(task: Task) -> Int { whole * task.cost.ms() / task.period.ms() }
 
-pub data World { modes: List<Mode>, percent: modechange.Percent }
+data World { modes: List<Mode>, percent: modechange.Percent }
 
 fn World.capacity(self) -> Int { whole * @percent / 100 }
 
@@ -25,7 +25,7 @@ fn World.admits(self, others: [Task], task: Task) -> Bool {
 }
 
 // Draws three crowded modes from one pool, so that they share some tasks and fight over the rest.
-pub fn World.new(edit rng: Rng) -> World {
+fn World.new(edit rng: Rng) -> World {
   var pool = List.filled_by(10, _ => {
     period = periods[rng.below(periods.size)]
     Task {
@@ -50,7 +50,7 @@ pub fn World.new(edit rng: Rng) -> World {
   world
 }
 
-pub fn World.controller(self) -> Controller {
+fn World.controller(self) -> Controller {
   Controller(output_names.map(name => Output { name, safe }), @modes, @percent)
 }
 
@@ -186,4 +186,24 @@ fn check_timeline(one: Timeline) {
 test "the coordinator agrees with the model, and no job misses its deadline" (seed: u32) {
   var rng = random.new(seed)
   for _ in 0..10 { check_world(edit rng) }
+}
+
+test "whenever a change is asked for, it's no slower than its worst case" (seed: u32) {
+  var rng = random.new(seed)
+  for _ in 0..10 {
+    plant = World(edit rng).controller()
+    worst = modechange.worst_case(plant, "m0", "m1")
+    var real = Coordinator(plant)
+    real.request("m0")
+    for _ in 0..whole {
+      real.advance(1ms, (edit _cycle) => {}, (_, _, _) => {})
+      plan = real.preview("m1")
+      expect plan.ends_at() - real.now <= worst.ends_at()
+      for new in plan.newcomers {
+        expect worst.newcomers.any(
+          bound => bound.task == new.task and new.starts_at - real.now <= bound.starts_at
+        )
+      }
+    }
+  }
 }
