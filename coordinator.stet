@@ -227,6 +227,8 @@ fn Coordinator.tick(edit self, edit releases: List<Release>) {
 
 fn Coordinator.start(edit self, id: VersionId) -> Release {
   version = copy @plant.versions[id]
+
+  // allow(slow-guard): starting a task goes through its outputs anyway.
   if not @running.start(version, @now) { panic("a plan starts a task only when it's free to") }
   task = version.task
   @cycle_ends.push(@cycle_end(task), is_sooner)

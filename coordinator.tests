@@ -1,4 +1,4 @@
-import ./controller { Task }
+import ./controller { Mode, Output, Task }
 import ./cycle { NotOwner }
 import ./samples { abc, task, three_outputs }
 
@@ -236,4 +236,23 @@ test "of tasks that ask together, a stop wins, or else the last declared" {
   )
 
   expect (rig.coordinator.mode() else "stopped") == if stops { "stopped" } else { "c" }
+}
+
+test "a task owns just its own outputs, whether it has few or many" {
+  names = List.filled_by(each(2, 8, 10, 41), i => "o{i}")
+  own = List.filled_by(names.size / 2, i => names[2 * i + 1])
+  only = Mode {
+    name: "a",
+    tasks: [Task { name: "x", period: 9ms, cost: 1ms, outputs: own.reversed() }],
+  }
+
+  var lead = Coordinator(Controller(names.map(name => Output { name, safe: 0 }), [only]))
+  var owned = List<Text>()
+  lead.request("a")
+  lead.advance(
+    1ms,
+    (edit cycle) => { owned = (names + ["fan"]).filter(name => cycle.owns(name)) },
+    (_, _, _) => {},
+  )
+  expect owned == own
 }

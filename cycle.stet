@@ -59,8 +59,14 @@ pub fn Cycle.stop(edit self) {
 pub fn Cycle.owns(self, output: Str) -> Bool { @own_output(output) is not none }
 
 fn Cycle.own_output(self, name: Str) -> OutputId? {
-  id = try @plant.output_ids.get(name)
   owned = @version.outputs
+
+  // Most tasks have few outputs, and comparing their names is quicker than hashing one.
+  if owned.size <= 4 {
+    return try owned.first_where(id => @plant.outputs[id].name == name)
+  }
+
+  id = try @plant.output_ids.get(name)
   if owned.get(owned.partition_point(other => other < id)) == id { id } else { none }
 }
 
