@@ -11,3 +11,12 @@
 4. A newcomer starts only when its outputs are free and the total declared load fits.
 5. Nobody waits without a reason, so a transition is over within one period of its slowest retiring task.
 6. Every transition produces one timeline, however it ends.
+
+## Other rules
+- A request from outside comes before the releases that are due at the same time. A task's own request comes after them.
+- If tasks that were released together make requests, those count in the order that the tasks were first declared, except that a stop comes last and so wins.
+- A queued transition begins the moment that the one before it completes, so a mode in between may get only one cycle of each task.
+- Newcomers with equal loads get budget in the order that their mode declares them.
+- Within one instant, outputs that were left without an owner are written before the others.
+- Loads are exact fractions, unless their common denominator exceeds 2^60. Some are then rounded up, by less than 2 parts in 10^18, so a mode that's exactly full could be refused.
+- The clock ends after about 36,000 years. If a cycle would outlast it, `threads.run` ends by halting.
