@@ -10,6 +10,7 @@ pub fn worst_case(plant: Controller, from: Str, to: Str) -> Plan fails UnknownMo
   // Everything is freed last if every task has only just begun a cycle.
   var running = Ledger(plant)
   for id in plant.modes[plant.mode_id(from)].versions {
+    // allow(slow-guard): starting a task goes through its outputs anyway.
     if not running.start(plant.versions[id], 0s) { panic("a mode's tasks can run together") }
   }
 

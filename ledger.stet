@@ -72,7 +72,9 @@ pub fn Ledger.start(edit self, version: Frozen<Version>, now: Duration) -> Bool 
       and old @load + version.load <= @capacity
       and every id in version.outputs { (old @outputs)[id].owner is none })
   claim if result {
-    @runs[version.task] is some(run) and run.cycle_end == now + version.period
+    @runs[version.task] is some(run)
+      and identical(run.version, version)
+      and run.cycle_end == now + version.period
   } else {
     identical(self, old self)
   }
@@ -149,16 +151,7 @@ fn assign(edit outputs: [OutputState], ids: [OutputId], owner: TaskId?) {
       }
   }
 
-  for done, id in ids {
-    invariant every other, before in old outputs {
-      outputs[other]
-        == if ids[..done].has(other) {
-          OutputState { safe: before.safe, value: before.safe, owner }
-        } else {
-          before
-        }
-    }
-
+  for id in ids {
     outputs[id].owner = owner
     outputs[id].value = outputs[id].safe
   }
