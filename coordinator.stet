@@ -84,9 +84,12 @@ pub fn Coordinator.advance<E>(
   require time >= 0s
 
   plant = copy @plant
-  @drive(@now + time, (releases, edit effects) => {
+  until = @now + time
+  @drive(until, (releases, edit effects) => {
     for release in releases { perform(plant.value, release, edit effects, step) }
   }, write)
+
+  @idle_until(until)
 }
 
 // Goes through the instants before `until`. `work` runs the tasks that are released together.
@@ -111,9 +114,10 @@ internal fn Coordinator.drive<E>(
     @apply(edit effects)
     if @next_instant() != at { @publish(write) }
   }
-
-  @now = until
 }
+
+// Moves the clock on to a time that `drive` has worked up to.
+internal fn Coordinator.idle_until(edit self, until: Duration) { @now = until }
 
 internal fn Coordinator.next_instant(self) -> Duration? {
   cycle_end = @cycle_ends.peek()?.at

@@ -105,23 +105,9 @@ fn run_until(
   write: fn(Duration, Str, Int),
   report: fn(Timeline),
 ) {
-  plant = copy lead.plant
   loop {
     next = min((lead.next_instant() else until) + 1us, until)
-    {
-      lead.drive(
-        next,
-        (releases, edit effects) => dispatch(plant.value, bells, releases, edit effects),
-        write,
-      )
-    } catch reason {
-      as_cleanup(() => report_all(edit lead, report))
-      fail reason
-    }
-
-    // A cancel that came outside `dispatch` may have cut a write short, so it's a fault too.
-    if tasks.cancel_reason() is some(reason) {
-      lead.halt(write)
+    advance_to(edit lead, next, bells, write) catch reason {
       as_cleanup(() => report_all(edit lead, report))
       fail reason
     }
@@ -129,6 +115,29 @@ fn run_until(
     report_all(edit lead, report)
     if next == until { return }
   }
+}
+
+// If this fails, the controller has been halted.
+fn advance_to(
+  edit lead: Coordinator,
+  until: Duration,
+  bells: [Bells],
+  write: fn(Duration, Str, Int),
+) {
+  plant = copy lead.plant
+  lead.drive(
+    until,
+    (releases, edit effects) => dispatch(plant.value, bells, releases, edit effects),
+    write,
+  )
+
+  // A cancel that came outside `dispatch` may have cut a write short, so it's a fault too.
+  if tasks.cancel_reason() is some(reason) {
+    lead.halt(write)
+    fail reason
+  }
+
+  lead.idle_until(until)
 }
 
 fn report_all(edit lead: Coordinator, report: fn(Timeline)) {

@@ -136,3 +136,20 @@ test "an output ends up safe even if its owner's cycle outlasts the clock" {
   run_seen(abc([task("slow", end_of_time, 1ms, ["pump"])], []), script[..1], count_up)
   expect Seen.all().writes.last() == "{end_of_time} pump=-2"
 }
+
+test "a safe value is written again if a deadline cut its write short" {
+  // Each write takes a second, and the fifth is the one that turns the pump off.
+  expect tasks.limit_waits(
+    4500ms,
+    () => run(
+      abc([task("dose", 20ms, 2ms, ["pump"])], []),
+      script[..1],
+      1ms,
+      _ => 0,
+      count_up,
+      (at, output, value) => if tasks.sleep(1s) is :woke { Seen.write(at, output, value) },
+      _ => {},
+    ),
+  ) fails CancelReason.timed_out
+  expect Seen.all().writes[3..] == ["0s pump=1", "20ms heater=0", "20ms valve=-1", "20ms pump=-2"]
+}
