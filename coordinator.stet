@@ -87,17 +87,21 @@ pub fn Coordinator.advance<E>(
   until = @now + time
   @drive(until, (releases, edit effects) => {
     for release in releases { perform(plant.value, release, edit effects, step) }
-  }, write)
+  }, write) catch failure {
+    @halt(write)
+    fail failure
+  }
 
   @idle_until(until)
 }
 
-// Goes through the instants before `until`. `work` runs the tasks that are released together.
+// Goes through the instants before `until`. `work` runs the tasks that are released together. If
+// this fails, the caller has to `halt`.
 internal fn Coordinator.drive<E>(
   edit self,
   until: Duration,
   work: fn([Release], edit Effects) fails E,
-  write: fn(Duration, Str, Int),
+  write: fn(Duration, Str, Int) fails E,
 ) fails E {
   var releases = List<Release>(), effects = Effects {}
   @publish(write)
@@ -105,11 +109,7 @@ internal fn Coordinator.drive<E>(
     @now = at
     releases.clear()
     @tick(edit releases)
-    work(releases, edit effects) catch failure {
-      @halt(write)
-      fail failure
-    }
-
+    work(releases, edit effects)
     @settle()
     @apply(edit effects)
     if @next_instant() != at { @publish(write) }
@@ -287,7 +287,7 @@ internal fn Coordinator.halt(edit self, write: fn(Duration, Str, Int)) {
   as_cleanup(() => @publish(write))
 }
 
-fn Coordinator.publish(edit self, write: fn(Duration, Str, Int)) {
+fn Coordinator.publish<E>(edit self, write: fn(Duration, Str, Int) fails E) fails E {
   now = @now
   @publisher.publish(@plant.value, @running, (output, value) => write(now, output, value))
 }

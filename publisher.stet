@@ -17,13 +17,18 @@ pub fn Publisher.touch(edit self, output: OutputId) { @touched.push(output) }
 
 // Outputs that were left without an owner come first, so that an old valve closes before a new one
 // opens.
-pub fn Publisher.publish(edit self, plant: Controller, running: Ledger, write: fn(Str, Int)) {
+pub fn Publisher.publish<E>(
+  edit self,
+  plant: Controller,
+  running: Ledger,
+  write: fn(Str, Int) fails E,
+) fails E {
   for is_owned in [false, true] {
     for id in @touched {
       output = running.outputs[id]
       if (output.owner is not none) == is_owned and @written[id] != output.value {
-        @written[id] = output.value
         write(plant.outputs[id].name, output.value)
+        @written[id] = output.value
       }
     }
   }

@@ -31,8 +31,8 @@ pub OutsideRun is Shown {
 // release. The state lasts for the whole run. The coordinator's thread calls
 // `write(at, output, value)` when an output changes, and `report` when a transition ends.
 //
-// If a step fails or panics, or the caller is canceled, every output is written safe at once, and
-// this fails with the step's failure, a StopReport or a CancelReason.
+// If a step fails, any of those functions panics or the caller is canceled, every output is written
+// safe at once, and this fails with the step's failure, a StopReport or a CancelReason.
 pub fn run<S: Owned, E: Copy>(
   plant: Controller,
   requests: [Request],
@@ -71,77 +71,85 @@ fn thread_of(plant: Controller, release: Release) -> Size {
   plant.versions[release.version].task % thread_count(plant)
 }
 
-// The coordinator's thread.
+// The coordinator's thread. Each call of `write` or `report` is isolated, so that a panic in one
+// is a fault like any other.
 fn conduct(
   plant: Controller,
   requests: [Request],
   until: Duration,
   bells: [Bells],
-  write: fn(Duration, Str, Int),
-  report: fn(Timeline),
+  write: concurrent fn(Duration, Str, Int),
+  report: concurrent fn(Timeline),
 ) {
   var lead = Coordinator(plant)
-  for request in requests.sorted_by(request => request.at) {
-    run_until(edit lead, request.at, bells, write, report)
-    lead.request(request.mode, request.midway)
-  }
+  {
+    for request in requests.sorted_by(request => request.at) {
+      run_until(edit lead, request.at, bells, write, report)
+      lead.request(request.mode, request.midway)
+    }
 
-  run_until(edit lead, until, bells, write, report)
-  lead.stop()
-  run_until(edit lead, end_of_time, bells, write, report)
+    run_until(edit lead, until, bells, write, report)
+    lead.stop()
+    run_until(edit lead, end_of_time, bells, write, report)
+  } catch fault {
+    _ = halt(edit lead, write, report) catch _ {}  // The first fault is the one to pass on.
+    fail fault
+  }
 
   // A cycle may outlast the clock itself, and its outputs still have to end up safe.
-  if lead.is_changing() {
-    lead.halt(write)
-    report_all(edit lead, report)
-  }
+  if lead.is_changing() { halt(edit lead, write, report) }
 }
 
-// Goes one instant at a time, so that each timeline is reported as soon as it's ready.
+// Goes one instant at a time, so that each timeline is reported as soon as it's ready, and a fault
+// is noticed at the instant that it happened.
 fn run_until(
   edit lead: Coordinator,
   until: Duration,
   bells: [Bells],
-  write: fn(Duration, Str, Int),
-  report: fn(Timeline),
+  write: concurrent fn(Duration, Str, Int),
+  report: concurrent fn(Timeline),
 ) {
+  plant = copy lead.plant
   loop {
     next = min((lead.next_instant() else until) + 1us, until)
-    advance_to(edit lead, next, bells, write) catch reason {
-      as_cleanup(() => report_all(edit lead, report))
-      fail reason
-    }
+    lead.drive(
+      next,
+      (releases, edit effects) => dispatch(plant.value, bells, releases, edit effects),
+      (at, output, value) => tasks.isolated(() => write(at, output, value)),
+    )
 
+    // A cancel that came outside `dispatch` may have cut a write short, so it's a fault too.
+    if tasks.cancel_reason() is some(reason) { fail reason }
     report_all(edit lead, report)
+    lead.idle_until(next)
     if next == until { return }
   }
 }
 
-// If this fails, the controller has been halted.
-fn advance_to(
+// A call that panics doesn't keep the rest from being made. This fails only after the last.
+fn halt(
   edit lead: Coordinator,
-  until: Duration,
-  bells: [Bells],
-  write: fn(Duration, Str, Int),
-) {
-  plant = copy lead.plant
-  lead.drive(
-    until,
-    (releases, edit effects) => dispatch(plant.value, bells, releases, edit effects),
-    write,
-  )
-
-  // A cancel that came outside `dispatch` may have cut a write short, so it's a fault too.
-  if tasks.cancel_reason() is some(reason) {
-    lead.halt(write)
-    fail reason
-  }
-
-  lead.idle_until(until)
+  write: concurrent fn(Duration, Str, Int),
+  report: concurrent fn(Timeline),
+) fails StopReport {
+  var first: StopReport? = none
+  lead.halt((at, output, value) => attempt(edit first, () => write(at, output, value)))
+  as_cleanup(() => report_all(edit lead, report))
+  if first is some(stop) { fail stop }
 }
 
-fn report_all(edit lead: Coordinator, report: fn(Timeline)) {
-  for ended in lead.take_timelines() { report(ended) }
+// Every timeline is reported, even if that panics for an earlier one.
+fn report_all(edit lead: Coordinator, report: concurrent fn(Timeline)) fails StopReport {
+  var first: StopReport? = none
+  for ended in lead.take_timelines() { attempt(edit first, () => report(ended)) }
+  if first is some(stop) { fail stop }
+}
+
+// Calls `f`, and notes if it's the first call to panic.
+fn attempt(edit first: StopReport?, f: concurrent fn()) {
+  tasks.isolated(f) catch stop {
+    if first is none { first = stop }
+  }
 }
 
 // Starts all of the releases, and then gathers their effects in the same order.

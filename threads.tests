@@ -104,6 +104,79 @@ test "a task that panics midway leaves every output safe" {
   expect_halt_at(7ms)
 }
 
+// Returns what was written and reported by a run in which some of those calls panic.
+fn run_with_panics(
+  is_bad_write: concurrent fn(Duration, Str) -> Bool,
+  is_bad_report: concurrent fn(Timeline) -> Bool,
+) -> Record {
+  expect run(
+    sample(),
+    script,
+    40ms,
+    _ => 0,
+    count_up,
+    (at, output, value) => {
+      if is_bad_write(at, output) { panic("a bug in a driver") }
+      Seen.write(at, output, value)
+    },
+    ended => {
+      Seen.report(ended)
+      if is_bad_report(ended) { panic("a bug in the log") }
+    },
+  ) fails StopReport { .. }
+
+  Seen.all()
+}
+
+test "a panic in report doesn't leave a pump running" {
+  sim.allow_panics(1)
+  expect run(
+    abc([task("dose", 20ms, 2ms, ["pump"])], []),
+    script[..1],
+    40ms,
+    _ => 0,
+    (edit _count, edit current) => current.set("pump", 60),
+    (at, output, value) => Seen.write(at, output, value),
+    _ => panic("a bug in the log"),
+  ) fails StopReport { .. }
+
+  expect Seen.all().writes[3..] == ["0s pump=60", "0s heater=0", "0s valve=-1", "0s pump=-2"]
+}
+
+test "a report that keeps panicking is still given every timeline" {
+  sim.allow_panics(3)
+  seen = run_with_panics((_, _) => false, ended => ended.number > 1)
+  expect seen.writes.last_items(3) == ["20ms heater=0", "20ms valve=-1", "20ms pump=-2"]
+  expect seen.timelines.map(ended => (ended.number, ended.outcome))
+    == [(1, :completed), (2, :completed), (3, :halted)]
+}
+
+test "a write that keeps panicking for one output doesn't keep the others from being made safe" {
+  sim.allow_panics(2)
+  seen = run_with_panics((at, output) => at >= 7ms and output == "heater", _ => false)
+  expect seen.writes[6..] == ["7ms valve=-1", "7ms pump=-2"]
+  expect seen.timelines.map(ended => ended.outcome) == [:completed, :halted, :dropped]
+}
+
+test "no command is written after a write that panicked" {
+  // At 20ms the pump should go off, before the valve is given its new value.
+  sim.allow_panics(2)
+  expect run(
+    abc([task("dose", 20ms, 2ms, ["pump"])], [task("rinse", 10ms, 2ms, ["valve"])]),
+    [Request { at: 0ms, mode: "a" }, Request { at: 20ms, mode: "b" }],
+    40ms,
+    _ => 0,
+    count_up,
+    (at, output, value) => {
+      if at == 20ms and output == "pump" { panic("a bug in a driver") }
+      Seen.write(at, output, value)
+    },
+    _ => {},
+  ) fails StopReport { .. }
+
+  expect Seen.all().writes[3..] == ["0s pump=1", "20ms heater=0", "20ms valve=-1"]
+}
+
 test "a deadline ends a run whose task is stuck, and leaves every output safe" {
   expect tasks.limit_waits(1m, () => run_seen(sample(), script, (edit count, edit current) => {
     count_up(edit count, edit current)

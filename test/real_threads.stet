@@ -28,19 +28,25 @@ fn ring(count: Size) -> Controller {
   Controller(List.filled_by(count, i => Output { name: "{i}", safe: -1 }), modes)
 }
 
-// Each task writes its own number to its output, after it has called `first`.
-fn run_ring(count: Size, first: concurrent fn(Duration)) {
+// The functions that `threads.run` is given.
+type Hook = step | write | report
+
+// Each task writes its own number to its output. Each hook also calls `meddle`.
+fn run_ring(count: Size, meddle: concurrent fn(Hook, Duration)) {
   threads.run(
     ring(count),
     [Request { at: 0ms, mode: "a" }, Request { at: 505ms, mode: "b" }],
     1s,
     name => name.to_int() else panic("tasks are named by numbers"),
     (edit index, edit cycle) => {
-      first(cycle.at)
+      meddle(:step, cycle.at)
       cycle.set("{(index + Int(cycle.mode == "b")) % count}", index)
     },
-    (_, output, value) => Probe.write(output, value),
-    _ => {},
+    (at, output, value) => {
+      Probe.write(output, value)
+      meddle(:write, at)
+    },
+    ended => meddle(:report, ended.ended_at),
   )
 }
 
@@ -61,30 +67,36 @@ fn check_handovers(count: Size) {
   }
 }
 
-fn check_panic() {
-  run_ring(3, at => if at == 20ms {
+// The faulty hook panics at each call from the handover on, when outputs are being driven.
+fn check_panic(faulty: Hook) {
+  run_ring(3, (hook, at) => if hook == faulty and at >= 510ms {
     panic("this one is meant to happen")
   }) catch tasks.StopReport(_) {
     for i in 0..3 {
-      if Probe.history("{i}") != [-1, i, -1] { panic("an output wasn't left safe") }
+      // A write that panics is the last before the halt, and a report comes after all the writes.
+      is_handed_over = faulty == :report or (faulty == :write and i == 0)
+      expected: List<Int> = if is_handed_over { [-1, i, (i + 2) % 3, -1] } else { [-1, i, -1] }
+      if Probe.history("{i}") != expected { panic("an output wasn't left safe") }
     }
 
     return
   }
 
-  panic("a task's panic went unreported")
+  panic("a panic went unreported")
 }
 
 fn main() {
   with Probe = Bench {} {
-    run_ring(6, at => if at == 0ms { spin_until_all_arrive(6) })
+    run_ring(6, (hook, at) => if hook == :step and at == 0ms { spin_until_all_arrive(6) })
     check_handovers(6)
   }
 
   with Probe = Bench {} {
-    run_ring(600, _ => {})
+    run_ring(600, (_, _) => {})
     check_handovers(600)
   }
 
-  with Probe = Bench {} { check_panic() }
+  for faulty in Hook.all {
+    with Probe = Bench {} { check_panic(faulty) }
+  }
 }
