@@ -51,10 +51,10 @@ pub fn run<S: Owned, E: Copy>(
 
   bells =
     List.filled_by(thread_count(plant), _ => Bells { posted: Notify.new(), finished: Notify.new() })
-  with Mailboxes = bells.map(_ => Mailbox {}) {
+  with Mailboxes = bells.map(_ => Mailbox {}), Watchdog = Watch {} {
     cores.each(bells.size + 1, core => {
       if core == 0 {
-        conduct(plant, requests, until, bells, write, report)
+        fail_safe(plant, write, () => conduct(plant, requests, until, bells, write, report))
         for thread in 0..bells.size { post(bells, thread, :quit) }
       } else {
         tasks.isolated(() => serve(plant, core - 1, bells[core - 1], new_state, step))
@@ -70,6 +70,37 @@ fn thread_count(plant: Controller) -> Size { plant.task_names.size.clamp(1, core
 fn thread_of(plant: Controller, release: Release) -> Size {
   plant.versions[release.version].task % thread_count(plant)
 }
+
+// The last resort, for a panic in the coordinator's own code. If `f` is
+// stopped, its state and timelines are lost, so this writes the safe values from the declaration.
+fn fail_safe<E: Copy>(
+  plant: Controller,
+  write: concurrent fn(Duration, Str, Int),
+  f: concurrent fn() fails E,
+) fails E | StopReport {
+  tasks.isolated(() => {
+    f() catch fault {
+      Watchdog.stand_down()  // It has halted by itself.
+      fail fault
+    }
+  }) catch fault {
+    at = Watchdog.watching() else fail fault
+    for output in plant.outputs {
+      as_cleanup(() => tasks.isolated(() => write(at, output.name, output.safe))) catch _ {}
+    }
+
+    fail fault
+  }
+}
+
+// This outlives a stop of the coordinator, and knows which instant that was working on.
+locked port Watchdog = Watch { reach, stand_down, watching }
+
+type Watch { at: Duration? = 0s }
+
+fn Watch.reach(edit self, at: Duration) { @at = at }
+fn Watch.stand_down(edit self) { @at = none }
+fn Watch.watching(self) -> Duration? { @at }
 
 // The coordinator's thread. Each call of `write` or `report` is isolated, so that a panic in one
 // is a fault like any other.
@@ -111,7 +142,9 @@ fn run_until(
 ) {
   plant = copy lead.plant
   loop {
-    next = min((lead.next_instant() else until) + 1us, until)
+    instant = min(lead.next_instant() else until, until)
+    next = min(instant + 1us, until)
+    Watchdog.reach(instant)
     lead.drive(
       next,
       (releases, edit effects) => dispatch(plant.value, bells, releases, edit effects),

@@ -177,6 +177,25 @@ test "no command is written after a write that panicked" {
   expect Seen.all().writes[3..] == ["0s pump=1", "20ms heater=0", "20ms valve=-1"]
 }
 
+test "if the coordinator itself panics, every output that can be written is made safe"
+    with Watchdog = Watch {} {
+  sim.allow_panics(2)
+  expect fail_safe(
+    sample(),
+    (at, output, value) => {
+      if output == "heater" { panic("a bug in a driver") }
+      Seen.write(at, output, value)
+    },
+    () => {
+      var lead = Coordinator(abc([], []))
+      run_until(edit lead, 9ms, [], (_, _, _) => {}, _ => {})
+      panic("a bug in the coordinator")
+    },
+  ) fails StopReport { .. }
+
+  expect Seen.all().writes == ["9ms valve=-1", "9ms pump=-2"]
+}
+
 test "a deadline ends a run whose task is stuck, and leaves every output safe" {
   expect tasks.limit_waits(1m, () => run_seen(sample(), script, (edit count, edit current) => {
     count_up(edit count, edit current)
