@@ -41,3 +41,15 @@ test "a mode has to fit a smaller capacity too" {
   expect Controller([], modes, 69).versions.size == 1
   expect Controller([], modes, 68) fails :overloaded("a")
 }
+
+test "the capacity is exact, even if no period is a round number" {
+  // Rounded up to a whole number of 2^60ths, 69% would have room for this task.
+  period = (1 << 60) * 1us
+  cost = Int(i128(1 << 60) * 69 / 100) * 1us
+  expect Controller(
+    [],
+    [Mode { name: "a", tasks: [task("x", period, cost + 1us)] }],
+    69,
+  ) fails :overloaded("a")
+  expect Controller([], [Mode { name: "a", tasks: [task("x", period, cost - 9us)] }], 69) succeeds
+}

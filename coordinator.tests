@@ -182,6 +182,28 @@ test "queued requests take turns, and each mode's tasks get at least one cycle" 
   expect rig.outcomes() == [(1, :completed), (2, :completed), (3, :completed), (4, :completed)]
 }
 
+test "an output doesn't dip to its safe value when a queued change takes it in the same instant" {
+  var rig = Rig([dose], [], [rinse])
+  rig.request_at(2ms, "b")
+  rig.coordinator.request("c", :queue)
+  rig.run_until(21ms)
+  expect rig.writes[2..] == ["20ms pump=-2", "20ms valve=10"]
+}
+
+test "nor does it dip when a task's own request hands it over in the same instant" {
+  tick = task("tick", 5ms, 1ms)
+  var rig = Rig([dose], [tick], [tick, rinse])
+  rig.request_at(5ms, "b")
+  rig.run_until(20ms)
+  rig.coordinator.advance(
+    3ms,
+    (edit cycle) => if cycle.task == "tick" { cycle.request("c") } else { cycle.set("valve", 10) },
+    (at, output, value) => rig.writes.push("{at} {output}={value}"),
+  )
+
+  expect rig.writes[2..] == ["20ms pump=-2", "20ms valve=10"]
+}
+
 test "a redirect drops the queue, even if it's for the mode that's being entered" {
   var rig = Rig([dose], [rinse], [watch])
   rig.request_at(2ms, "b")
