@@ -1,6 +1,6 @@
 // Runs random controllers through the public interface, beside a model that has no plans. The model
 // just looks at the rules again in every millisecond.
-import modechange { Controller, Coordinator, Midway, Mode, Output, Task, Timeline }
+import modechange { Controller, Coordinator, Cycle, Midway, Mode, Outcome, Output, Task, Timeline }
 import random { Rng }
 
 // Every period divides this, so it serves as the whole processor.
@@ -8,13 +8,21 @@ const whole = 120
 const periods = [2, 3, 4, 5, 6, 8, 10, 12]
 const run_ms = 80
 const output_names = ["o0", "o1", "o2", "o3"]
-const safe = -1
+
+fn safe_value(output: Str) -> Int {
+  if output < "o2" { -1 } else { -2 }
+}
 
 fn load_of(task: Task) -> Int { whole * task.cost.ms() / task.period.ms() }
 
 data World { modes: List<Mode>, percent: modechange.Percent }
 
 fn World.capacity(self) -> Int { whole * @percent / 100 }
+
+// These are in the order that they were first declared.
+fn World.task_names(self) -> List<Text> {
+  Set.of(@modes.flat_map(mode => mode.tasks.map(task => task.name))).keys()
+}
 
 // Whether `task` may join `others`.
 fn World.admits(self, others: [Task], task: Task) -> Bool {
@@ -51,55 +59,191 @@ fn World.new(edit rng: Rng) -> World {
 }
 
 fn World.controller(self) -> Controller {
-  Controller(output_names.map(name => Output { name, safe }), @modes, @percent)
+  Controller(output_names.map(name => Output { name, safe: safe_value(name) }), @modes, @percent)
 }
-
-data Active { task: Task, released_at: Duration }
-
-fn Active.ends_at(self) -> Duration { @released_at + @task.period }
 
 const stopped = Mode { name: "", tasks: [] }
 
+// A request for `stopped` is a stop.
+data Ask { mode: Mode, midway: Midway }
+
+fn Ask.new(world: World, edit rng: Rng) -> Ask {
+  mode = world.modes.get(rng.below(10) / 3) else stopped
+  Ask { mode, midway: if mode != stopped and rng.below(2) == 0 { :queue } else { :redirect } }
+}
+
+// What a task does if it's released: it may set its outputs, ask for modes, and then fail.
+data Act { value: Int?, asks: List<Ask>, is_fault: Bool }
+
+data Fault {}
+
+fn Act.perform(self, edit cycle: Cycle) {
+  if @value is some(value) {
+    for name in output_names.filter(name => cycle.owns(name)) { cycle.set(name, value) }
+  }
+
+  for ask in @asks {
+    if ask.mode == stopped { cycle.stop() } else { cycle.request(ask.mode.name, ask.midway) }
+  }
+
+  if @is_fault { fail Fault {} }
+}
+
+// One millisecond's requests from outside, and an act for each task's name.
+data Scene { asks: List<Ask>, acts: Map<Text, Act> }
+
+fn draw_scenes(world: World, edit rng: Rng) -> List<Scene> {
+  (calm, tasks_calm, reliability) = (2 + rng.below(12), 3 << rng.below(8), 40 << rng.below(8))
+  List.filled_by(run_ms, _ => Scene {
+    asks: draw_asks(world, calm, edit rng),
+    acts: Map.of(
+      world.task_names(),
+      name => (
+        copy name,
+        Act {
+          value: if rng.below(4) == 0 { none } else { rng.below(9) - 1 },
+          asks: draw_asks(world, tasks_calm, edit rng),
+          is_fault: rng.below(reliability) == 0,
+        },
+      ),
+    ),
+  })
+}
+
+fn draw_asks(world: World, calm: Int, edit rng: Rng) -> List<Ask> {
+  var asks = List<Ask>()
+  while rng.below(calm) == 0 { asks.push(Ask(world, edit rng)) }
+  asks
+}
+
+data Active { task: Task, released_at: Duration, cycles: Int = 1, value: Int? = none }
+
+fn Active.ends_at(self) -> Duration { @released_at + @task.period }
+
+data Numbered { number: Int, mode: Mode }
+
+// How and when a transition ended.
+data Ending { number: Int, outcome: Outcome, at: Duration }
+
+fn ending_of(one: Timeline) -> Ending {
+  Ending { number: one.number, outcome: one.outcome, at: one.ended_at }
+}
+
+// What a step sees: its task, period, mode and number.
+type Sighting = (Text, Duration, Text, Int)
+
 type Model {
   world: World,
-  target: Mode = stopped,
-  queue: List<Mode> = [],
+  now: Duration = 0s,
+  target: Numbered = Numbered { number: 0, mode: stopped },
+  is_changing: Bool = false,
+  queue: List<Numbered> = [],
+  last_number: Int = 0,
   active: List<Active> = [],
+  endings: List<Ending> = [],
 }
 
 fn Model.is_settled(self) -> Bool {
-  @active.size == @target.tasks.size and @active.all(one => @target.tasks.has(one.task))
+  wanted = @target.mode.tasks
+  @active.size == wanted.size and @active.all(one => wanted.has(one.task))
 }
 
-fn Model.request(edit self, mode: Mode, midway: Midway) {
-  match midway {
-    :redirect => {
-      @queue.clear()
-      @target = mode
-    }
-    :queue => @queue.push(mode)
+fn Model.owner(self, output: Str) -> read Active? {
+  @active.first_where(one => one.task.outputs.has(output))
+}
+
+fn Model.values(self) -> List<Int> {
+  output_names.map(name => @owner(name)?.value else safe_value(name))
+}
+
+fn Model.end_change(edit self, outcome: Outcome) {
+  if @is_changing {
+    @endings.push(Ending { number: @target.number, outcome, at: @now })
   }
 
-  while @is_settled() and not @queue.is_empty() { @target = @queue.remove(0) }
+  @is_changing = false
 }
 
-fn Model.tick(edit self, now: Duration) {
-  wanted = copy @target.tasks
-  @active.retain(one => one.ends_at() > now or wanted.has(one.task))
+fn Model.drop_queue(edit self) {
+  for one in @queue {
+    @endings.push(Ending { number: one.number, outcome: :dropped, at: @now })
+  }
+
+  @queue.clear()
+}
+
+fn Model.move_on(edit self) {
+  while @is_settled() {
+    @end_change(:completed)
+    if @queue.is_empty() { return }
+    @target = @queue.remove(0)
+    @is_changing = true
+  }
+}
+
+fn Model.request(edit self, ask: Ask) -> ignorable Int {
+  if ask.midway is :redirect { @drop_queue() }
+  latest = @queue.last() else @target
+  if latest.mode == ask.mode { return latest.number }
+
+  @last_number += 1
+  request = Numbered { number: @last_number, mode: ask.mode }
+  if ask.midway is :redirect {
+    @end_change(:superseded(request.number))
+    @target = request
+    @is_changing = true
+  } else {
+    @queue.push(request)
+  }
+
+  @move_on()
+  request.number
+}
+
+// Plays one millisecond, and adds its releases to `seen`. Returns false if a task failed.
+fn Model.tick(edit self, acts: Map<Text, Act>, edit seen: List<Sighting>) -> Bool {
+  @active.retain(one => one.ends_at() > @now or @target.mode.tasks.has(one.task))
   for edit one in @active {
-    if one.ends_at() == now { one.released_at = now }
+    if one.ends_at() == @now {
+      one = Active { ..one, released_at: @now, cycles: one.cycles + 1 }
+    }
   }
 
+  // What one round's tasks ask for may start more tasks at the same instant.
+  var is_first_round = true
   loop {
-    for task in @target.tasks.sorted_by(load_of) {
+    for task in @target.mode.tasks.sorted_by(load_of) {
       if @world.admits(@active.map(one => one.task), task) {
-        @active.push(Active { task, released_at: now })
+        @active.push(Active { task, released_at: @now })
       }
     }
 
-    if not @is_settled() or @queue.is_empty() { return }
-    @target = @queue.remove(0)
+    var round = List<Text>()
+    for edit one in @active {
+      if one.released_at < @now or seen.any(sighting => sighting.0 == one.task.name) { continue }
+      round.push(one.task.name)
+      seen.push((one.task.name, one.task.period, @target.mode.name, one.cycles))
+      one.value = acts[one.task.name].value else one.value
+    }
+
+    if round.is_empty() and not is_first_round { return true }
+    is_first_round = false
+    if round.any(name => acts[name].is_fault) {
+      @halt()
+      return false
+    }
+
+    @move_on()
+    asks = @world.task_names().filter(name => round.has(name)).flat_map(name => acts[name].asks)
+    for ask in asks.sorted_by(ask => ask.mode == stopped) { @request(ask) }
   }
+}
+
+fn Model.halt(edit self) {
+  @end_change(:halted)
+  @drop_queue()
+  @active.clear()
+  @target = Numbered { number: 0, mode: stopped }
 }
 
 // One processor, which always works on the job whose deadline is earliest.
@@ -112,50 +256,84 @@ fn Processor.work_one_ms(edit self, now: Duration) {
   expect @jobs.all(job => job.deadline > now + 1ms)
 }
 
+// Each output that has changed is written once, and those that have no owner come first.
+fn Model.check_writes(self, writes: [(Text, Int)], before: [Int?]) {
+  var changed = List<(Text, Int)>()
+  for i, value in @values() {
+    if before[i] != value { changed.push((output_names[i], value)) }
+  }
+
+  expect writes.sorted() == changed
+  expect writes.map(write => @owner(write.0) is not none).is_sorted()
+}
+
 fn check_world(edit rng: Rng) {
   world = World(edit rng)
   var real = Coordinator(world.controller()), model = Model { world }, processor = Processor {}
-  var wires = Map<Text, Int>(), last_number = 0
-  calm = 2 + rng.below(12)
-  for ms in 0..run_ms {
-    while rng.below(calm) == 0 {
-      mode = world.modes.get(rng.below(10) / 3) else stopped
-      midway: Midway = if mode != stopped and rng.below(2) == 0 { :queue } else { :redirect }
-      number = if mode == stopped { real.stop() } else { real.request(mode.name, midway) }
-      last_number = max(last_number, number)
-      model.request(mode, midway)
+  unknown = List<Int?>.filled(output_names.size, none)
+  var writes = List<(Text, Int)>()
+  real.advance(0s, (edit _cycle) => {}, (_, output, value) => writes.push((output, value)))
+  model.check_writes(writes, unknown)
+
+  for ms, scene in draw_scenes(world, edit rng) {
+    now = ms * 1ms
+    model.now = now
+    for ask in scene.asks {
+      expect model.request(ask)
+        == if ask.mode == stopped { real.stop() } else { real.request(ask.mode.name, ask.midway) }
     }
 
-    // Each task sets its outputs to the time of its release.
-    var released = List<(Text, Duration)>()
+    before: List<Int?> = model.values().map(value => some(value))
+    var seen = List<Sighting>(), due = List<Sighting>(), is_halted = false
+    writes.clear()
     real.advance(
       1ms,
       (edit cycle) => {
-        expect cycle.at == ms * 1ms
-        released.push((cycle.task, cycle.period))
-        for name in output_names.filter(name => cycle.owns(name)) { cycle.set(name, ms) }
+        expect cycle.at == now
+        seen.push((cycle.task, cycle.period, cycle.mode, cycle.number))
+        scene.acts[cycle.task].perform(edit cycle)
       },
-      (_, output, value) => { wires[output] = value },
-    )
+      (at, output, value) => {
+        expect at == now
+        writes.push((output, value))
+      },
+    ) catch Fault(_) {
+      is_halted = true
+    }
 
-    model.tick(ms * 1ms)
-    due = model.active.filter(one => one.released_at == ms * 1ms)
-    expect released.sorted() == due.map(one => (one.task.name, one.task.period)).sorted()
+    expect model.tick(scene.acts, edit due) == not is_halted
+    if is_halted {
+      // The clock has stopped at the fault, and no step comes after the one that failed.
+      expect real.now == now and seen.all(sighting => due.has(sighting))
+      expect seen.find_where(sighting => scene.acts[sighting.0].is_fault) == seen.size - 1
+      real.advance(1ms, (edit _cycle) => panic("it has halted"), (_, _, _) => panic("it's safe"))
+      processor.jobs.clear()
+    } else {
+      expect seen.sorted() == due.sorted()
+    }
+
+    model.check_writes(writes, if is_halted { unknown } else { before })
     expect real.is_changing() == not model.is_settled()
-    for name in output_names {
-      owner = model.active.first_where(one => one.task.outputs.has(name))
-      expect (real.owner(name) else "") == (owner?.task.name else "")
-      expect wires.get(name) == (owner?.released_at.ms() else safe)
+    expect (real.mode() else "") == model.target.mode.name
+    for i, name in output_names {
+      expect (real.owner(name) else "") == (model.owner(name)?.task.name else "")
+      expect real.value(name) == model.values()[i]
     }
 
     // The harm that the budget is there to prevent: a job that misses its deadline.
-    processor.jobs.extend(due.map(one => Job { deadline: one.ends_at(), left: one.task.cost }))
-    processor.work_one_ms(ms * 1ms)
+    for one in model.active.filter(one => one.released_at == now) {
+      processor.jobs.push(Job { deadline: one.ends_at(), left: one.task.cost })
+    }
+
+    processor.work_one_ms(now)
   }
 
-  last_number = max(last_number, real.stop())
+  var timelines = real.take_timelines()
+  expect timelines.map(ending_of) == model.endings
+
+  last_number = max(model.last_number, real.stop())
   real.advance(1s, (edit _cycle) => panic("nothing is released after a stop"), (_, _, _) => {})
-  timelines = real.take_timelines()
+  timelines.append(real.take_timelines())
   expect timelines.map(one => one.number).sorted() == List.filled_by(last_number, i => i + 1)
   for one in timelines { check_timeline(one) }
 }
