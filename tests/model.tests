@@ -2,6 +2,7 @@
 // just looks at the rules again in every millisecond.
 import modechange { Controller, Coordinator, Cycle, Midway, Mode, Outcome, Output, Task, Timeline }
 import random { Rng }
+import ../threads { Request }
 
 // Every period divides this, so it serves as the whole processor.
 const whole = 120
@@ -364,6 +365,72 @@ fn check_timeline(one: Timeline) {
 test "the coordinator agrees with the model, and no job misses its deadline" (seed: u32) {
   var rng = random.new(seed)
   for _ in 0..10 { check_world(edit rng) }
+}
+
+// What has come out of a run on threads.
+data Trace { wires: Map<Text, List<(Duration, Int)>> = Map(), endings: List<Ending> = [] }
+
+fn Trace.write(edit self, at: Duration, output: Str, value: Int) {
+  @wires.get_or_insert(output, []).push((at, value))
+}
+
+fn Trace.report(edit self, ending: Ending) { @endings.push(ending) }
+fn Trace.all(self) -> Trace { self }
+
+locked port Traced = Trace { write, report, all }
+
+// Returns what the model makes of a run that's stopped after its last scene, and whether it halted.
+fn expected_trace(world: World, scenes: [Scene]) -> (Trace, Bool) {
+  var model = Model { world }, trace = Trace {}, is_halted = false
+  for name in output_names { trace.write(0s, name, safe_value(name)) }
+  for ms in 0..=scenes.size + 12 {
+    model.now = ms * 1ms
+    for ask in scenes.get(ms)?.asks else [Ask { mode: stopped, midway: :redirect }] {
+      model.request(ask)
+    }
+
+    before = model.values()
+    var seen = List<Sighting>()
+    is_halted = not model.tick(scenes.get(ms)?.acts else Map(), edit seen)
+    for i, value in model.values() {
+      if is_halted or value != before[i] { trace.write(model.now, output_names[i], value) }
+    }
+
+    if is_halted { break }
+  }
+
+  (Trace { ..trace, endings: model.endings }, is_halted)
+}
+
+test "a run on threads agrees with the model, in whatever order they go" (seed: u32)
+    with Traced = Trace {} {
+  var rng = random.new(seed)
+  world = World(edit rng)
+  var scenes = draw_scenes(world, edit rng), requests = List<Request>()
+  for ms, edit scene in scenes {
+    scene.asks.retain(ask => ask.mode != stopped)  // From outside, only `until` stops a run.
+    for ask in scene.asks {
+      requests.push(Request { at: ms * 1ms, mode: ask.mode.name, midway: ask.midway })
+    }
+  }
+
+  var is_halted = false
+  simulate(
+    only: [],
+    () => threads.run(
+      world.controller(),
+      requests,
+      run_ms * 1ms,
+      _ => 0,
+      (edit _state, edit cycle) => scenes[cycle.at.ms()].acts[cycle.task].perform(edit cycle),
+      (at, output, value) => Traced.write(at, output, value),
+      ended => Traced.report(ending_of(ended)),
+    ),
+  ) catch Fault(_) {
+    is_halted = true
+  }
+
+  expect (Traced.all(), is_halted) == expected_trace(world, scenes)
 }
 
 test "whenever a change is asked for, it's no slower than its worst case" (seed: u32) {
