@@ -50,7 +50,7 @@ pub proof fn no_two_running_tasks_share_an_output(
 pub fn Ledger.new(plant: Controller) -> Ledger {
   claim result.capacity == plant.capacity and result.outputs.size == plant.outputs.size
   claim every id, output in result.outputs { output.safe == plant.outputs[id].safe }
-  claim every slot in result.runs { slot is none }
+  claim result.runs.size == plant.task_names.size and every slot in result.runs { slot is none }
 
   Ledger {
     capacity: plant.capacity,
@@ -75,6 +75,8 @@ pub fn Ledger.start(edit self, version: Frozen<Version>, now: Duration) -> Bool 
     @runs[version.task] is some(run)
       and identical(run.version, version)
       and run.cycle_end == now + version.period
+      and run.cycles == 1
+      and is_assigned(@outputs, old @outputs, version.outputs, version.task)
   } else {
     identical(self, old self)
   }
@@ -97,7 +99,8 @@ pub fn Ledger.release(edit self, task: TaskId, now: Duration) {
     and @runs[task] is some(after)
     and identical(after.version, before.version)
     and after.cycle_end == before.cycle_end + before.version.period
-  claim @keeps_all_but(task, old self)
+    and after.cycles == before.cycles + 1
+  claim @keeps_all_but(task, old self) and @outputs == old @outputs
 
   edit run = @runs[task] else panic("a task that's due is running")
   run.cycles += 1
@@ -108,6 +111,8 @@ pub fn Ledger.release(edit self, task: TaskId, now: Duration) {
 pub fn Ledger.retire(edit self, task: TaskId, now: Duration) {
   require @is_due(task, now)
   claim @runs[task] is none and @keeps_all_but(task, old self)
+  claim (old @runs)[task] is some(ended)
+    and is_assigned(@outputs, old @outputs, ended.version.outputs, none)
 
   run = @runs[task].take() else panic("a task that's due is running")
   assign(edit @outputs, run.version.outputs, none)
@@ -116,7 +121,9 @@ pub fn Ledger.retire(edit self, task: TaskId, now: Duration) {
 
 pub fn Ledger.write(edit self, task: TaskId, output: OutputId, value: Int) {
   require output < @outputs.size, @outputs[output].owner == task
-  claim @outputs[output].value == value and identical(@runs, old @runs)
+  claim @outputs[output] == OutputState { ..(old @outputs)[output], value }
+  claim every id, before in old @outputs { id == output or @outputs[id] == before }
+  claim identical(@runs, old @runs)
   claim @keeps_all_but(task, old self)
 
   @outputs[output].value = value
@@ -140,16 +147,23 @@ pub spec fn Ledger.keeps_all_but(self, task: TaskId, before: Ledger) -> Bool {
     }
 }
 
+// Whether the outputs in `ids` have gone to `owner` at their safe values, and the rest are as they
+// were.
+pub spec fn is_assigned(
+  after: [OutputState],
+  before: [OutputState],
+  ids: [OutputId],
+  owner: TaskId?,
+) -> Bool {
+  after.size == before.size and every id, was in before {
+    after[id]
+      == if ids.has(id) { OutputState { safe: was.safe, value: was.safe, owner } } else { was }
+  }
+}
+
 // A new owner starts from the safe value, so that it never inherits a command that it didn't give.
 fn assign(edit outputs: [OutputState], ids: [OutputId], owner: TaskId?) {
-  claim every id, before in old outputs {
-    outputs[id]
-      == if ids.has(id) {
-        OutputState { safe: before.safe, value: before.safe, owner }
-      } else {
-        before
-      }
-  }
+  claim is_assigned(outputs, old outputs, ids, owner)
 
   for id in ids {
     outputs[id].owner = owner
