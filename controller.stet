@@ -1,4 +1,7 @@
 // Checks a controller's declaration, and numbers its parts so that nothing else compares names.
+
+part proofs/controller
+
 import bitset { BitSet }
 import ./load { Load, Scale, Share }
 
@@ -54,6 +57,7 @@ pub data Version {
   id: VersionId,
   task: TaskId,
   period: Duration,
+  cost: Duration,
   load: Load,
   outputs: List<OutputId>,  // These are in ascending order.
 }
@@ -65,13 +69,69 @@ const no_tasks = Lineup { name: "", versions: [], members: BitSet() }
 
 // A declaration that has been checked: each mode fits, and gives no output to two tasks.
 pub type Controller {
-  internal capacity: Load,
-  internal outputs: List<Output>,
-  internal task_names: List<Text> = [],
-  internal versions: List<Frozen<Version>> = [],
-  internal modes: List<Lineup> = [],
-  internal output_ids: Map<Text, OutputId> = Map(),
+  internal readonly percent: Percent,
+  internal readonly scale: Scale,
+  internal readonly capacity: Load,
+  internal readonly outputs: List<Output>,
+  internal readonly output_ids: Map<Text, OutputId>,
+  internal readonly task_names: List<Text> = [],
+  internal readonly versions: List<Frozen<Version>> = [],
+  internal readonly modes: List<Lineup> = [],
   mode_ids: Map<Text, ModeId> = Map(),
+}
+  // The capacity is exactly the declared percentage.
+  claim 100 * @capacity == @percent * @scale.units
+  // A load is the cost over the period, rounded up by less than one unit.
+  claim every version in @versions {
+    0s < version.cost <= version.period
+      and @scale.rounds_up_to(version.load, version.cost.micros(), version.period.micros())
+  }
+  claim every id, version in @versions {
+    version.id == id
+      and version.task < @task_names.size
+      and every output in version.outputs { output < @outputs.size }
+  }
+  claim every id, output in @outputs { @output_ids.get(output.name) == id }
+  claim every name, id in @output_ids { id < @outputs.size and @outputs[id].name == name }
+  claim every lineup in @modes { is_feasible(lineup, @versions, @capacity) }
+
+// Whether two versions have a name or an output in common, and so can't run at once.
+pub spec fn clashes(a: Version, b: Version) -> Bool {
+  a.task == b.task or any output in a.outputs { b.outputs.has(output) }
+}
+
+pub spec fn load_at(versions: [Frozen<Version>], id: Int) -> Int { versions.get(id)?.load else 0 }
+
+// Whether all of a lineup's tasks can run together.
+pub spec fn is_feasible(lineup: Lineup, versions: [Frozen<Version>], capacity: Int) -> Bool {
+  ids = lineup.versions
+  (every id in ids { id < versions.size })
+    and (every id: VersionId { lineup.members.has(id) == ids.has(id) })
+    and (every i in 0..ids.size {
+      every j in 0..ids.size {
+        i == j or not clashes(versions[ids[i]].value, versions[ids[j]].value)
+      }
+    })
+    and ids.sum(id => load_at(versions, id)) <= capacity
+}
+
+// Whether the version has the declared name, period, cost and set of outputs.
+internal spec fn Controller.describes(self, id: VersionId, declared: Task) -> Bool {
+  @versions.get(id) is some(version)
+    and @task_names[version.task] == declared.name
+    and version.period == declared.period
+    and version.cost == declared.cost
+    and (every output in version.outputs { declared.outputs.has(@outputs[output].name) })
+    and every name in declared.outputs {
+      @output_ids.get(name) is some(output) and version.outputs.has(output)
+    }
+}
+
+// Whether the lineup has the mode's name and just its tasks.
+internal spec fn Controller.lines_up(self, lineup: Lineup, mode: Mode) -> Bool {
+  lineup.name == mode.name
+    and lineup.versions.size == mode.tasks.size
+    and every i, task in mode.tasks { @describes(lineup.versions[i], task) }
 }
 
 // The tasks and versions that earlier modes declared.
@@ -86,6 +146,15 @@ pub fn Controller.new(
   modes: [Mode],
   capacity_percent: Percent = 100,
 ) -> Controller fails Invalid {
+  claim if succeeds {
+    result.percent == capacity_percent and result.outputs == outputs
+  }
+
+  claim if succeeds {
+    result.modes.size == modes.size
+      and every id, mode in modes { result.lines_up(result.modes[id], mode) }
+  }
+
   capacity = Share { part: capacity_percent, whole: 100 }
   var shares: List<Share> = [capacity]  // It comes first so that it's never rounded up.
   for mode in modes {
@@ -96,20 +165,40 @@ pub fn Controller.new(
   }
 
   scale = Scale(shares)
-  var controller = Controller { capacity: scale.measure(capacity), outputs }, known = Known {}
-  for id, output in outputs {
-    if controller.output_ids.has(output.name) { fail :repeated_output(output.name) }
-    controller.output_ids[output.name] = id
+  var known = Known {}
+  var controller = Controller {
+    percent: capacity_percent,
+    scale,
+    capacity: scale.measure(capacity),
+    outputs,
+    output_ids: number_outputs(outputs),
   }
 
-  for mode in modes {
-    controller.check_mode(mode, scale)
-    versions = mode.tasks.map(task => controller.add_version(edit known, task, scale))
-    controller.mode_ids[mode.name] = controller.modes.size
-    controller.modes.push(Lineup { name: mode.name, members: BitSet.of(versions), versions })
+  for done, mode in modes {
+    invariant known.matches(controller) and controller.modes.size == done
+    invariant controller.percent == capacity_percent and controller.outputs == outputs
+    invariant every id in 0..done { controller.lines_up(controller.modes[id], modes[id]) }
+
+    controller.check_mode(mode)
+    controller.add_mode(edit known, mode)
   }
 
   controller
+}
+
+fn number_outputs(outputs: [Output]) -> Map<Text, OutputId> fails Invalid {
+  claim if succeeds {
+    (every id, output in outputs { result.get(output.name) == id })
+      and every name, id in result { id < outputs.size and outputs[id].name == name }
+  }
+
+  var ids = Map<Text, OutputId>()
+  for id, output in outputs {
+    if ids.has(output.name) { fail :repeated_output(output.name) }
+    ids[output.name] = id
+  }
+
+  ids
 }
 
 internal fn Controller.mode_id(self, name: Str) -> ModeId fails UnknownMode {
@@ -125,24 +214,71 @@ internal fn Controller.lineup(self, mode: ModeId?) -> read Lineup {
 
 fn Task.share(self) -> Share { Share { part: @cost.micros(), whole: @period.micros() } }
 
-fn Controller.check_mode(self, mode: Mode, scale: Scale) fails Invalid {
+fn Controller.check_mode(self, mode: Mode) fails Invalid {
+  proved require every task in mode.tasks { has_timing(task) }
+  claim if succeeds { @accepts(mode.tasks) }
+
   if @mode_ids.has(mode.name) { fail :repeated_mode(mode.name) }
   var names = Set<Text>(), assigned = BitSet(), spare = @capacity
-  for task in mode.tasks {
+  for done, task in mode.tasks {
+    invariant @accepts(mode.tasks[..done])
+    invariant spare == @capacity - mode.tasks[..done].sum(one => @load_for(one))
+    invariant every i in 0..done { names.has(mode.tasks[i].name) }
+    invariant every i in 0..done {
+      every name in mode.tasks[i].outputs { @output_ids.get(name) is some(id) and assigned.has(id) }
+    }
+
     if not names.add(task.name) { fail :repeated_task(mode.name, task.name) }
-    for output in task.outputs {
+    spec earlier = assigned
+    for at, output in task.outputs {
+      invariant every id: OutputId {
+        if earlier.has(id) { assigned.has(id) }
+      }
+
+      invariant every name in task.outputs[..at] {
+        @output_ids.get(name) is some(id) and assigned.has(id) and not earlier.has(id)
+      }
+
       id = @output_ids.get(output) else fail :unknown_output(mode.name, output)
       if not assigned.add(id) { fail :contested_output(mode.name, output) }
     }
 
-    needed = scale.measure(task.share())
+    needed = @scale.measure(task.share())
+    prove needed == @load_for(task)
     if needed > spare { fail :overloaded(mode.name) }
     spare -= needed
   }
 }
 
+fn Controller.add_mode(edit self, edit known: Known, mode: Mode) {
+  proved require @accepts(mode.tasks) and known.matches(self)
+  claim @extends(old self) and known.matches(self)
+  claim @modes.size == old @modes.size + 1 and (old @modes).is_prefix_of(@modes)
+  claim @lines_up(@modes[old @modes.size], mode)
+
+  var ids = List<VersionId>()
+  for done, task in mode.tasks {
+    invariant @extends(old self) and known.matches(self) and identical(@modes, old @modes)
+    invariant ids.size == done and every i in 0..done { @describes(ids[i], mode.tasks[i]) }
+
+    ids.push(@add_version(edit known, task))
+  }
+
+  prove every i in 0..ids.size {
+    load_at(@versions, ids[i]) == (old self).load_for(mode.tasks[i])
+  }
+
+  prove ids.sum(id => load_at(@versions, id)) == mode.tasks.sum(task => (old self).load_for(task))
+  @mode_ids[mode.name] = @modes.size
+  @modes.push(Lineup { name: mode.name, members: BitSet.of(ids), versions: ids })
+}
+
 // Returns the version that `declared` describes, and adds it unless an earlier mode has it.
-fn Controller.add_version(edit self, edit known: Known, declared: Task, scale: Scale) -> VersionId {
+fn Controller.add_version(edit self, edit known: Known, declared: Task) -> VersionId {
+  proved require has_timing(declared) and known.matches(self)
+  claim @extends(old self) and known.matches(self) and identical(@modes, old @modes)
+  claim @describes(result, declared)
+
   task = known.tasks.get_or_insert(declared.name, @task_names.size)
   if task == @task_names.size { @task_names.push(declared.name) }
 
@@ -154,7 +290,8 @@ fn Controller.add_version(edit self, edit known: Known, declared: Task, scale: S
       id,
       task,
       period: declared.period,
-      load: scale.measure(declared.share()),
+      cost: declared.cost,
+      load: @scale.measure(declared.share()),
       outputs,
     }))
   }
