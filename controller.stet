@@ -93,6 +93,8 @@ pub type Controller {
   }
   claim every id, output in @outputs { @output_ids.get(output.name) == id }
   claim every name, id in @output_ids { id < @outputs.size and @outputs[id].name == name }
+  claim every name, id in @mode_ids { id < @modes.size and @modes[id].name == name }
+  claim is_numbered_once(@task_names, @versions)
   claim every lineup in @modes { is_feasible(lineup, @versions, @capacity) }
 
 // Whether two versions have a name or an output in common, and so can't run at once.
@@ -132,6 +134,19 @@ internal spec fn Controller.lines_up(self, lineup: Lineup, mode: Mode) -> Bool {
   lineup.name == mode.name
     and lineup.versions.size == mode.tasks.size
     and every i, task in mode.tasks { @describes(lineup.versions[i], task) }
+}
+
+// However two modes write a task, they share it if it has the same name, timing and outputs.
+internal proof fn a_task_has_one_version(
+  plant: Controller,
+  a: VersionId,
+  b: VersionId,
+  task: Task,
+) {
+  require plant.describes(a, task), plant.describes(b, task)
+  claim a == b
+
+  same_members_sorted(plant.versions[a].outputs, plant.versions[b].outputs, (x, y) => x < y)
 }
 
 // The tasks and versions that earlier modes declared.
@@ -202,6 +217,8 @@ fn number_outputs(outputs: [Output]) -> Map<Text, OutputId> fails Invalid {
 }
 
 internal fn Controller.mode_id(self, name: Str) -> ModeId fails UnknownMode {
+  claim if succeeds { result < @modes.size and @modes[result].name == name }
+
   @mode_ids.get(name) else fail UnknownMode { name }
 }
 
@@ -235,6 +252,7 @@ fn Controller.check_mode(self, mode: Mode) fails Invalid {
         if earlier.has(id) { assigned.has(id) }
       }
 
+      invariant has_no_repeats(task.outputs[..at])
       invariant every name in task.outputs[..at] {
         @output_ids.get(name) is some(id) and assigned.has(id) and not earlier.has(id)
       }
@@ -275,7 +293,7 @@ fn Controller.add_mode(edit self, edit known: Known, mode: Mode) {
 
 // Returns the version that `declared` describes, and adds it unless an earlier mode has it.
 fn Controller.add_version(edit self, edit known: Known, declared: Task) -> VersionId {
-  proved require has_timing(declared) and known.matches(self)
+  proved require @is_well_formed(declared) and known.matches(self)
   claim @extends(old self) and known.matches(self) and identical(@modes, old @modes)
   claim @describes(result, declared)
 
