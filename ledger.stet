@@ -47,10 +47,48 @@ pub proof fn no_two_running_tasks_share_an_output(
   }
 }
 
+// Whether the capacity, the safe values and the running tasks are those that `plant` declares.
+pub spec fn Ledger.is_for(self, plant: Controller) -> Bool {
+  @capacity == plant.capacity
+    and @runs.size == plant.task_names.size
+    and @outputs.size == plant.outputs.size
+    and (every id, output in @outputs { output.safe == plant.outputs[id].safe })
+    and every task, slot in @runs {
+      if slot is some(run) {
+        run.version.task == task
+          and run.version.id < plant.versions.size
+          and identical(run.version, plant.versions[run.version.id])
+      }
+    }
+}
+
+// The microseconds of work that a task can have both released and due within `span`.
+spec fn demand_of(slot: Run?, span: Duration) -> Int {
+  if slot is some(run) and run.version.period > 0s {
+    span.micros() / run.version.period.micros() * run.version.cost.micros()
+  } else {
+    0
+  }
+}
+
+// The harm that the budget is there to prevent, in the declaration's own terms: the running tasks
+// never ask for more work in a span of time than the declared percentage of it.
+pub proof fn the_running_tasks_fit_in_any_span(ledger: Ledger, plant: Controller, span: Duration) {
+  require ledger.is_for(plant), span >= 0s
+  claim 100 * ledger.runs.sum(slot => demand_of(slot, span)) <= plant.percent * span.micros()
+
+  units = plant.scale.units
+  prove every slot in ledger.runs {
+    units * demand_of(slot, span) <= span.micros() * load_of(slot)
+  }
+
+  sum_le(ledger.runs, slot => units * demand_of(slot, span), slot => span.micros() * load_of(slot))
+  prove units * ledger.runs.sum(slot => demand_of(slot, span)) <= span.micros() * ledger.load
+  prove span.micros() * ledger.load <= span.micros() * plant.capacity
+}
+
 pub fn Ledger.new(plant: Controller) -> Ledger {
-  claim result.capacity == plant.capacity and result.outputs.size == plant.outputs.size
-  claim every id, output in result.outputs { output.safe == plant.outputs[id].safe }
-  claim result.runs.size == plant.task_names.size and every slot in result.runs { slot is none }
+  claim result.is_for(plant) and every slot in result.runs { slot is none }
 
   Ledger {
     capacity: plant.capacity,
