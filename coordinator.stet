@@ -18,7 +18,7 @@ type Transition { from: ModeId?, plan: Plan, exits_left: Size, events: List<Time
 
 pub type Coordinator {
   pub readonly now: Duration = 0s,
-  internal plant: Frozen<Controller>,
+  internal readonly plant: Frozen<Controller>,
   running: Ledger,
   publisher: Publisher,
   serving: Request = at_rest,  // This is the last request to have begun.
@@ -29,6 +29,7 @@ pub type Coordinator {
   last_number: Int = 0,
   timelines: List<Timeline> = [],
 }
+  claim @running.is_for(@plant.value)
 
 // Returns a coordinator at time 0, in no mode and with every output at its safe value.
 pub fn Coordinator.new(take plant: Controller) -> Coordinator {

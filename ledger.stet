@@ -30,7 +30,7 @@ pub type Ledger {
   }
   claim @load == @runs.sum(slot => load_of(slot)) and @load <= @capacity
 
-spec fn load_of(slot: Run?) -> Int {
+pub spec fn load_of(slot: Run?) -> Int {
   if slot is some(run) { run.version.load } else { 0 }
 }
 

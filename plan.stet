@@ -1,6 +1,11 @@
 // Plans a mode change: who carries on, who retires, and when each newcomer starts.
-import ./controller { Controller, Lineup, TaskId, Version, VersionId }
-import ./ledger { Ledger }
+
+part proofs/plan
+
+import ./controller {
+  Controller, Lineup, TaskId, Version, VersionId, clashes, is_feasible, load_at,
+}
+import ./ledger { Ledger, Run }
 import ./load { Load }
 
 pub data Continuing { task: Text, period: Duration, next_release: Duration }
@@ -41,17 +46,88 @@ pub data Entry {
   at: Duration,
 }
 
+// Whether a task is running that `target` doesn't have.
+pub spec fn is_leaving(slot: Run?, target: Lineup) -> Bool {
+  slot is some(run) and not target.members.has(run.version.id)
+}
+
+// Whether `target` has this version, and it isn't running yet.
+pub spec fn is_missing(id: VersionId, plant: Controller, runs: [Run?], target: Lineup) -> Bool {
+  target.members.has(id)
+    and plant.versions.get(id) is some(version)
+    and not (runs.get(version.task) is some(slot) and slot is some(run) and run.version.id == id)
+}
+
+// The load that a task that's running now will still have once all that's due at `at` has retired.
+pub spec fn load_after(slot: Run?, target: Lineup, at: Duration) -> Int {
+  if slot is some(run) and (target.members.has(run.version.id) or run.cycle_end > at) {
+    run.version.load
+  } else {
+    0
+  }
+}
+
+// Whether each running task that has the newcomer's name or one of its outputs will have retired
+// by `at`.
+pub spec fn is_clear_by(at: Duration, newcomer: Version, runs: [Run?], target: Lineup) -> Bool {
+  every slot in runs {
+    if slot is some(run) and clashes(run.version.value, newcomer) {
+      not target.members.has(run.version.id) and run.cycle_end <= at
+    }
+  }
+}
+
+// Whether the entries start each missing task once, when its name, its outputs and its load will be
+// free. That supposes that each task that's leaving retires at the end of its cycle.
+pub spec fn is_workable(entries: [Entry], plant: Controller, runs: [Run?], target: Lineup) -> Bool {
+  (every id: VersionId {
+    entries.count(entry => entry.version == id) == Int(is_missing(id, plant, runs, target))
+  })
+    and (every entry in entries {
+      plant.versions.get(entry.version) is some(version)
+        and entry.load == version.load
+        and is_clear_by(entry.at, version.value, runs, target)
+    })
+    and every i in 0..entries.size {
+      runs.sum(slot => load_after(slot, target, entries[i].at))
+          + entries[..i + 1].sum(entry => entry.load)
+        <= plant.capacity
+    }
+}
+
 // Plans the change from whatever is running to `target`. It makes no difference whether that's a
 // whole mode, or the mixture that an unfinished transition has left.
 pub fn Schedule.new(plant: Controller, running: Ledger, target: Lineup, now: Duration) -> Schedule {
+  proved require running.is_for(plant) and is_feasible(target, plant.versions, plant.capacity)
+  claim is_workable(result.entries, plant, running.runs, target)
+  claim result.exits.size == running.runs.count(slot => is_leaving(slot, target))
+
   var kept = List<TaskId>(), exits = List<Exit>(), waiting = List<Entry>()
   for task, slot in running.runs {
+    invariant exits.size == running.runs[..task].count(one => is_leaving(one, target))
+    invariant every at: Duration {
+      freed_by(exits, at) + running.runs[..task].sum(one => load_after(one, target, at))
+        == running.runs[..task].sum(one => ledger.load_of(one))
+    }
+
     if slot is some(run) and not target.members.has(run.version.id) {
       exits.push(Exit { task, load: run.version.load, at: run.cycle_end })
     }
   }
 
   for position, id in target.versions {
+    invariant every other: VersionId {
+      waiting.count(entry => entry.version == other) == Int(
+        target.versions[..position].has(other) and is_missing(other, plant, running.runs, target)
+      )
+    }
+
+    invariant every entry in waiting {
+      plant.versions.get(entry.version) is some(newcomer)
+        and entry.load == newcomer.load
+        and is_clear_by(entry.ready_at, newcomer.value, running.runs, target)
+    }
+
     version = plant.versions[id]
     if running.runs[version.task] is some(run) and run.version.id == id {
       kept.push(version.task)
@@ -69,8 +145,10 @@ pub fn Schedule.new(plant: Controller, running: Ledger, target: Lineup, now: Dur
     }
   }
 
+  spec unsorted = exits
   exits.sort_by_int(exit => exit.at.micros())
   waiting.sort_by_int(entry => entry.ready_at.micros())
+  prove every at: Duration { freed_by(exits, at) == freed_by(unsorted, at) }
   entries = share_budget(waiting, exits, running.capacity - running.load, now)
   Schedule { begins_at: now, kept, exits, entries }
 }
@@ -78,6 +156,16 @@ pub fn Schedule.new(plant: Controller, running: Ledger, target: Lineup, now: Dur
 // Of the running tasks that have the newcomer's name or one of its outputs, returns the last to
 // end.
 fn last_blocker(running: Ledger, newcomer: Version) -> TaskId? {
+  claim every task, slot in running.runs {
+    if slot is some(run)
+        and (task == newcomer.task or any id in newcomer.outputs { run.version.outputs.has(id) }) {
+      result is some(last)
+        and running.runs.get(last) is some(found)
+        and found is some(blocker)
+        and run.cycle_end <= blocker.cycle_end
+    }
+  }
+
   var last: TaskId? = if running.runs[newcomer.task] is none { none } else { newcomer.task }
   for output in newcomer.outputs {
     owner = running.outputs[output].owner else continue
@@ -94,20 +182,41 @@ fn last_blocker(running: Ledger, newcomer: Version) -> TaskId? {
 // Returns the entries in the order that they start, each delayed until its load fits. Both lists
 // are in order of time. Only an exit can let a newcomer in, so no other instant is looked at.
 fn share_budget(waiting: [Entry], exits: [Exit], spare_now: Load, now: Duration) -> List<Entry> {
+  claim every id: VersionId {
+    result.count(entry => entry.version == id) == waiting.count(entry => entry.version == id)
+  }
+
+  claim every entry in result { is_delayed(entry, waiting) }
+  claim stays_in_budget(result, exits, spare_now)
+
   var started = List<Entry>(), ready = Heap<Entry>()
   var at = now, spare: Int = spare_now, next_exit = 0, next_waiting = 0
   loop {
+    invariant is_sorted_out(waiting, next_waiting, ready.items(), started, at)
+    invariant is_spare(spare, spare_now, exits, next_exit, started, at)
+    invariant stays_in_budget(started, exits, spare_now)
+
     while exits.get(next_exit) is some(exit) and exit.at <= at {
+      invariant is_spare(spare, spare_now, exits, next_exit, started, at)
+
       spare += exit.load
       next_exit += 1
     }
 
     while waiting.get(next_waiting) is some(entry) and entry.ready_at <= at {
+      invariant is_sorted_out(waiting, next_waiting, ready.items(), started, at)
+
       ready.push(entry, goes_first)
       next_waiting += 1
     }
 
     while ready.peek() is some(entry) and entry.load <= spare {
+      invariant is_sorted_out(waiting, next_waiting, ready.items(), started, at)
+      invariant is_spare(spare, spare_now, exits, next_exit, started, at)
+      invariant stays_in_budget(started, exits, spare_now)
+
+      proof passed_exits_are_freed(exits, next_exit, at)
+
       spare -= entry.load
       started.push(Entry { ..entry, at })
       ready.pop(goes_first)
