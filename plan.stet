@@ -95,16 +95,35 @@ pub spec fn is_workable(entries: [Entry], plant: Controller, runs: [Run?], targe
     }
 }
 
+// Whether `at` is now, or no later than some task that's leaving ends its cycle.
+pub spec fn is_within(at: Duration, now: Duration, runs: [Run?], target: Lineup) -> Bool {
+  at <= now or any slot in runs {
+    is_leaving(slot, target) and slot is some(run) and at <= run.cycle_end
+  }
+}
+
 // Plans the change from whatever is running to `target`. It makes no difference whether that's a
 // whole mode, or the mixture that an unfinished transition has left.
 pub fn Schedule.new(plant: Controller, running: Ledger, target: Lineup, now: Duration) -> Schedule {
   proved require running.is_for(plant) and is_feasible(target, plant.versions, plant.capacity)
   claim is_workable(result.entries, plant, running.runs, target)
+  claim never panics
+  claim terminates
+
+  // No newcomer waits for longer than the last retiring task does.
+  claim every entry in result.entries { is_within(entry.at, now, running.runs, target) }
   claim result.exits.size == running.runs.count(slot => is_leaving(slot, target))
 
   var kept = List<TaskId>(), exits = List<Exit>(), waiting = List<Entry>()
   for task, slot in running.runs {
     invariant exits.size == running.runs[..task].count(one => is_leaving(one, target))
+    invariant exits.sum(exit => exit.load) + running.runs[..task].sum(one => kept_load(one, target))
+      == running.runs[..task].sum(one => ledger.load_of(one))
+    invariant every exit in exits { is_within(exit.at, now, running.runs, target) }
+    invariant every one in running.runs[..task] {
+      if is_leaving(one, target) and one is some(run) { is_exit_time(run.cycle_end, now, exits) }
+    }
+
     invariant every at: Duration {
       freed_by(exits, at) + running.runs[..task].sum(one => load_after(one, target, at))
         == running.runs[..task].sum(one => ledger.load_of(one))
@@ -122,12 +141,18 @@ pub fn Schedule.new(plant: Controller, running: Ledger, target: Lineup, now: Dur
       )
     }
 
+    invariant kept.size + waiting.size == position
+    invariant waiting.sum(entry => entry.load)
+        + running.runs.sum(one => load_among(one, target.versions[..position]))
+      == target.versions[..position].sum(one => load_at(plant.versions, one))
+    invariant every entry in waiting { is_exit_time(entry.ready_at, now, exits) }
     invariant every entry in waiting {
       plant.versions.get(entry.version) is some(newcomer)
         and entry.load == newcomer.load
         and is_clear_by(entry.ready_at, newcomer.value, running.runs, target)
     }
 
+    proof one_more_version(plant, running, target.versions[..position], id)
     version = plant.versions[id]
     if running.runs[version.task] is some(run) and run.version.id == id {
       kept.push(version.task)
@@ -145,6 +170,8 @@ pub fn Schedule.new(plant: Controller, running: Ledger, target: Lineup, now: Dur
     }
   }
 
+  prove running.runs.sum(one => load_among(one, target.versions))
+    == running.runs.sum(one => kept_load(one, target))
   spec unsorted = exits
   exits.sort_by_int(exit => exit.at.micros())
   waiting.sort_by_int(entry => entry.ready_at.micros())
@@ -156,6 +183,15 @@ pub fn Schedule.new(plant: Controller, running: Ledger, target: Lineup, now: Dur
 // Of the running tasks that have the newcomer's name or one of its outputs, returns the last to
 // end.
 fn last_blocker(running: Ledger, newcomer: Version) -> TaskId? {
+  proved require newcomer.task < running.runs.size
+  proved require every id in newcomer.outputs { id < running.outputs.size }
+  claim never panics
+  claim if result is some(last) {
+    running.runs.get(last) is some(found)
+      and found is some(blocker)
+      and (last == newcomer.task or any id in newcomer.outputs { blocker.version.outputs.has(id) })
+  }
+
   claim every task, slot in running.runs {
     if slot is some(run)
         and (task == newcomer.task or any id in newcomer.outputs { run.version.outputs.has(id) }) {
@@ -182,6 +218,13 @@ fn last_blocker(running: Ledger, newcomer: Version) -> TaskId? {
 // Returns the entries in the order that they start, each delayed until its load fits. Both lists
 // are in order of time. Only an exit can let a newcomer in, so no other instant is looked at.
 fn share_budget(waiting: [Entry], exits: [Exit], spare_now: Load, now: Duration) -> List<Entry> {
+  proved require waiting.sum(entry => entry.load)
+    <= spare_now + exits.sum(exit => exit.load)
+    <= 1 << 60
+  proved require every entry in waiting { is_exit_time(entry.ready_at, now, exits) }
+  claim never panics
+  claim terminates
+  claim every entry in result { is_exit_time(entry.at, now, exits) }
   claim every id: VersionId {
     result.count(entry => entry.version == id) == waiting.count(entry => entry.version == id)
   }
@@ -192,6 +235,9 @@ fn share_budget(waiting: [Entry], exits: [Exit], spare_now: Load, now: Duration)
   var started = List<Entry>(), ready = Heap<Entry>()
   var at = now, spare: Int = spare_now, next_exit = 0, next_waiting = 0
   loop {
+    decreases (exits.size - next_exit, Int(exits.get(next_exit)?.at is some(next) and next > at))
+    invariant now <= at and is_exit_time(at, now, exits)
+    invariant every one in started { is_exit_time(one.at, now, exits) }
     invariant is_sorted_out(waiting, next_waiting, ready.items(), started, at)
     invariant is_spare(spare, spare_now, exits, next_exit, started, at)
     invariant stays_in_budget(started, exits, spare_now)
@@ -211,6 +257,8 @@ fn share_budget(waiting: [Entry], exits: [Exit], spare_now: Load, now: Duration)
     }
 
     while ready.peek() is some(entry) and entry.load <= spare {
+      decreases ready.size
+      invariant every one in started { is_exit_time(one.at, now, exits) }
       invariant is_sorted_out(waiting, next_waiting, ready.items(), started, at)
       invariant is_spare(spare, spare_now, exits, next_exit, started, at)
       invariant stays_in_budget(started, exits, spare_now)
