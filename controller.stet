@@ -226,6 +226,9 @@ internal fn Controller.mode_name(self, mode: ModeId?) -> Str? { @modes[try mode]
 
 // A controller that's in no mode is stopped.
 internal fn Controller.lineup(self, mode: ModeId?) -> read Lineup {
+  require if mode is some(id) { id < @modes.size }
+  claim never panics
+
   if mode is some(id) { @modes[id] } else { no_tasks }
 }
 

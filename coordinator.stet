@@ -1,8 +1,13 @@
 // Carries out plans on a simulated clock. This module decides everything, and has no threads.
-import ./controller { Controller, ModeId, OutputId, TaskId, UnknownMode, VersionId }
+
+part proofs/coordinator
+
+import ./controller {
+  Lineup, is_feasible, Controller, ModeId, OutputId, TaskId, UnknownMode, VersionId,
+}
 import ./cycle { Cycle, Effects, Midway, Release, perform }
-import ./ledger { Ledger }
-import ./plan { Entry, Plan, Schedule }
+import ./ledger { Ledger, Run }
+import ./plan { Entry, Plan, Schedule, is_in_order_from, is_leaving, is_workable }
 import ./publisher { Publisher }
 import ./timeline { Event, Outcome, TimedEvent, Timeline }
 
@@ -30,6 +35,16 @@ pub type Coordinator {
   timelines: List<Timeline> = [],
 }
   claim @running.is_for(@plant.value)
+  claim if @serving.target is some(mode) { mode < @plant.modes.size }
+  // The clock never passes the end of a cycle or a planned start, so nothing is left out or late.
+  claim every slot in @running.runs {
+    if slot is some(run) { @now <= run.cycle_end }
+  }
+  claim is_in_order_from(@now, @entries.items())
+  // What's left of the plan is right for what's running now, whatever was asked for midway.
+  claim is_workable(@entries.items(), @plant.value, @running.runs, @plant.lineup(@serving.target))
+  claim is_heap(@cycle_ends.items(), is_sooner)
+    and lists_each_run(@cycle_ends.items(), @running.runs)
 
 // Returns a coordinator at time 0, in no mode and with every output at its safe value.
 pub fn Coordinator.new(take plant: Controller) -> Coordinator {
@@ -104,6 +119,8 @@ internal fn Coordinator.drive<E>(
   work: fn([Release], edit Effects) fails E,
   write: fn(Duration, Str, Int) fails E,
 ) fails E {
+  claim if succeeds { @has_nothing_before(until) }
+
   var releases = List<Release>(), effects = Effects {}
   @publish(write)
   while @next_instant() is some(at) and at < until {
@@ -118,12 +135,29 @@ internal fn Coordinator.drive<E>(
 }
 
 // Moves the clock on to a time that `drive` has worked up to.
-internal fn Coordinator.idle_until(edit self, until: Duration) { @now = until }
+internal fn Coordinator.idle_until(edit self, until: Duration) {
+  proved require @has_nothing_before(until)
+
+  @now = until
+}
+
+internal spec fn Coordinator.has_nothing_before(self, at: Duration) -> Bool {
+  (every slot in @running.runs {
+    if slot is some(run) { at <= run.cycle_end }
+  }) and every entry in @entries.items() { at <= entry.at }
+}
 
 internal fn Coordinator.next_instant(self) -> Duration? {
-  cycle_end = @cycle_ends.peek()?.at
-  entry = @entries.first() else return cycle_end
-  min(entry.at, cycle_end else entry.at)
+  claim if result is some(at) {
+    @now <= at and @has_nothing_before(at)
+  } else {
+    @entries.is_empty() and every slot in @running.runs { slot is none }
+  }
+
+  proof none_ends_sooner(@cycle_ends.items(), @running.runs)
+  first_end = @cycle_ends.peek()?.at
+  entry = @entries.first() else return first_end
+  min(entry.at, first_end else entry.at)
 }
 
 fn Coordinator.schedule(self, target: ModeId?) -> Schedule {
@@ -207,21 +241,20 @@ fn Coordinator.record(edit self, take event: Event) {
 fn Coordinator.tick(edit self, edit releases: List<Release>) {
   var freed = List<OutputId>()
   while @cycle_ends.peek() is some(due) and due.at == @now {
-    task = due.task
-    if @plant.lineup(@serving.target).members.has(@running.run(task).version.id) {
-      @running.release(task, @now)
-      @cycle_ends.replace_first(@cycle_end(task), is_sooner)
-      releases.push(@release_of(task))
+    version = @running.run(due.task).version
+    if @plant.lineup(@serving.target).members.has(version.id) {
+      releases.push(@release(due.task))
     } else {
-      @cycle_ends.pop(is_sooner)
-      freed.extend(@running.run(task).version.outputs)
-      @retire(task)
+      freed.extend(version.outputs)
+      @retire(due.task)
     }
   }
 
+  proof none_ends_sooner(@cycle_ends.items(), @running.runs)
   while @entries.first() is some(entry) and entry.at == @now {
-    releases.push(@start(entry.version))
-    @entries.pop_front()
+    invariant @is_between_cycle_ends()
+
+    releases.push(@start_next())
   }
 
   for output in freed {
@@ -230,13 +263,65 @@ fn Coordinator.tick(edit self, edit releases: List<Release>) {
   }
 }
 
-fn Coordinator.start(edit self, id: VersionId) -> Release {
-  version = copy @plant.versions[id]
+// Whether the mode that it's in or on its way to has this run's task.
+spec fn Coordinator.wants(self, run: Run) -> Bool {
+  @plant.lineup(@serving.target).members.has(run.version.id)
+}
+
+spec fn Coordinator.is_next_due(self, task: TaskId) -> Bool {
+  @cycle_ends.items().first() == CycleEnd { at: @now, task }
+}
+
+spec fn Coordinator.is_between_cycle_ends(self) -> Bool {
+  every slot in @running.runs {
+    if slot is some(run) { run.cycle_end > @now or @wants(run) }
+  }
+}
+
+fn Coordinator.release(edit self, task: TaskId) -> Release {
+  proved require @is_next_due(task) and @running.runs[task] is some(run) and @wants(run)
+
+  @running.release(task, @now)
+  @cycle_ends.replace_first(cycle_end(@running, task), is_sooner)
+  proof releasing_keeps_the_plan(
+    @entries.items(),
+    @plant.value,
+    old @running.runs,
+    @running.runs,
+    @plant.lineup(@serving.target),
+    task,
+  )
+  @release_of(task)
+}
+
+fn Coordinator.start_next(edit self) -> Release {
+  proved require @entries.items().first() is some(next)
+    and next.at == @now
+    and @is_between_cycle_ends()
+  claim Ledger.start never returned false
+  claim @is_between_cycle_ends()
+
+  proof first_entry_is_free(
+    @entries.items(),
+    @plant.value,
+    @running,
+    @plant.lineup(@serving.target),
+  )
+  entry = @entries.pop_front() else panic("an entry is due")
+  version = copy @plant.versions[entry.version]
 
   // allow(slow-guard): starting a task goes through its outputs anyway.
   if not @running.start(version, @now) { panic("a plan starts a task only when it's free to") }
   task = version.task
-  @cycle_ends.push(@cycle_end(task), is_sooner)
+  @cycle_ends.push(cycle_end(@running, task), is_sooner)
+  proof starting_keeps_the_plan(
+    old @entries.items(),
+    @plant.value,
+    old @running.runs,
+    @running.runs,
+    @plant.lineup(@serving.target),
+    task,
+  )
   @record(:started(@plant.task_names[task]))
   for output in version.outputs {
     @record(:acquired(@plant.outputs[output].name, @plant.task_names[task]))
@@ -245,8 +330,8 @@ fn Coordinator.start(edit self, id: VersionId) -> Release {
   @release_of(task)
 }
 
-fn Coordinator.cycle_end(self, task: TaskId) -> CycleEnd {
-  CycleEnd { at: @running.run(task).cycle_end, task }
+fn cycle_end(running: Ledger, task: TaskId) -> CycleEnd {
+  CycleEnd { at: running.run(task).cycle_end, task }
 }
 
 fn Coordinator.release_of(self, task: TaskId) -> Release {
@@ -256,7 +341,18 @@ fn Coordinator.release_of(self, task: TaskId) -> Release {
 }
 
 fn Coordinator.retire(edit self, task: TaskId) {
+  proved require @is_next_due(task) and @running.runs[task] is some(run) and not @wants(run)
+
+  @cycle_ends.pop(is_sooner)
   @running.retire(task, @now)
+  proof retiring_keeps_the_plan(
+    @entries.items(),
+    @plant.value,
+    old @running.runs,
+    @running.runs,
+    @plant.lineup(@serving.target),
+    task,
+  )
   @record(:retired(@plant.task_names[task]))
   edit transition = @transition else panic("tasks only retire in a transition")
   transition.exits_left -= 1

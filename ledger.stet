@@ -133,6 +133,7 @@ pub fn Ledger.start(edit self, version: Frozen<Version>, now: Duration) -> Bool 
 // Begins a running task's next cycle, just as its last one ends.
 pub fn Ledger.release(edit self, task: TaskId, now: Duration) {
   require @is_due(task, now)
+  proved require @is_due(task, now)
   claim (old @runs)[task] is some(before)
     and @runs[task] is some(after)
     and identical(after.version, before.version)
@@ -148,6 +149,7 @@ pub fn Ledger.release(edit self, task: TaskId, now: Duration) {
 // Ends a task, just as its last cycle ends.
 pub fn Ledger.retire(edit self, task: TaskId, now: Duration) {
   require @is_due(task, now)
+  proved require @is_due(task, now)
   claim @runs[task] is none and @keeps_all_but(task, old self)
   claim (old @runs)[task] is some(ended)
     and is_assigned(@outputs, old @outputs, ended.version.outputs, none)

@@ -88,11 +88,19 @@ pub spec fn is_workable(entries: [Entry], plant: Controller, runs: [Run?], targe
         and entry.load == version.load
         and is_clear_by(entry.at, version.value, runs, target)
     })
-    and every i in 0..entries.size {
-      runs.sum(slot => load_after(slot, target, entries[i].at))
-          + entries[..i + 1].sum(entry => entry.load)
-        <= plant.capacity
-    }
+    and every i in 0..entries.size { load_with(entries, i, runs, target) <= plant.capacity }
+}
+
+// The total load just after entry `i` has started.
+pub spec fn load_with(entries: [Entry], i: Int, runs: [Run?], target: Lineup) -> Int {
+  entry = entries.get(i) else return 0
+  runs.sum(slot => load_after(slot, target, entry.at)) + entries[..i + 1].sum(one => one.load)
+}
+
+pub spec fn is_in_order_from(now: Duration, entries: [Entry]) -> Bool {
+  every j, entry in entries {
+    now <= entry.at and every i in 0..j { entries[i].at <= entry.at }
+  }
 }
 
 // Whether `at` is now, or no later than some task that's leaving ends its cycle.
@@ -107,6 +115,7 @@ pub spec fn is_within(at: Duration, now: Duration, runs: [Run?], target: Lineup)
 pub fn Schedule.new(plant: Controller, running: Ledger, target: Lineup, now: Duration) -> Schedule {
   proved require running.is_for(plant) and is_feasible(target, plant.versions, plant.capacity)
   claim is_workable(result.entries, plant, running.runs, target)
+  claim is_in_order_from(now, result.entries)
   claim never panics
   claim terminates
 
@@ -230,14 +239,14 @@ fn share_budget(waiting: [Entry], exits: [Exit], spare_now: Load, now: Duration)
   }
 
   claim every entry in result { is_delayed(entry, waiting) }
-  claim stays_in_budget(result, exits, spare_now)
+  claim stays_in_budget(result, exits, spare_now) and is_in_order_from(now, result)
 
   var started = List<Entry>(), ready = Heap<Entry>()
   var at = now, spare: Int = spare_now, next_exit = 0, next_waiting = 0
   loop {
     decreases (exits.size - next_exit, Int(exits.get(next_exit)?.at is some(next) and next > at))
     invariant now <= at and is_exit_time(at, now, exits)
-    invariant every one in started { is_exit_time(one.at, now, exits) }
+    invariant is_in_order_from(now, started) and every one in started { one.at <= at }
     invariant is_sorted_out(waiting, next_waiting, ready.items(), started, at)
     invariant is_spare(spare, spare_now, exits, next_exit, started, at)
     invariant stays_in_budget(started, exits, spare_now)
@@ -258,7 +267,7 @@ fn share_budget(waiting: [Entry], exits: [Exit], spare_now: Load, now: Duration)
 
     while ready.peek() is some(entry) and entry.load <= spare {
       decreases ready.size
-      invariant every one in started { is_exit_time(one.at, now, exits) }
+      invariant is_in_order_from(now, started) and every one in started { one.at <= at }
       invariant is_sorted_out(waiting, next_waiting, ready.items(), started, at)
       invariant is_spare(spare, spare_now, exits, next_exit, started, at)
       invariant stays_in_budget(started, exits, spare_now)

@@ -1,0 +1,134 @@
+// Terms and lemmas for the proofs of coordinator.stet.
+
+part of coordinator
+
+// Whether `ends` has the end of each running task's cycle, just once, and nothing else.
+spec fn lists_each_run(ends: [CycleEnd], runs: [Run?]) -> Bool {
+  (every end in ends {
+    runs.get(end.task) is some(slot) and slot is some(run) and run.cycle_end == end.at
+  }) and every task, slot in runs { ends.count(end => end.task == task) == Int(slot is not none) }
+}
+
+// The top of the heap is the first cycle to end.
+proof fn none_ends_sooner(ends: [CycleEnd], runs: [Run?]) {
+  require is_heap(ends, is_sooner), lists_each_run(ends, runs)
+  claim every slot in runs {
+    if slot is some(run) { ends.size > 0 and ends[0].at <= run.cycle_end }
+  }
+
+  prove every i in 0..ends.size { ends[0].at <= ends[i].at } by { top_is_soonest(ends, i) }
+}
+
+proof fn top_is_soonest(ends: [CycleEnd], i: Int) {
+  require is_heap(ends, is_sooner), 0 <= i < ends.size
+  claim ends[0].at <= ends[i].at
+
+  if i > 0 { top_is_soonest(ends, (i - 1) / 2) }
+}
+
+spec fn differs_only_at(before: [Run?], after: [Run?], task: TaskId) -> Bool {
+  task < before.size
+    and after.size == before.size
+    and every other, slot in before { other == task or identical(after[other], slot) }
+}
+
+proof fn releasing_keeps_the_plan(
+  entries: [Entry],
+  plant: Controller,
+  before: [Run?],
+  after: [Run?],
+  target: Lineup,
+  task: TaskId,
+) {
+  require is_workable(entries, plant, before, target), differs_only_at(before, after, task)
+  require before[task] is some(was)
+    and after[task] is some(run)
+    and identical(run.version, was.version)
+    and target.members.has(run.version.id)
+  claim is_workable(entries, plant, after, target)
+
+  prove identical(after, before.with_item_at(task, after[task]))
+}
+
+proof fn retiring_keeps_the_plan(
+  entries: [Entry],
+  plant: Controller,
+  before: [Run?],
+  after: [Run?],
+  target: Lineup,
+  task: TaskId,
+) {
+  require is_workable(entries, plant, before, target), differs_only_at(before, after, task)
+  require is_leaving(before[task], target), after[task] is none
+  claim is_workable(entries, plant, after, target)
+
+  prove identical(after, before.with_item_at(task, after[task]))
+}
+
+proof fn starting_keeps_the_plan(
+  entries: [Entry],
+  plant: Controller,
+  before: [Run?],
+  after: [Run?],
+  target: Lineup,
+  task: TaskId,
+) {
+  require is_workable(entries, plant, before, target), differs_only_at(before, after, task)
+  require is_feasible(target, plant.versions, plant.capacity), entries.size > 0
+  require before[task] is none
+    and after[task] is some(run)
+    and identical(run.version, plant.versions[entries[0].version])
+    and run.version.task == task
+  claim is_workable(entries[1..], plant, after, target)
+
+  prove identical(after, before.with_item_at(task, after[task]))
+  prove target.members.has(entries[0].version)
+  prove every i in 1..entries.size {
+    entries[i].version != entries[0].version and target.members.has(entries[i].version)
+  }
+
+  prove every i in 0..entries.size - 1 {
+    plan.load_with(entries[1..], i, after, target) == plan.load_with(entries, i + 1, before, target)
+  } by {
+    starting_moves_a_load(entries, i, before, after, target, task)
+  }
+}
+
+proof fn starting_moves_a_load(
+  entries: [Entry],
+  i: Int,
+  before: [Run?],
+  after: [Run?],
+  target: Lineup,
+  task: TaskId,
+) {
+  require 0 <= i < entries.size - 1,
+    task < before.size == after.size,
+    identical(after, before.with_item_at(task, after[task]))
+  require before[task] is none
+    and after[task] is some(run)
+    and target.members.has(run.version.id)
+    and run.version.load == entries[0].load
+  claim plan.load_with(entries[1..], i, after, target)
+    == plan.load_with(entries, i + 1, before, target)
+
+  prove identical(entries[..i + 2], [entries[0]] + entries[1..][..i + 1])
+}
+
+// Once all that's due has retired, the next newcomer's name, outputs and load are free.
+proof fn first_entry_is_free(entries: [Entry], plant: Controller, running: Ledger, target: Lineup) {
+  require running.is_for(plant), is_workable(entries, plant, running.runs, target), entries.size > 0
+  require every slot in running.runs {
+    if slot is some(run) {
+      run.cycle_end > entries[0].at or target.members.has(run.version.id)
+    }
+  }
+
+  spec version = plant.versions[entries[0].version]
+  claim running.runs[version.task] is none and target.members.has(version.id)
+  claim running.load + version.load <= running.capacity
+  claim every id in version.outputs { running.outputs[id].owner is none }
+
+  prove running.runs.sum(slot => plan.load_after(slot, target, entries[0].at))
+    == running.runs.sum(slot => ledger.load_of(slot))
+}
