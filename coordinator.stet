@@ -45,6 +45,10 @@ pub type Coordinator {
   claim is_workable(@entries.items(), @plant.value, @running.runs, @plant.lineup(@serving.target))
   claim is_heap(@cycle_ends.items(), is_sooner)
     and lists_each_run(@cycle_ends.items(), @running.runs)
+  // Only the clock or a fault starts, moves or ends a cycle. A request never does.
+  claim every method except [advance, drive, tick, release, retire, start_next, halt] {
+    identical(@running.runs, old @running.runs)
+  }
 
 // Returns a coordinator at time 0, in no mode and with every output at its safe value.
 pub fn Coordinator.new(take plant: Controller) -> Coordinator {
@@ -125,7 +129,6 @@ internal fn Coordinator.drive<E>(
   @publish(write)
   while @next_instant() is some(at) and at < until {
     @now = at
-    releases.clear()
     @tick(edit releases)
     work(releases, edit effects)
     @settle()
@@ -239,8 +242,25 @@ fn Coordinator.record(edit self, take event: Event) {
 
 // Does all that's due now. Cycles end first, since newcomers may be waiting for what they free.
 fn Coordinator.tick(edit self, edit releases: List<Release>) {
+  proved require @now < @now + 1us
+  claim @has_clock_and_mode_of(old self)
+  claim every task, slot in old @running.runs {
+    if slot is some(run) { is_fair_to(run, @running.runs[task], @wants(run), @now) }
+  }
+
+  claim lists_new_cycles(releases, old @running.runs, @running.runs, @now)
+
   var freed = List<OutputId>()
+  releases.clear()
   while @cycle_ends.peek() is some(due) and due.at == @now {
+    invariant @has_clock_and_mode_of(old self)
+    invariant every task, slot in old @running.runs {
+      identical(@running.runs[task], slot)
+        or (slot is some(run) and is_fair_to(run, @running.runs[task], @wants(run), @now))
+    }
+
+    invariant lists_new_cycles(releases, old @running.runs, @running.runs, @now)
+
     version = @running.run(due.task).version
     if @plant.lineup(@serving.target).members.has(version.id) {
       releases.push(@release(due.task))
@@ -252,7 +272,12 @@ fn Coordinator.tick(edit self, edit releases: List<Release>) {
 
   proof none_ends_sooner(@cycle_ends.items(), @running.runs)
   while @entries.first() is some(entry) and entry.at == @now {
-    invariant @is_between_cycle_ends()
+    invariant @is_between_cycle_ends() and @has_clock_and_mode_of(old self)
+    invariant every task, slot in old @running.runs {
+      if slot is some(run) { is_fair_to(run, @running.runs[task], @wants(run), @now) }
+    }
+
+    invariant lists_new_cycles(releases, old @running.runs, @running.runs, @now)
 
     releases.push(@start_next())
   }
@@ -261,6 +286,49 @@ fn Coordinator.tick(edit self, edit releases: List<Release>) {
     @publisher.touch(output)
     if @running.outputs[output].owner is none { @record(:held_safe(@plant.outputs[output].name)) }
   }
+}
+
+// Rules 2 and 3. A task is left alone in the middle of a cycle. At its end, a task that's wanted
+// goes straight on to the next, and any other retires.
+spec fn is_fair_to(before: Run, after: Run?, is_wanted: Bool, now: Duration) -> Bool {
+  if before.cycle_end != now {
+    after is some(run) and identical(run, before)
+  } else if is_wanted {
+    after is some(run)
+      and identical(run.version, before.version)
+      and run.cycles == before.cycles + 1
+      and run.cycle_end == before.cycle_end + before.version.period
+  } else {
+    not (after is some(run) and run.version.id == before.version.id)
+  }
+}
+
+// Whether there's one release for each task that has begun a cycle, and no other.
+spec fn lists_new_cycles(
+  releases: [Release],
+  before: [Run?],
+  after: [Run?],
+  now: Duration,
+) -> Bool {
+  after.size == before.size
+    and (every task, slot in after {
+      if slot is some(run) {
+        releases.count(release => release.version == run.version.id)
+          == Int(not identical(slot, before[task]))
+      }
+    })
+    and every release in releases {
+      release.at == now and any slot in after {
+        slot is some(run)
+          and run.version.id == release.version
+          and run.cycles == release.number
+          and run.cycle_end > now
+      }
+    }
+}
+
+spec fn Coordinator.has_clock_and_mode_of(self, before: Coordinator) -> Bool {
+  @now == before.now and @serving == before.serving and identical(@plant, before.plant)
 }
 
 // Whether the mode that it's in or on its way to has this run's task.
@@ -280,6 +348,9 @@ spec fn Coordinator.is_between_cycle_ends(self) -> Bool {
 
 fn Coordinator.release(edit self, task: TaskId) -> Release {
   proved require @is_next_due(task) and @running.runs[task] is some(run) and @wants(run)
+  claim @has_clock_and_mode_of(old self) and differs_only_at(old @running.runs, @running.runs, task)
+  claim (old @running.runs)[task] is some(run) and is_fair_to(run, @running.runs[task], true, @now)
+  claim is_release_of(result, @running.runs[task], @now)
 
   @running.release(task, @now)
   @cycle_ends.replace_first(cycle_end(@running, task), is_sooner)
@@ -299,7 +370,12 @@ fn Coordinator.start_next(edit self) -> Release {
     and next.at == @now
     and @is_between_cycle_ends()
   claim Ledger.start never returned false
-  claim @is_between_cycle_ends()
+  claim @is_between_cycle_ends() and @has_clock_and_mode_of(old self)
+  claim @plant.versions.get(result.version) is some(started)
+    and differs_only_at(old @running.runs, @running.runs, started.task)
+    and (old @running.runs)[started.task] is none
+    and is_release_of(result, @running.runs[started.task], @now)
+    and @plant.lineup(@serving.target).members.has(result.version)
 
   proof first_entry_is_free(
     @entries.items(),
@@ -342,6 +418,8 @@ fn Coordinator.release_of(self, task: TaskId) -> Release {
 
 fn Coordinator.retire(edit self, task: TaskId) {
   proved require @is_next_due(task) and @running.runs[task] is some(run) and not @wants(run)
+  claim @has_clock_and_mode_of(old self) and differs_only_at(old @running.runs, @running.runs, task)
+  claim @running.runs[task] is none
 
   @cycle_ends.pop(is_sooner)
   @running.retire(task, @now)

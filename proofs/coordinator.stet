@@ -132,3 +132,11 @@ proof fn first_entry_is_free(entries: [Entry], plant: Controller, running: Ledge
   prove running.runs.sum(slot => plan.load_after(slot, target, entries[0].at))
     == running.runs.sum(slot => ledger.load_of(slot))
 }
+
+spec fn is_release_of(release: Release, slot: Run?, now: Duration) -> Bool {
+  slot is some(run)
+    and release.version == run.version.id
+    and release.number == run.cycles
+    and release.at == now
+    and run.cycle_end == now + run.version.period
+}
