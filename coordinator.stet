@@ -45,6 +45,10 @@ pub type Coordinator {
   claim is_workable(@entries.items(), @plant.value, @running.runs, @plant.lineup(@serving.target))
   claim is_heap(@cycle_ends.items(), is_sooner)
     and lists_each_run(@cycle_ends.items(), @running.runs)
+  claim if @transition is some(current) {
+    current.exits_left
+      == @running.runs.count(slot => is_leaving(slot, @plant.lineup(@serving.target)))
+  }
   // Only the clock or a fault starts, moves or ends a cycle. A request never does.
   claim every method except [advance, drive, tick, release, retire, start_next, halt] {
     identical(@running.runs, old @running.runs)
@@ -86,11 +90,17 @@ pub fn Coordinator.take_timelines(edit self) -> List<Timeline> { replace(edit @t
 // before any release that's due at this very time.
 pub fn Coordinator.request(edit self, mode: Str, midway: Midway = :redirect) -> ignorable Int
     fails UnknownMode {
+  claim if succeeds and midway is :redirect { @mode() == mode }
+
   @submit(@plant.mode_id(mode), midway)
 }
 
 // Retires every task, which leaves every output at its safe value. It always redirects.
-pub fn Coordinator.stop(edit self) -> ignorable Int { @submit(none, :redirect) }
+pub fn Coordinator.stop(edit self) -> ignorable Int {
+  claim @mode() is none
+
+  @submit(none, :redirect)
+}
 
 // Moves the clock on by `time`, and leaves what's due exactly then for the next call. It calls
 // `step` on this thread for each release, and `write(at, output, value)` when an output changes.
@@ -168,6 +178,8 @@ fn Coordinator.schedule(self, target: ModeId?) -> Schedule {
 }
 
 fn Coordinator.submit(edit self, target: ModeId?, midway: Midway) -> Int {
+  claim if midway is :redirect { @serving.target == target }
+
   if midway is :redirect { @drop_queue() }
   previous = @queue.last() else @serving
   if target == previous.target { return previous.number }
@@ -181,7 +193,17 @@ fn Coordinator.submit(edit self, target: ModeId?, midway: Midway) -> Int {
 
 // Completes the transition if nothing is left of it, and then begins the next that's queued.
 fn Coordinator.settle(edit self) {
+  claim if old @transition is none and old @queue.size == 1 { @serving == (old @queue)[0] }
+
   loop {
+    invariant if old @transition is none and old @queue.size == 1 {
+      if @queue.is_empty() {
+        @serving == (old @queue)[0]
+      } else {
+        @transition is none and identical(@queue, old @queue)
+      }
+    }
+
     if @transition is some(current) {
       if current.exits_left > 0 or not @entries.is_empty() { return }
       @end_transition(:completed)
@@ -204,8 +226,20 @@ fn Coordinator.begin(edit self, request: Request) {
   @serving = request
 }
 
+// Whether all of the mode's tasks are running, and no others.
+spec fn Coordinator.runs_just_its_mode(self) -> Bool {
+  (every slot in @running.runs {
+    if slot is some(run) { @wants(run) }
+  })
+    and every id in @plant.lineup(@serving.target).versions {
+      @running.runs[@plant.versions[id].task] is some(run) and run.version.id == id
+    }
+}
+
 // Does nothing if no transition is under way.
 fn Coordinator.end_transition(edit self, outcome: Outcome) {
+  proved require outcome is not :completed or @runs_just_its_mode()
+
   ended = @transition.take() else return
   @add_timeline(@serving, ended, outcome)
 }
@@ -423,6 +457,12 @@ fn Coordinator.retire(edit self, task: TaskId) {
 
   @cycle_ends.pop(is_sooner)
   @running.retire(task, @now)
+  proof retiring_keeps_the_list(
+    old @cycle_ends.items(),
+    @cycle_ends.items(),
+    old @running.runs,
+    @running.runs,
+  )
   proof retiring_keeps_the_plan(
     @entries.items(),
     @plant.value,
@@ -431,9 +471,9 @@ fn Coordinator.retire(edit self, task: TaskId) {
     @plant.lineup(@serving.target),
     task,
   )
-  @record(:retired(@plant.task_names[task]))
   edit transition = @transition else panic("tasks only retire in a transition")
   transition.exits_left -= 1
+  @record(:retired(@plant.task_names[task]))
 }
 
 // Tasks' requests count in the order that the tasks were first declared. But a stop comes last, so

@@ -140,3 +140,9 @@ spec fn is_release_of(release: Release, slot: Run?, now: Duration) -> Bool {
     and release.at == now
     and run.cycle_end == now + run.version.period
 }
+
+proof fn retiring_keeps_the_list(was: [CycleEnd], ends: [CycleEnd], before: [Run?], after: [Run?]) {
+  require was.size > 0, is_permutation(ends + [was[0]], was), lists_each_run(was, before)
+  require differs_only_at(before, after, was[0].task), after[was[0].task] is none
+  claim lists_each_run(ends, after)
+}
