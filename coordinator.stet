@@ -49,6 +49,7 @@ pub type Coordinator {
     current.exits_left
       == @running.runs.count(slot => is_leaving(slot, @plant.lineup(@serving.target)))
   }
+  claim @publisher.follows(@running.outputs)
   // Only the clock or a fault starts, moves or ends a cycle. A request never does.
   claim every method except [advance, drive, tick, release, retire, start_next, halt] {
     identical(@running.runs, old @running.runs)
@@ -112,6 +113,8 @@ pub fn Coordinator.advance<E>(
   write: fn(Duration, Str, Int),
 ) fails E {
   require time >= 0s
+  claim @publisher.has_sent(@running.outputs)
+  claim if fails { @is_safe() } else { @now == old @now + time }
 
   plant = copy @plant
   until = @now + time
@@ -133,11 +136,15 @@ internal fn Coordinator.drive<E>(
   work: fn([Release], edit Effects) fails E,
   write: fn(Duration, Str, Int) fails E,
 ) fails E {
-  claim if succeeds { @has_nothing_before(until) }
+  claim if succeeds {
+    @has_nothing_before(until) and @publisher.has_sent(@running.outputs)
+  }
 
   var releases = List<Release>(), effects = Effects {}
   @publish(write)
   while @next_instant() is some(at) and at < until {
+    invariant @publisher.has_sent(@running.outputs) or (@now < until and @next_instant() == @now)
+
     @now = at
     @tick(edit releases)
     work(releases, edit effects)
@@ -317,7 +324,6 @@ fn Coordinator.tick(edit self, edit releases: List<Release>) {
   }
 
   for output in freed {
-    @publisher.touch(output)
     if @running.outputs[output].owner is none { @record(:held_safe(@plant.outputs[output].name)) }
   }
 }
@@ -456,6 +462,7 @@ fn Coordinator.retire(edit self, task: TaskId) {
   claim @running.runs[task] is none
 
   @cycle_ends.pop(is_sooner)
+  @publisher.touch(@running.run(task).version.outputs)
   @running.retire(task, @now)
   proof retiring_keeps_the_list(
     old @cycle_ends.items(),
@@ -481,7 +488,7 @@ fn Coordinator.retire(edit self, task: TaskId) {
 fn Coordinator.apply(edit self, edit effects: Effects) {
   for write in effects.writes {
     @running.write(write.task, write.output, write.value)
-    @publisher.touch(write.output)
+    @publisher.touch([write.output])
   }
 
   effects.requests.sort_by(request => (request.target is none, request.task))
@@ -489,9 +496,17 @@ fn Coordinator.apply(edit self, edit effects: Effects) {
   effects.clear()
 }
 
+// Whether no task is running, and every output has its declared safe value.
+internal spec fn Coordinator.is_safe(self) -> Bool {
+  (every slot in @running.runs { slot is none })
+    and every id, output in @plant.outputs { @running.outputs[id].value == output.safe }
+}
+
 // After a fault nobody's commands can be trusted, so this doesn't wait for cycles to end. It
 // writes every output, since a cancel may have cut an earlier write short.
 internal fn Coordinator.halt(edit self, write: fn(Duration, Str, Int)) {
+  claim @is_safe() and @publisher.has_sent(@running.outputs)
+
   @end_transition(:halted)
   @drop_queue()
   @running = Ledger(@plant.value)
@@ -503,6 +518,9 @@ internal fn Coordinator.halt(edit self, write: fn(Duration, Str, Int)) {
 }
 
 fn Coordinator.publish<E>(edit self, write: fn(Duration, Str, Int) fails E) fails E {
+  claim identical(self, Coordinator { ..old self, publisher: @publisher })
+  claim fails or @publisher.has_sent(@running.outputs)
+
   now = @now
   @publisher.publish(@plant.value, @running, (output, value) => write(now, output, value))
 }
