@@ -151,9 +151,10 @@ fn run_until(
       (at, output, value) => tasks.isolated(() => write(at, output, value)),
     )
 
-    // A cancel that came outside `dispatch` may have cut a write short, so it's a fault too.
+    // A cancel that came outside `dispatch` may have cut a write short, so it's a fault too. The
+    // timelines are then left for `halt`, whose reports aren't cut short.
+    if not tasks.is_canceled() { report_all(edit lead, report) }
     if tasks.cancel_reason() is some(reason) { fail reason }
-    report_all(edit lead, report)
     lead.idle_until(next)
     if next == until { return }
   }

@@ -144,7 +144,7 @@ test "a panic in report doesn't leave a pump running" {
 }
 
 test "a report that keeps panicking is still given every timeline" {
-  sim.allow_panics(3)
+  sim.allow_panics(2)
   seen = run_with_panics((_, _) => false, ended => ended.number > 1)
   expect seen.writes.last_items(3) == ["20ms heater=0", "20ms valve=-1", "20ms pump=-2"]
   expect seen.timelines.map(ended => (ended.number, ended.outcome))
@@ -244,4 +244,36 @@ test "a safe value is written again if a deadline cut its write short" {
     ),
   ) fails CancelReason.timed_out
   expect Seen.all().writes[3..] == ["0s pump=1", "20ms heater=0", "20ms valve=-1", "20ms pump=-2"]
+}
+
+test "a deadline that cuts the last report short isn't taken for a clean end" {
+  expect tasks.limit_waits(
+    1500ms,
+    () => run(
+      abc([task("dose", 20ms, 2ms, ["pump"])], []),
+      script[..1],
+      1ms,
+      _ => 0,
+      count_up,
+      (at, output, value) => Seen.write(at, output, value),
+      ended => if tasks.sleep(1s) is :woke { Seen.report(ended) },
+    ),
+  ) fails CancelReason.timed_out
+  expect Seen.all().writes.last() == "20ms pump=-2"
+}
+
+test "a deadline during a report halts the controller at that instant" {
+  expect tasks.limit_waits(
+    500ms,
+    () => run(
+      abc([task("dose", 20ms, 2ms, ["pump"])], []),
+      script[..1],
+      40ms,
+      _ => 0,
+      count_up,
+      (at, output, value) => Seen.write(at, output, value),
+      _ => { _ = tasks.sleep(1s) },
+    ),
+  ) fails CancelReason.timed_out
+  expect Seen.all().writes[3..] == ["0s pump=1", "0s heater=0", "0s valve=-1", "0s pump=-2"]
 }
