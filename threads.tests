@@ -277,3 +277,67 @@ test "a deadline during a report halts the controller at that instant" {
   ) fails CancelReason.timed_out
   expect Seen.all().writes[3..] == ["0s pump=1", "0s heater=0", "0s valve=-1", "0s pump=-2"]
 }
+
+test "a timeline is still reported if a deadline came just before it was ready" {
+  // The fourth write is the first command, and the deadline comes in the middle of it.
+  expect tasks.limit_waits(
+    3500ms,
+    () => run(
+      abc([task("dose", 20ms, 2ms, ["pump"])], []),
+      script[..1],
+      40ms,
+      _ => 0,
+      count_up,
+      (_, _, _) => { _ = tasks.sleep(1s) },
+      ended => if tasks.sleep(1s) is :woke { Seen.report(ended) },
+    ),
+  ) fails CancelReason.timed_out
+  expect Seen.all().timelines.map(ended => ended.outcome) == [:completed]
+}
+
+test "a deadline doesn't cut short the writes that follow a panic of the coordinator"
+    with Watchdog = Watch {} {
+  sim.allow_panics(1)
+  expect tasks.limit_waits(
+    500ms,
+    () => fail_safe(
+      sample(),
+      (at, output, value) => if tasks.sleep(1s) is :woke { Seen.write(at, output, value) },
+      () => panic("a bug in the coordinator"),
+    ),
+  ) fails StopReport { .. }
+  expect Seen.all().writes == ["0s heater=0", "0s valve=-1", "0s pump=-2"]
+}
+
+test "a panic while halting isn't hidden, and doesn't hide the fault that came first" {
+  sim.allow_panics(2)
+  slow = abc([task("slow", end_of_time, 1ms, ["pump"])], [])
+  expect run(
+    slow,
+    script[..1],
+    40ms,
+    _ => 0,
+    count_up,
+    (at, output, _) => if at > 0s and output == "pump" { panic("a bug in a driver") },
+    _ => {},
+  ) fails StopReport { .. }
+
+  expect tasks.limit_waits(
+    500ms,
+    () => run(
+      slow,
+      script[..1],
+      40ms,
+      _ => 0,
+      count_up,
+      (_, _, _) => { _ = tasks.sleep(150ms) },
+      _ => panic("a bug in the log"),
+    ),
+  ) fails CancelReason.timed_out
+}
+
+test "a task keeps its state when another mode changes its period" {
+  plant = abc([task("dose", 10ms, 1ms, ["pump"])], [task("dose", 20ms, 1ms, ["pump"])])
+  run_seen(plant, [script[0], Request { at: 15ms, mode: "b" }], count_up)
+  expect Seen.all().writes[3..] == ["0s pump=1", "10ms pump=2", "20ms pump=3", "40ms pump=-2"]
+}
