@@ -1,5 +1,5 @@
 import sim
-import ./cycle { NotOwner }
+import ./cycle { NotOwner, Write }
 import ./samples { abc, task, three_outputs }
 
 data Record { writes: List<Text> = [], timelines: List<Timeline> = [] }
@@ -340,4 +340,12 @@ test "a task keeps its state when another mode changes its period" {
   plant = abc([task("dose", 10ms, 1ms, ["pump"])], [task("dose", 20ms, 1ms, ["pump"])])
   run_seen(plant, [script[0], Request { at: 15ms, mode: "b" }], count_up)
   expect Seen.all().writes[3..] == ["0s pump=1", "10ms pump=2", "20ms pump=3", "40ms pump=-2"]
+}
+
+test "a run whose coordinator panics leaves every output safe" {
+  // Only a bug could hand the coordinator a write to an output that its task doesn't own.
+  sim.allow_panics(1)
+  Mailboxes.take_effects.answer_next(Effects { writes: [Write { task: 0, output: 2, value: 60 }] })
+  expect run_seen(sample(), script, count_up) fails StopReport { .. }
+  expect Seen.all().writes[3..] == ["0s heater=0", "0s valve=-1", "0s pump=-2"]
 }
