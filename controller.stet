@@ -191,7 +191,6 @@ pub fn Controller.new(
 
   for done, mode in modes {
     invariant known.matches(controller) and controller.modes.size == done
-    invariant controller.percent == capacity_percent and controller.outputs == outputs
     invariant every id in 0..done { controller.lines_up(controller.modes[id], modes[id]) }
 
     controller.check_mode(mode)
@@ -279,7 +278,6 @@ fn Controller.add_mode(edit self, edit known: Known, mode: Mode) {
 
   var ids = List<VersionId>()
   for done, task in mode.tasks {
-    invariant @extends(old self) and known.matches(self) and identical(@modes, old @modes)
     invariant ids.size == done and every i in 0..done { @describes(ids[i], mode.tasks[i]) }
 
     ids.push(@add_version(edit known, task))

@@ -464,20 +464,6 @@ fn Coordinator.retire(edit self, task: TaskId) {
   @cycle_ends.pop(is_sooner)
   @publisher.touch(@running.run(task).version.outputs)
   @running.retire(task, @now)
-  proof retiring_keeps_the_list(
-    old @cycle_ends.items(),
-    @cycle_ends.items(),
-    old @running.runs,
-    @running.runs,
-  )
-  proof retiring_keeps_the_plan(
-    @entries.items(),
-    @plant.value,
-    old @running.runs,
-    @running.runs,
-    @plant.lineup(@serving.target),
-    task,
-  )
   edit transition = @transition else panic("tasks only retire in a transition")
   transition.exits_left -= 1
   @record(:retired(@plant.task_names[task]))

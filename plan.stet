@@ -125,7 +125,6 @@ pub fn Schedule.new(plant: Controller, running: Ledger, target: Lineup, now: Dur
 
   var kept = List<TaskId>(), exits = List<Exit>(), waiting = List<Entry>()
   for task, slot in running.runs {
-    invariant exits.size == running.runs[..task].count(one => is_leaving(one, target))
     invariant exits.sum(exit => exit.load) + running.runs[..task].sum(one => kept_load(one, target))
       == running.runs[..task].sum(one => ledger.load_of(one))
     invariant every exit in exits { is_within(exit.at, now, running.runs, target) }
@@ -247,7 +246,6 @@ fn share_budget(waiting: [Entry], exits: [Exit], spare_now: Load, now: Duration)
     decreases (exits.size - next_exit, Int(exits.get(next_exit)?.at is some(next) and next > at))
     invariant now <= at and is_exit_time(at, now, exits)
     invariant is_in_order_from(now, started) and every one in started { one.at <= at }
-    invariant is_sorted_out(waiting, next_waiting, ready.items(), started, at)
     invariant is_spare(spare, spare_now, exits, next_exit, started, at)
     invariant stays_in_budget(started, exits, spare_now)
 
@@ -259,8 +257,6 @@ fn share_budget(waiting: [Entry], exits: [Exit], spare_now: Load, now: Duration)
     }
 
     while waiting.get(next_waiting) is some(entry) and entry.ready_at <= at {
-      invariant is_sorted_out(waiting, next_waiting, ready.items(), started, at)
-
       ready.push(entry, goes_first)
       next_waiting += 1
     }

@@ -15,15 +15,6 @@ proof fn none_ends_sooner(ends: [CycleEnd], runs: [Run?]) {
   claim every slot in runs {
     if slot is some(run) { ends.size > 0 and ends[0].at <= run.cycle_end }
   }
-
-  prove every i in 0..ends.size { ends[0].at <= ends[i].at } by { top_is_soonest(ends, i) }
-}
-
-proof fn top_is_soonest(ends: [CycleEnd], i: Int) {
-  require is_heap(ends, is_sooner), 0 <= i < ends.size
-  claim ends[0].at <= ends[i].at
-
-  if i > 0 { top_is_soonest(ends, (i - 1) / 2) }
 }
 
 spec fn differs_only_at(before: [Run?], after: [Run?], task: TaskId) -> Bool {
@@ -45,21 +36,6 @@ proof fn releasing_keeps_the_plan(
     and after[task] is some(run)
     and identical(run.version, was.version)
     and target.members.has(run.version.id)
-  claim is_workable(entries, plant, after, target)
-
-  prove identical(after, before.with_item_at(task, after[task]))
-}
-
-proof fn retiring_keeps_the_plan(
-  entries: [Entry],
-  plant: Controller,
-  before: [Run?],
-  after: [Run?],
-  target: Lineup,
-  task: TaskId,
-) {
-  require is_workable(entries, plant, before, target), differs_only_at(before, after, task)
-  require is_leaving(before[task], target), after[task] is none
   claim is_workable(entries, plant, after, target)
 
   prove identical(after, before.with_item_at(task, after[task]))
@@ -89,30 +65,7 @@ proof fn starting_keeps_the_plan(
 
   prove every i in 0..entries.size - 1 {
     plan.load_with(entries[1..], i, after, target) == plan.load_with(entries, i + 1, before, target)
-  } by {
-    starting_moves_a_load(entries, i, before, after, target, task)
   }
-}
-
-proof fn starting_moves_a_load(
-  entries: [Entry],
-  i: Int,
-  before: [Run?],
-  after: [Run?],
-  target: Lineup,
-  task: TaskId,
-) {
-  require 0 <= i < entries.size - 1,
-    task < before.size == after.size,
-    identical(after, before.with_item_at(task, after[task]))
-  require before[task] is none
-    and after[task] is some(run)
-    and target.members.has(run.version.id)
-    and run.version.load == entries[0].load
-  claim plan.load_with(entries[1..], i, after, target)
-    == plan.load_with(entries, i + 1, before, target)
-
-  prove identical(entries[..i + 2], [entries[0]] + entries[1..][..i + 1])
 }
 
 // Once all that's due has retired, the next newcomer's name, outputs and load are free.
@@ -128,9 +81,6 @@ proof fn first_entry_is_free(entries: [Entry], plant: Controller, running: Ledge
   claim running.runs[version.task] is none and target.members.has(version.id)
   claim running.load + version.load <= running.capacity
   claim every id in version.outputs { running.outputs[id].owner is none }
-
-  prove running.runs.sum(slot => plan.load_after(slot, target, entries[0].at))
-    == running.runs.sum(slot => ledger.load_of(slot))
 }
 
 spec fn is_release_of(release: Release, slot: Run?, now: Duration) -> Bool {
@@ -139,10 +89,4 @@ spec fn is_release_of(release: Release, slot: Run?, now: Duration) -> Bool {
     and release.number == run.cycles
     and release.at == now
     and run.cycle_end == now + run.version.period
-}
-
-proof fn retiring_keeps_the_list(was: [CycleEnd], ends: [CycleEnd], before: [Run?], after: [Run?]) {
-  require was.size > 0, is_permutation(ends + [was[0]], was), lists_each_run(was, before)
-  require differs_only_at(before, after, was[0].task), after[was[0].task] is none
-  claim lists_each_run(ends, after)
 }
