@@ -2,9 +2,7 @@
 
 part proofs/coordinator
 
-import ./controller {
-  Lineup, is_feasible, Controller, ModeId, OutputId, TaskId, UnknownMode, VersionId,
-}
+import ./controller { Controller, Lineup, ModeId, OutputId, TaskId, UnknownMode, is_feasible }
 import ./cycle { Cycle, Effects, Midway, Release, perform }
 import ./ledger { Ledger, Run }
 import ./plan { Entry, Plan, Schedule, is_in_order_from, is_leaving, is_workable }
@@ -34,7 +32,9 @@ pub type Coordinator {
   last_number: Int = 0,
   timelines: List<Timeline> = [],
 }
+  // The ledger goes by the declaration that the coordinator was made with.
   claim @running.is_for(@plant.value)
+  claim every method { identical(@plant, old @plant) }
   claim if @serving.target is some(mode) { mode < @plant.modes.size }
   // The clock never passes the end of a cycle or a planned start, so nothing is left out or late.
   claim every slot in @running.runs {
@@ -49,6 +49,7 @@ pub type Coordinator {
     current.exits_left
       == @running.runs.count(slot => is_leaving(slot, @plant.lineup(@serving.target)))
   }
+  // No change to an output is forgotten before it's written.
   claim @publisher.follows(@running.outputs)
   // Only the clock or a fault starts, moves or ends a cycle. A request never does.
   claim every method except [advance, drive, tick, release, retire, start_next, halt] {
@@ -57,6 +58,8 @@ pub type Coordinator {
 
 // Returns a coordinator at time 0, in no mode and with every output at its safe value.
 pub fn Coordinator.new(take plant: Controller) -> Coordinator {
+  claim identical(result.plant.value, old plant) and result.now == 0s and result.is_safe()
+
   Coordinator {
     running: Ledger(plant),
     publisher: Publisher(plant.outputs.size),
@@ -328,7 +331,7 @@ fn Coordinator.tick(edit self, edit releases: List<Release>) {
   }
 }
 
-// Rules 2 and 3. A task is left alone in the middle of a cycle. At its end, a task that's wanted
+// A task is left alone in the middle of a cycle. At its end, a task that's wanted
 // goes straight on to the next, and any other retires.
 spec fn is_fair_to(before: Run, after: Run?, is_wanted: Bool, now: Duration) -> Bool {
   if before.cycle_end != now {
@@ -505,7 +508,7 @@ internal fn Coordinator.halt(edit self, write: fn(Duration, Str, Int)) {
 
 fn Coordinator.publish<E>(edit self, write: fn(Duration, Str, Int) fails E) fails E {
   claim identical(self, Coordinator { ..old self, publisher: @publisher })
-  claim fails or @publisher.has_sent(@running.outputs)
+  claim if succeeds { @publisher.has_sent(@running.outputs) }
 
   now = @now
   @publisher.publish(@plant.value, @running, (output, value) => write(now, output, value))

@@ -36,7 +36,8 @@ pub fn Publisher.publish<E>(
   write: fn(Str, Int) fails E,
 ) fails E {
   proved require @follows(running.outputs) and running.outputs.size == plant.outputs.size
-  claim @follows(running.outputs) and (fails or @has_sent(running.outputs))
+  claim @follows(running.outputs)
+  claim if succeeds { @has_sent(running.outputs) }
 
   // Only the ledger's values are sent, and nothing counts as written unless it was sent.
   claim before send(name, value, _) {
