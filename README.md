@@ -70,12 +70,31 @@ A `Plan` and a `Timeline` are plain data (plan.stet and timeline.stet).
 bench/main.stet times the package. With 10 tasks, a release takes about 40 ns and a whole change 2 µs. With 100,000, they take 210 ns and 100 ms. Handing a release to a real thread adds 5 to 20 µs.
 
 ## What's proved, and what isn't
-The coordinator keeps its state in a ledger (ledger.stet). These are **proved** of it, whatever the planner asks for:
-- Every output belongs to one running task that declared it, or is at its safe value. No two running tasks have an output in common.
-- The running tasks' loads add up to no more than the capacity, and a share of the processor is never rounded down when it's turned into a load.
-- A start is accepted exactly when the task's outputs and name are free and its load fits.
-- A release moves the end of a task's cycle on by one period. Starting, releasing or retiring one task, or setting its outputs, changes nothing about any other task or that task's outputs.
+### Proved
+These hold for any declaration that's accepted, and any requests, including those that arrive midway.
 
-It's **checked on every call** that a task is released or retired only at the very end of its cycle, that it sets only its own outputs, and that the ledger accepts each planned start.
+- **The declaration is kept.** Each mode has just the tasks that you declared, and two modes share a task if they declare it alike. The capacity is exactly your percentage, and a load is the cost over the period, rounded up by less than 2 parts in 10^18 of the processor.
+- **Outputs.** Every output belongs to one running task that declared it, or is at its declared safe value. No two running tasks have an output in common. A new owner starts from the safe value. A release changes no output, and setting one changes no other.
+- **Load.** The running tasks' loads add up to no more than the capacity. So in any span of time, the whole cycles that those tasks could have ask for no more than your percentage of it.
+- **Rhythm.** The clock never passes the end of a cycle. At that instant, a task that the mode being entered has is released once, for one more period, and any other task retires. Only a halt ends a cycle early, and a request never moves one.
+- **Newcomers.** Planning never panics or hangs. A plan starts each newcomer just once, either at once or no later than the last retiring task ends its cycle. When a start is due, the task's name, outputs and load are free, so it's never refused, and the clock never passes it.
+- **Requests.** A redirect or a stop changes the mode that's being entered at once. A transition is only called completed when all of its mode's tasks are running, and no others.
+- **Writes.** Each value that's sent to `write` is the one that the coordinator has for that output. By the time `Coordinator.advance` returns, every output has been sent its latest value. If it fails, no task is running and each output was last sent its safe value.
 
-The rest is **only tested**: checking a declaration, that no release is left out, that newcomers start as early as they can, midway requests, worst cases, timelines, passing the ledger's values to `write`, the threads, and halting. Random controllers are compared in each millisecond with a model that has no plans, and their jobs are run on a simulated processor, where none may miss a deadline.
+### Where the proofs stop
+- They end at the coordinator's list of releases and at `send` (publisher.stet). Calling your `step` for each release, bringing back what it set or asked for, and the two lines that pass a value on to your `write` are only tested.
+- What happens to a task is proved of one instant, or one request, at a time. No one claim is about a whole run.
+- They don't rule out every panic in the coordinator. Under `threads.run`, one would still leave the outputs safe, which is tested. Nothing can be done about a panic that ends the whole process, as one in a shared value's `edit self` method does.
+- The claims on `advance` and on writes are proved for the functions that this package passes, and `advance`'s also for any that have no effects.
+
+### Checked on every call
+A task sets only its own outputs.
+
+### Only tested
+- That a valid declaration is accepted, and which error an invalid one gets.
+- That newcomers start as early as they can, that a transition ends as soon as it can, and the bounds from `worst_case`.
+- The order of queued requests and of tasks' requests, and timelines.
+- That an output doesn't dip to its safe value in a handover, and the order and times of writes.
+- All of `threads`, including that it halts after a failure, a panic or a cancel.
+
+Random controllers are compared in each millisecond with a model that has no plans (tests/model.tests). They get requests from outside, and their tasks make requests, stop and fail. The comparison covers each release, each write and how each transition ended, and the jobs are run on a simulated processor, where none may miss a deadline. The writes and endings of runs on threads are compared too, in varied orders, and test/real_threads.stet tries real ones.
