@@ -349,3 +349,19 @@ test "a run whose coordinator panics leaves every output safe" {
   expect run_seen(sample(), script, count_up) fails StopReport { .. }
   expect Seen.all().writes[3..] == ["0s heater=0", "0s valve=-1", "0s pump=-2"]
 }
+
+test "slow drivers don't keep outputs from being made safe after a step fails" {
+  expect run(
+    abc([task("dose", 20ms, 2ms, ["pump"])], []),
+    script[..1],
+    40ms,
+    _ => 0,
+    (edit _count, edit current) => current.set(
+      if current.number == 1 { "pump" } else { "fan" },
+      60,
+    ),
+    (at, output, value) => if tasks.sleep(2s) is :woke { Seen.write(at, output, value) },
+    _ => {},
+  ) fails NotOwner { .. }
+  expect Seen.all().writes[3..] == ["0s pump=60", "20ms heater=0", "20ms valve=-1", "20ms pump=-2"]
+}
