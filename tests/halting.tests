@@ -1,0 +1,172 @@
+// Runs controllers on threads until something goes wrong, with drivers and logs that take their
+// time, and looks at what reached the outside.
+import modechange { Controller, Mode, Output, Task }
+import random { Rng }
+import sim
+import tasks
+import ../threads { Request }
+
+type Trouble = step_fails | step_panics | write_panics | report_panics | deadline
+
+data Fault {}
+
+// A call of `write` or `report`. One that isn't whole had no effect.
+data Call { message: Message, is_after_fault: Bool, is_whole: Bool }
+type Message = write(output: Text, value: Int) | report(number: Int)
+
+type Journal { has_fault: Bool = false, calls: List<Call> = [] }
+
+fn Journal.note_fault(edit self) { @has_fault = true }
+fn Journal.is_after_fault(self) -> Bool { @has_fault }
+fn Journal.add(edit self, take call: Call) { @calls.push(call) }
+fn Journal.all(self) -> List<Call> { @calls }
+
+locked port Outside = Journal { note_fault, is_after_fault, add, all }
+
+with Outside = Journal {}
+
+const safe = -1
+const run_time = 60ms
+const stuck_for = 24h
+
+// A deadline is in real time. Any other trouble comes once, when the simulated clock has reached
+// `trouble_at`. From then on, the `stuck` output's driver doesn't answer.
+data Scenario {
+  write_times: Map<Text, Duration>,
+  report_time: Duration,
+  requests: List<Request>,
+  trouble: Trouble,
+  trouble_at: Duration,
+  deadline: Duration,
+  stuck: Text?,
+}
+
+// A delay is either nothing, for a call that never waits, or under the 5s that a call may take.
+fn draw_delay(edit rng: Rng) -> Duration { max(0, rng.below(6000) - 1500) * 1ms }
+
+fn Scenario.new(edit rng: Rng) -> Scenario {
+  outputs = List.filled_by(2 + rng.below(8), i => "o{i}")
+  trouble = Trouble.all[rng.below(Trouble.all.size)]
+  Scenario {
+    write_times: Map.of(outputs, name => (copy name, draw_delay(edit rng))),
+    report_time: draw_delay(edit rng),
+    requests: [Request { at: 0ms, mode: "m0" }] + List.filled_by(12, _ => Request {
+      at: rng.below(12) * 5ms,
+      mode: "m{rng.below(3)}",
+      midway: if rng.below(2) == 0 { :queue } else { :redirect },
+    }),
+    trouble,
+    trouble_at: rng.below(40) * 1ms,
+    deadline: if trouble is :deadline { rng.below(60_000) * 1ms } else { forever },
+    stuck: outputs.get(rng.below(2 * outputs.size)),
+  }
+}
+
+// Each mode has a task that drives a third of the outputs, and all of them share a watch.
+fn Scenario.controller(self) -> Controller {
+  outputs = @write_times.keys()
+  Controller(
+    outputs.map(name => Output { name, safe }),
+    List.filled_by(3, i => Mode {
+      name: "m{i}",
+      tasks: [
+        Task { name: "watch", period: 5ms, cost: 1ms },
+        Task {
+          name: "t{i}",
+          period: 10ms,
+          cost: 1ms,
+          outputs: outputs.filter(name => name.bytes[name.size - 1] % 3 == i),
+        },
+      ],
+    }),
+  )
+}
+
+fn Scenario.strikes(self, trouble: Trouble, at: Duration) -> Bool {
+  if trouble != @trouble or at < @trouble_at or Outside.is_after_fault() { return false }
+  Outside.note_fault()
+  true
+}
+
+fn deliver(take message: Message, delay: Duration, is_panic: Bool) {
+  is_after_fault = Outside.is_after_fault() and not is_panic
+  is_whole = not is_panic and (delay == 0s or tasks.sleep(delay) is :woke)
+  if not is_whole { Outside.note_fault() }
+  Outside.add(Call { message, is_after_fault, is_whole })
+  if is_panic { panic("a bug in a driver or a log") }
+}
+
+// Returns the calls that were made, once the run has ended.
+fn Scenario.play(self) -> List<Call> {
+  sim.allow_panics(1)
+  started = Clock.monotonic()
+  var has_failed = false
+  tasks.limit_waits(
+    @deadline,
+    () => threads.run(
+      @controller(),
+      @requests,
+      run_time,
+      _ => 0,
+      (edit _state, edit cycle) => {
+        for name, _ in @write_times {
+          if cycle.owns(name) { cycle.set(name, cycle.number) }
+        }
+
+        if @strikes(:step_fails, cycle.at) { fail Fault {} }
+        if @strikes(:step_panics, cycle.at) { panic("a bug in a task") }
+      },
+      (at, output, value) => {
+        is_stuck = @stuck == output and Outside.is_after_fault()
+        delay = if is_stuck { stuck_for } else { @write_times[output] }
+        deliver(:write(output, value), delay, @strikes(:write_panics, at))
+      },
+      ended => deliver(
+        :report(ended.number),
+        @report_time,
+        @strikes(:report_panics, ended.ended_at),
+      ),
+    ),
+  ) catch _ {
+    has_failed = true
+  }
+
+  expect has_failed or not Outside.is_after_fault()
+  expect Clock.monotonic() - started < stuck_for
+  Outside.all()
+}
+
+// The value that each output's driver took last.
+fn last_values(calls: [Call]) -> Map<Text, Int> {
+  var values = Map<Text, Int>()
+  for call in calls {
+    if call.is_whole and call.message is :write(output, value) { values[output] = value }
+  }
+
+  values
+}
+
+fn Scenario.expect_safe(self, calls: [Call]) {
+  values = last_values(calls)
+  for name, _ in @write_times { expect @stuck == name or values.get(name) == safe }
+}
+
+test "however a run ends, each output whose driver answers is left safe" (seed: u32) {
+  var rng = random.new(seed)
+  scenario = Scenario(edit rng)
+  scenario.expect_safe(scenario.play())
+}
+
+test "thousands of outputs are all left safe" {
+  scenario = Scenario {
+    write_times: Map.of_pairs(List.filled_by(2500, i => ("o{i}", 10ms))),
+    report_time: 10ms,
+    requests: [Request { at: 0ms, mode: "m0" }],
+    trouble: each(:step_fails, :deadline),
+    trouble_at: 10ms,
+    deadline: 40s,
+    stuck: none,
+  }
+
+  scenario.expect_safe(scenario.play())
+}
