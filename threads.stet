@@ -15,6 +15,10 @@ import ./modechange { Controller, Coordinator, Cycle, Midway, Timeline, UnknownM
 // A Duration stops at its largest value, which is about 36,000 years.
 const end_of_time = Duration.from_seconds(Int.max_value())
 
+// How long each call of `write` or `report` may wait while halting. It's what the runtime allows a
+// cleanup after a cancel.
+const halting_time = 5s
+
 // A request from outside the controller, such as an operator's.
 pub data Request { at: Duration, mode: Text, midway: Midway = :redirect }
 
@@ -32,7 +36,8 @@ pub OutsideRun is Shown {
 // `write(at, output, value)` when an output changes, and `report` when a transition ends.
 //
 // If a step fails, any of those functions panics or the caller is canceled, every output is written
-// safe at once, and this fails with the step's failure, a StopReport or a CancelReason.
+// safe at once, and this fails with the step's failure, a StopReport or a CancelReason. Each call
+// of `write` or `report` then has 5s to wait. One that needs more can use `tasks.uncanceled`.
 pub fn run<S: Owned, E: Copy>(
   plant: Controller,
   requests: [Request],
@@ -85,10 +90,7 @@ fn fail_safe<E: Copy>(
     }
   }) catch fault {
     at = Watchdog.watching() else fail fault
-    for output in plant.outputs {
-      as_cleanup(() => tasks.isolated(() => write(at, output.name, output.safe))) catch _ {}
-    }
-
+    for output in plant.outputs { _ = attempt(() => write(at, output.name, output.safe)) }
     fail fault
   }
 }
@@ -160,30 +162,46 @@ fn run_until(
   }
 }
 
-// A call that panics doesn't keep the rest from being made. This fails only after the last.
+// A call that goes wrong doesn't keep the rest from being made. This fails only after the last.
 fn halt(
   edit lead: Coordinator,
   write: concurrent fn(Duration, Str, Int),
   report: concurrent fn(Timeline),
-) fails StopReport {
-  var first: StopReport? = none
-  lead.halt((at, output, value) => attempt(edit first, () => write(at, output, value)))
-  as_cleanup(() => report_all(edit lead, report))
-  if first is some(stop) { fail stop }
+) fails StopReport | CancelReason {
+  var attempts = List<Attempt>()
+  lead.halt((at, output, value) => attempts.push(attempt(() => write(at, output, value))))
+  for ended in lead.take_timelines() { attempts.push(attempt(() => report(ended))) }
+  for one in attempts {
+    match one {
+      :done => {}
+      :stopped(stop) => fail stop
+      :timed_out => fail CancelReason.timed_out
+    }
+  }
 }
 
 // Every timeline is reported, even if that panics for an earlier one.
 fn report_all(edit lead: Coordinator, report: concurrent fn(Timeline)) fails StopReport {
   var first: StopReport? = none
-  for ended in lead.take_timelines() { attempt(edit first, () => report(ended)) }
+  for ended in lead.take_timelines() {
+    tasks.isolated(() => report(ended)) catch stop {
+      if first is none { first = stop }
+    }
+  }
+
   if first is some(stop) { fail stop }
 }
 
-// Calls `f`, and notes if it's the first call to panic.
-fn attempt(edit first: StopReport?, f: concurrent fn()) {
-  tasks.isolated(f) catch stop {
-    if first is none { first = stop }
-  }
+type Attempt = done | stopped(StopReport) | timed_out
+
+// Makes one call while halting, with time of its own, so that a slow or stuck driver can't use up
+// the others'. With `as_cleanup`, all the calls would share one limit.
+fn attempt(f: concurrent fn()) -> Attempt {
+  // With any timeout but `forever`, the runtime stops a canceled task after 1,000 of these.
+  tasks.uncanceled(forever, () => {
+    ended = tasks.within(halting_time, () => tasks.isolated(f)) catch stop { return :stopped(stop) }
+    if ended is :whole(_) { :done } else { :timed_out }
+  })
 }
 
 // Starts all of the releases, and then gathers their effects in the same order.

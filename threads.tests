@@ -365,3 +365,46 @@ test "slow drivers don't keep outputs from being made safe after a step fails" {
   ) fails NotOwner { .. }
   expect Seen.all().writes[3..] == ["0s pump=60", "20ms heater=0", "20ms valve=-1", "20ms pump=-2"]
 }
+
+test "a write that runs out of time while halting isn't taken for a clean end" {
+  expect run(
+    abc([task("slow", end_of_time, 1ms, ["pump"])], []),
+    script[..1],
+    40ms,
+    _ => 0,
+    count_up,
+    (at, _, _) => if at > 0s { _ = tasks.sleep(6s) },
+    _ => {},
+  ) fails CancelReason.timed_out
+}
+
+test "a driver that needs longer while halting can take it" {
+  expect run(
+    abc([task("dose", 20ms, 2ms)], []),
+    script[..1],
+    40ms,
+    _ => 0,
+    (edit _count, edit current) => current.set("fan", 60),
+    (at, output, value) => if tasks.uncanceled(1m, () => tasks.sleep(30s)) is :woke {
+      Seen.write(at, output, value)
+    },
+    _ => {},
+  ) fails NotOwner { .. }
+  expect Seen.all().writes[3..] == ["0s heater=0", "0s valve=-1", "0s pump=-2"]
+}
+
+test "a driver that retries forever doesn't keep the others from being made safe" {
+  expect run(
+    abc([task("dose", 20ms, 2ms, ["pump"])], []),
+    script[..1],
+    40ms,
+    _ => 0,
+    (edit _count, edit current) => current.set(if current.number == 1 { "pump" } else { "fan" }, 1),
+    (at, output, value) => {
+      while at > 0s and output == "heater" { _ = tasks.sleep(1s) }
+      Seen.write(at, output, value)
+    },
+    _ => {},
+  ) fails NotOwner { .. }
+  expect Seen.all().writes[3..] == ["0s pump=1", "20ms valve=-1", "20ms pump=-2"]
+}

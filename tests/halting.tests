@@ -98,7 +98,7 @@ fn deliver(take message: Message, delay: Duration, is_panic: Bool) {
 
 // Returns the calls that were made, once the run has ended.
 fn Scenario.play(self) -> List<Call> {
-  sim.allow_panics(1)
+  if @trouble is :step_panics | :write_panics | :report_panics { sim.allow_panics(1) }
   started = Clock.monotonic()
   var has_failed = false
   tasks.limit_waits(
