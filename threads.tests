@@ -408,3 +408,22 @@ test "a driver that retries forever doesn't keep the others from being made safe
   ) fails NotOwner { .. }
   expect Seen.all().writes[3..] == ["0s pump=1", "20ms valve=-1", "20ms pump=-2"]
 }
+
+test "no command is written after a write that a deadline cut short" {
+  // At 20ms the pump should go off before the valve opens, but only the valve's driver is quick.
+  expect tasks.limit_waits(
+    2500ms,
+    () => run(
+      abc([task("dose", 20ms, 2ms, ["pump"])], [task("rinse", 10ms, 2ms, ["valve"])]),
+      [Request { at: 0ms, mode: "a" }, Request { at: 20ms, mode: "b" }],
+      40ms,
+      _ => 0,
+      count_up,
+      (at, output, value) => if output != "pump" or tasks.sleep(1s) is :woke {
+        Seen.write(at, output, value)
+      },
+      _ => {},
+    ),
+  ) fails CancelReason.timed_out
+  expect Seen.all().writes[3..] == ["0s pump=1", "20ms heater=0", "20ms valve=-1", "20ms pump=-2"]
+}
