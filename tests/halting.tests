@@ -170,3 +170,10 @@ test "thousands of outputs are all left safe" {
 
   scenario.expect_safe(scenario.play())
 }
+
+test "once something has gone wrong, only safe values are written" (seed: u32) {
+  var rng = random.new(seed)
+  for call in Scenario(edit rng).play() {
+    if call.is_after_fault and call.message is :write(_, value) { expect value == safe }
+  }
+}
