@@ -16,7 +16,7 @@
 - A request from outside comes before the releases that are due at the same time. A task's own request comes after them.
 - If tasks that were released together make requests, those count in the order that the tasks were first declared, except that a stop comes last and so wins.
 - A queued transition begins the moment that the one before it completes, so a mode in between may get only one cycle of each task.
-- Under `threads.run`, no command is written after a `write` that panicked. Halting then tries each output's safe value once, and reports each timeline that's left, even if those calls panic too. The caller gets the first fault.
+- Under `threads.run`, no command is written after a `write` that panicked, or that a cancel may have cut short. Halting then tries each output's safe value once, and reports each timeline that's left, even if those calls panic too. The caller gets the first fault.
 - If the coordinator's own thread panics under `threads.run`, every output is still written safe, but the timelines that weren't yet reported are lost.
 - Newcomers with equal loads get budget in the order that their mode declares them.
 - Within one instant, outputs that were left without an owner are written before the others.

@@ -150,16 +150,22 @@ fn run_until(
     lead.drive(
       next,
       (releases, edit effects) => dispatch(plant.value, bells, releases, edit effects),
-      (at, output, value) => tasks.isolated(() => write(at, output, value)),
+      (at, output, value) => call_out(() => write(at, output, value)),
     )
 
-    // A cancel that came outside `dispatch` may have cut a write short, so it's a fault too. The
-    // timelines are then left for `halt`, whose reports aren't cut short.
+    // After a cancel, the timelines are left for `halt`, whose reports aren't cut short.
     if not tasks.is_canceled() { report_all(edit lead, report) }
     if tasks.cancel_reason() is some(reason) { fail reason }
     lead.idle_until(next)
     if next == until { return }
   }
+}
+
+// Makes one call while running. A cancel may have cut it short, so that's a fault just as a panic
+// is: a valve mustn't open if the write that turns a pump off was lost.
+fn call_out(f: concurrent fn()) fails StopReport | CancelReason {
+  tasks.isolated(f)
+  if tasks.cancel_reason() is some(reason) { fail reason }
 }
 
 // A call that goes wrong doesn't keep the rest from being made. This fails only after the last.
