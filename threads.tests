@@ -427,3 +427,20 @@ test "no command is written after a write that a deadline cut short" {
   ) fails CancelReason.timed_out
   expect Seen.all().writes[3..] == ["0s pump=1", "20ms heater=0", "20ms valve=-1", "20ms pump=-2"]
 }
+
+test "a deadline during one report doesn't lose the next timeline" {
+  // Both transitions end at 0ms, and the deadline comes while the first is being reported.
+  expect tasks.limit_waits(
+    500ms,
+    () => run(
+      abc([task("dose", 20ms, 2ms)], [task("dose", 20ms, 2ms)]),
+      [Request { at: 0ms, mode: "a" }, Request { at: 0ms, mode: "b", midway: :queue }],
+      40ms,
+      _ => 0,
+      count_up,
+      (_, _, _) => {},
+      ended => if tasks.sleep(1s) is :woke { Seen.report(ended) },
+    ),
+  ) fails CancelReason.timed_out
+  expect Seen.all().timelines.map(ended => ended.number) == [2]
+}
