@@ -177,3 +177,17 @@ test "once something has gone wrong, only safe values are written" (seed: u32) {
     if call.is_after_fault and call.message is :write(_, value) { expect value == safe }
   }
 }
+
+test "once something has gone wrong, the timelines wait for the outputs, and none is lost" (
+  seed: u32,
+) {
+  var rng = random.new(seed)
+  calls = Scenario(edit rng).play()
+  late = calls.filter(call => call.is_after_fault)
+  expect late.map(call => call.message is :report(_)).is_sorted()
+  expect late.all(call => call.is_whole or call.message is :write(_, _))
+
+  numbers =
+    calls.filter_map(call => if call.message is :report(number) { some(number) } else { none })
+  expect numbers.sorted() == List.filled_by(numbers.size, i => i + 1)
+}
