@@ -17,6 +17,7 @@
 - If tasks that were released together make requests, those count in the order that the tasks were first declared, except that a stop comes last and so wins.
 - A queued transition begins the moment that the one before it completes, so a mode in between may get only one cycle of each task.
 - Under `threads.run`, no command is written after a `write` that panicked, or that a cancel may have cut short. Halting then tries each output's safe value once, and reports each timeline that's left, even if those calls panic too. The caller gets the first fault.
+- A cancel cuts short the waits of a `report` that's under way, and that timeline isn't reported again. The others are reported once the outputs are safe.
 - If the coordinator's own thread panics under `threads.run`, every output is still written safe, but the timelines that weren't yet reported are lost.
 - Newcomers with equal loads get budget in the order that their mode declares them.
 - Within one instant, outputs that were left without an owner are written before the others.

@@ -30,7 +30,7 @@ pub type Coordinator {
   entries: Deque<Entry> = Deque(),      // These are the newcomers that have yet to start, in order.
   transition: Transition? = none,
   last_number: Int = 0,
-  timelines: List<Timeline> = [],
+  timelines: Deque<Timeline> = Deque(),
 }
   // The ledger goes by the declaration that the coordinator was made with.
   claim @running.is_for(@plant.value)
@@ -88,7 +88,12 @@ pub fn Coordinator.preview(self, mode: Str) -> Plan fails UnknownMode {
 pub fn Coordinator.is_changing(self) -> Bool { @transition is not none }
 
 // Hands over the timelines of the transitions that have ended since the last call.
-pub fn Coordinator.take_timelines(edit self) -> List<Timeline> { replace(edit @timelines, []) }
+pub fn Coordinator.take_timelines(edit self) -> List<Timeline> {
+  replace(edit @timelines, Deque()).into_list()
+}
+
+// Hands over just the oldest of them.
+internal fn Coordinator.take_timeline(edit self) -> Timeline? { @timelines.pop_front() }
 
 // Heads for `mode`, and returns the number of the transition that serves the request. It comes
 // before any release that's due at this very time.
@@ -267,7 +272,7 @@ fn Coordinator.drop_queue(edit self) {
 }
 
 fn Coordinator.add_timeline(edit self, request: Request, take ended: Transition, outcome: Outcome) {
-  @timelines.push(Timeline {
+  @timelines.push_back(Timeline {
     number: request.number,
     from: @plant.mode_name(ended.from),
     to: @plant.mode_name(request.target),

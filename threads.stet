@@ -104,8 +104,7 @@ fn Watch.reach(edit self, at: Duration) { @at = at }
 fn Watch.stand_down(edit self) { @at = none }
 fn Watch.watching(self) -> Duration? { @at }
 
-// The coordinator's thread. Each call of `write` or `report` is isolated, so that a panic in one
-// is a fault like any other.
+// The coordinator's thread.
 fn conduct(
   plant: Controller,
   requests: [Request],
@@ -153,18 +152,22 @@ fn run_until(
       (at, output, value) => call_out(() => write(at, output, value)),
     )
 
-    // After a cancel, the timelines are left for `halt`, whose reports aren't cut short.
-    if not tasks.is_canceled() { report_all(edit lead, report) }
-    if tasks.cancel_reason() is some(reason) { fail reason }
+    // After a fault, `halt` reports the timelines that are left, once the outputs are safe.
+    fail_if_canceled()
+    while lead.take_timeline() is some(ended) { call_out(() => report(ended)) }
     lead.idle_until(next)
     if next == until { return }
   }
 }
 
-// Makes one call while running. A cancel may have cut it short, so that's a fault just as a panic
-// is: a valve mustn't open if the write that turns a pump off was lost.
+// Makes one call of `write` or `report` while running. A panic in it is a fault, and so is a cancel
+// that may have cut it short: a valve mustn't open if the write that turns a pump off was lost.
 fn call_out(f: concurrent fn()) fails StopReport | CancelReason {
   tasks.isolated(f)
+  fail_if_canceled()
+}
+
+fn fail_if_canceled() fails CancelReason {
   if tasks.cancel_reason() is some(reason) { fail reason }
 }
 
@@ -184,18 +187,6 @@ fn halt(
       :timed_out => fail CancelReason.timed_out
     }
   }
-}
-
-// Every timeline is reported, even if that panics for an earlier one.
-fn report_all(edit lead: Coordinator, report: concurrent fn(Timeline)) fails StopReport {
-  var first: StopReport? = none
-  for ended in lead.take_timelines() {
-    tasks.isolated(() => report(ended)) catch stop {
-      if first is none { first = stop }
-    }
-  }
-
-  if first is some(stop) { fail stop }
 }
 
 type Attempt = done | stopped(StopReport) | timed_out
