@@ -1,6 +1,7 @@
 // Checks the capacity that README.md advises for fixed priorities, by running a change's jobs on a
 // processor that always works on the one with the shortest period.
 import modechange { Controller, Coordinator, Mode, Percent, Task }
+import random
 
 const advised_percent: Percent = 69
 
@@ -60,4 +61,16 @@ fn survives_squeeze(shares: [Int], percent: Percent) -> Bool {
 test "with the advised capacity, a slow task meets its deadline while two others change" {
   share = (advised_percent - 9) / 2
   expect survives_squeeze([share, share], advised_percent)
+}
+
+test "with the advised capacity, no deadline is missed however the load is divided" (seed: u32) {
+  var rng = random.new(seed), shares = List<Int>(), left = advised_percent - 1 - rng.below(30)
+  largest = 1 + rng.below(left)
+  while left > 0 {
+    share = 1 + rng.below(min(largest, left))
+    shares.push(share)
+    left -= share
+  }
+
+  expect survives_squeeze(shares, advised_percent)
 }
