@@ -54,7 +54,7 @@ A task's *cycle* lasts from a release to the end of that period, and its *load* 
 - **A request that arrives midway** takes over by default (`:redirect`), and drops any that are queued. A retiring task that's wanted again just carries on, and a newcomer that has started finishes its cycle. With `:queue`, a request waits its turn. One for the mode that's already being entered begins no new transition.
 - **A fault halts the controller.** If a step fails, every task ends at once, without finishing its cycle, every output is written safe, and you get the failure. Under `threads.run`, so does a cancel, or a panic in any function that you gave it. While it halts, each call of `write` or `report` has 5 s of its own to wait, so if one output's driver is slow, stuck in a wait or keeps panicking, the others are still made safe. `Coordinator.advance` runs on your own thread and catches no panic.
 
-The capacity is 100% of one processor, which suits earliest-deadline-first scheduling. For fixed priorities, pass a lower `capacity_percent`, such as 69. Costs are taken as declared, and aren't measured.
+The capacity is 100% of one processor, which suits earliest-deadline-first scheduling. For fixed priorities with the shortest period first, pass a `capacity_percent` of 58 or less. The usual 69 is only for tasks that never change, and a task can miss its deadline with it during a transition. Costs are taken as declared, and aren't measured.
 
 ## The interface
 | Call | What it does |

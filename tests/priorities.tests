@@ -3,7 +3,8 @@
 import modechange { Controller, Coordinator, Mode, Percent, Task }
 import random
 
-const advised_percent: Percent = 69
+// The bound for tasks that come and go is 2 - √2, or 58.6% (Abdelzaher, Sharma and Lu, 2004).
+const advised_percent: Percent = 58
 
 data Job { period: Duration, deadline: Duration, left: Duration }
 
@@ -74,3 +75,5 @@ test "with the advised capacity, no deadline is missed however the load is divid
 
   expect survives_squeeze(shares, advised_percent)
 }
+
+test "a capacity of 60% is already too much" { expect not survives_squeeze(List.filled(59, 1), 60) }
