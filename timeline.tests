@@ -23,3 +23,15 @@ test "a timeline that's cut down to one task doesn't give it another's wait" {
   drain.events.retain(timed => timed.event == :started("drain"))
   expect "{drain}".contains("150ms  drain starts, waited 45ms for budget\n")
 }
+
+test "an event reads the same, whichever others are printed with it" (picks: List<u8>) {
+  whole = sample()
+  whole_text = "{whole}"
+  events = picks.map(pick => whole.events[Int(pick) % whole.events.size])
+  text = "{Timeline { ..whole, events }}"
+  expect text.lines().all(line => whole_text.lines().has(line))
+}
+
+test "any timeline can be printed, with a line for each event" (any_one: Timeline) {
+  expect "{any_one}".lines().size >= any_one.events.size + 3
+}
