@@ -1,5 +1,5 @@
 // The record of one transition.
-import ./plan { Plan }
+import ./plan { Newcomer, Plan }
 
 pub type Event =
   | retired(task: Text)
@@ -44,13 +44,11 @@ pub Timeline is Shown {
       )
     }
 
-    // Newcomers start in the plan's order, so this pairs each start with its reasons.
-    var started = 0
+    newcomers = Map.of(@plan.newcomers, newcomer => (newcomer.task, newcomer))
     for timed in @events {
       add_line(edit out, timed.at, describe(timed.event))
-      if timed.event is :started(_) {
-        add_waits(edit out, @plan, started)
-        started += 1
+      if timed.event is :started(task) and newcomers.get(task) is some(newcomer) {
+        add_waits(edit out, newcomer, @plan.begins_at)
       }
     }
 
@@ -78,10 +76,9 @@ fn describe(event: Event) -> Text {
   }
 }
 
-fn add_waits(edit out: Text, planned: Plan, index: Size) {
-  newcomer = planned.newcomers[index]
-  if newcomer.waits_for is some(task) and newcomer.ready_at > planned.begins_at {
-    out.add(", waited {newcomer.ready_at - planned.begins_at} for {task} to retire")
+fn add_waits(edit out: Text, newcomer: Newcomer, begins_at: Duration) {
+  if newcomer.waits_for is some(task) and newcomer.ready_at > begins_at {
+    out.add(", waited {newcomer.ready_at - begins_at} for {task} to retire")
   }
 
   if newcomer.starts_at > newcomer.ready_at {
