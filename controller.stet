@@ -228,6 +228,13 @@ internal fn Controller.lineup(self, mode: ModeId?) -> read Lineup {
   require if mode is some(id) { id < @modes.size }
   claim never panics
 
+  // The coordinator's claims say which tasks a mode has by calling this, just as its code does.
+  claim if mode is some(id) {
+    identical(result, @modes[id])
+  } else {
+    result.versions.is_empty() and every id: VersionId { not result.members.has(id) }
+  }
+
   if mode is some(id) { @modes[id] } else { no_tasks }
 }
 

@@ -5,6 +5,8 @@ import ./ledger { Ledger, OutputState }
 
 // `written` has the last value that each output was sent.
 pub type Publisher { written: List<Int?>, touched: List<OutputId> }
+  // Only sending a value makes it count as written.
+  claim every method except [publish] { @written == old @written }
 
 // Whether each output was last sent its value, or else the next `publish` will look at it.
 pub spec fn Publisher.follows(self, outputs: [OutputState]) -> Bool {
@@ -19,6 +21,8 @@ pub spec fn Publisher.has_sent(self, outputs: [OutputState]) -> Bool {
 
 // Nothing is known of the outputs at first, so the first `publish` writes them all.
 pub fn Publisher.new(outputs: Size) -> Publisher {
+  claim every value in result.written { value is none }
+
   Publisher {
     written: List<Int?>.filled(outputs, none),
     touched: List.filled_by(outputs, id => OutputId(id)),
