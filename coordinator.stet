@@ -82,6 +82,8 @@ pub fn Coordinator.owner(self, output: Str) -> Str? {
 
 // Returns the plan that a request for `mode` would follow if it were made now.
 pub fn Coordinator.preview(self, mode: Str) -> Plan fails UnknownMode {
+  claim never panics
+
   @schedule(@plant.mode_id(mode)).plan(@plant.value, @running)
 }
 

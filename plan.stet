@@ -110,12 +110,21 @@ pub spec fn is_within(at: Duration, now: Duration, runs: [Run?], target: Lineup)
   }
 }
 
+// Whether it names only declared tasks, and those that it keeps are running.
+pub spec fn Schedule.is_about(self, plant: Controller, runs: [Run?]) -> Bool {
+  (every task in @kept { task < runs.size and runs[task] is not none })
+    and (every exit in @exits { exit.task < runs.size })
+    and every entry in @entries {
+      entry.version < plant.versions.size and if entry.waits_for is some(task) { task < runs.size }
+    }
+}
+
 // Plans the change from whatever is running to `target`. It makes no difference whether that's a
 // whole mode, or the mixture that an unfinished transition has left.
 pub fn Schedule.new(plant: Controller, running: Ledger, target: Lineup, now: Duration) -> Schedule {
   proved require running.is_for(plant) and is_feasible(target, plant.versions, plant.capacity)
   claim is_workable(result.entries, plant, running.runs, target)
-  claim is_in_order_from(now, result.entries)
+  claim is_in_order_from(now, result.entries) and result.is_about(plant, running.runs)
   claim never panics
   claim terminates
 

@@ -10,7 +10,10 @@ spec fn freed_by(exits: [Exit], at: Duration) -> Int {
 // Whether `entry` is one of `waiting`, and starts no sooner than it's ready.
 spec fn is_delayed(entry: Entry, waiting: [Entry]) -> Bool {
   any one in waiting {
-    one.version == entry.version and one.load == entry.load and one.ready_at <= entry.at
+    one.version == entry.version
+      and one.load == entry.load
+      and one.waits_for == entry.waits_for
+      and one.ready_at <= entry.at
   }
 }
 
