@@ -214,6 +214,26 @@ test "a redirect drops the queue, even if it's for the mode that's being entered
   expect rig.outcomes() == [(1, :completed), (3, :dropped), (2, :completed)]
 }
 
+test "timelines say who took over, what was dropped, and how long a queued change took" {
+  var rig = Rig([dose], [rinse], [watch])
+  rig.request_at(2ms, "b")
+  rig.coordinator.request("c", :queue)
+  rig.request_at(3ms, "a")
+  rig.coordinator.request("b")
+  rig.coordinator.request("c", :queue)
+  rig.run_until(1s)
+  texts = rig.coordinator.take_timelines().map(ended => "{ended}")
+  expect texts[1..3].join("\n") == """
+    transition 3: b -> c
+           2ms  requested
+           3ms  dropped from the queue
+    transition 2: a -> b
+           2ms  requested
+           3ms  superseded by transition 4
+    """
+  expect texts[5].ends_with("30ms  completed in 10ms")
+}
+
 test "a fault midway ends the transition and the queue, each with a timeline" {
   var rig = Rig([watch, dose], [watch, rinse])
   rig.request_at(2ms, "b")

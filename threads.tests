@@ -444,3 +444,10 @@ test "a deadline during one report doesn't lose the next timeline" {
   ) fails CancelReason.timed_out
   expect Seen.all().timelines.map(ended => ended.number) == [2]
 }
+
+test "a run that's canceled isn't taken for a clean one, even if it has nothing to write" {
+  expect tasks.limit_waits(
+    0s,
+    () => run_seen(Controller([], []), [], count_up),
+  ) fails CancelReason.timed_out
+}

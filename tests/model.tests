@@ -438,6 +438,7 @@ test "whenever a change is asked for, it's no slower than its worst case" (seed:
   for _ in 0..10 {
     plant = World(edit rng).controller()
     worst = modechange.worst_case(plant, "m0", "m1")
+    expect worst.newcomers.map(bound => bound.starts_at).is_sorted()
     var real = Coordinator(plant)
     real.request("m0")
     for _ in 0..whole {
