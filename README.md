@@ -52,7 +52,9 @@ A task's *cycle* lasts from a release to the end of that period, and its *load* 
 - **A newcomer starts** as soon as its outputs are free, no task of its name is running, and its load fits. If budget is scarce, the lightest goes first. So a transition takes at most one period of its slowest retiring task.
 - **An output is safe** from its owner's retirement until a new owner sets it. If both happen at the same instant, `write` sees only the new value. Every output is written safe before any task runs.
 - **A request that arrives midway** takes over by default (`:redirect`), and drops any that are queued. A retiring task that's wanted again just carries on, and a newcomer that has started finishes its cycle. With `:queue`, a request waits its turn. One for the mode that's already being entered begins no new transition.
-- **A fault halts the controller.** If a step fails, every task ends at once, without finishing its cycle, every output is written safe, and you get the failure. Under `threads.run`, so does a cancel, or a panic in any function that you gave it. While it halts, each call of `write` or `report` has 5 s of its own to wait, so if one output's driver is slow, stuck in a wait or keeps panicking, the others are still made safe. `Coordinator.advance` runs on your own thread and catches no panic.
+- **A fault halts the controller.** If a step fails, every task ends at once, without finishing its cycle, every output is written safe, and you get the failure. Under `threads.run`, so does a cancel, or a panic in any function that you gave it. While it halts, each call of `write` or `report` has 5 s of its own to wait, so if one output's driver is slow, stuck in a wait or keeps panicking, the others are still made safe.
+  - SIGTERM and Ctrl-C end a program at once, with its outputs as they were. Call `threads.run` inside `sockets.until_signal` to make them a cancel.
+  - `Coordinator.advance` runs on your own thread. It catches no panic and doesn't look for a cancel, so it takes a `write` that was cut short as done. If it halts in a canceled task, all of its writes share 5 s.
 
 The capacity is 100% of one processor, which suits earliest-deadline-first scheduling. For fixed priorities with the shortest period first, pass a `capacity_percent` of 58 or less. The usual 69 is only for tasks that never change, and a task can miss its deadline with it during a transition. Costs are taken as declared, and aren't measured.
 
@@ -77,7 +79,7 @@ These hold for any declaration that's accepted, and any requests, including thos
 - **Outputs.** Every output belongs to one running task that declared it, or is at its declared safe value. No two running tasks have an output in common. A new owner starts from the safe value. A release changes no output, and setting one changes no other.
 - **Load.** The running tasks' loads add up to no more than the capacity. So in any span of time, the whole cycles that those tasks could have ask for no more than your percentage of it.
 - **Rhythm.** The clock never passes the end of a cycle. At that instant, a task that the mode being entered has is released once, for one more period, and any other task retires. Only a halt ends a cycle early, and a request never moves one.
-- **Newcomers.** Planning never panics or hangs. A plan starts each newcomer just once, either at once or no later than the last retiring task ends its cycle. When a start is due, the task's name, outputs and load are free, so it's never refused, and the clock never passes it.
+- **Newcomers.** Planning a change from what's running never panics or hangs. A plan starts each newcomer just once, either at once or no later than the last retiring task ends its cycle. When a start is due, the task's name, outputs and load are free, so it's never refused, and the clock never passes it.
 - **Requests.** A redirect or a stop changes the mode that's being entered at once. A transition is only called completed when all of its mode's tasks are running, and no others.
 - **Writes.** Each value that's sent to `write` is the one that the coordinator has for that output. By the time `Coordinator.advance` returns, every output has been sent its latest value. If it fails, no task is running and each output was last sent its safe value.
 
@@ -92,9 +94,10 @@ A task sets only its own outputs.
 
 ### Only tested
 - That a valid declaration is accepted, and which error an invalid one gets.
-- That newcomers start as early as they can, that a transition ends as soon as it can, and the bounds from `worst_case`.
+- That newcomers start as early as they can, that a transition ends as soon as it can, and all of `worst_case`.
+- That jobs meet their deadlines through a change. For fixed priorities, tests/priorities.tests tries the hardest kind of change at 58%.
 - The order of queued requests and of tasks' requests, and timelines.
 - That an output doesn't dip to its safe value in a handover, and the order and times of writes.
 - All of `threads`, including that it halts after a failure, a panic or a cancel.
 
-Random controllers are compared in each millisecond with a model that has no plans (tests/model.tests). They get requests from outside, and their tasks make requests, stop and fail. The comparison covers each release, each write and how each transition ended, and the jobs are run on a simulated processor, where none may miss a deadline. The writes and endings of runs on threads are compared too, in varied orders, and test/real_threads.stet tries real ones.
+Random controllers are compared in each millisecond with a model that has no plans (tests/model.tests). They get requests from outside, and their tasks make requests, stop and fail. The comparison covers each release, each write and how each transition ended, and the jobs are run on a simulated processor, where none may miss a deadline. The writes and endings of runs on threads are compared too, in varied orders, and test/real_threads.stet tries real ones. tests/halting.tests ends runs by each kind of fault, with drivers that are slow or stuck.
