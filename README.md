@@ -52,6 +52,7 @@ A task's *cycle* lasts from a release to the end of that period, and its *load* 
 - **A newcomer starts** as soon as its outputs are free, no task of its name is running, and its load fits. If budget is scarce, the lightest goes first. So a transition takes at most one period of its slowest retiring task.
 - **An output is safe** from its owner's retirement until a new owner sets it. If both happen at the same instant, `write` sees only the new value. Every output is written safe before any task runs.
 - **A request that arrives midway** takes over by default (`:redirect`), and drops any that are queued. A retiring task that's wanted again just carries on, and a newcomer that has started finishes its cycle. With `:queue`, a request waits its turn. One for the mode that's already being entered begins no new transition.
+  - **The queue has no limit.** Tasks that keep queuing requests faster than transitions end will use up the memory. If the coordinator's own thread runs out of memory or panics under `threads.run`, the outputs are written safe, but timelines that weren't yet reported may be lost, the halt's too.
 - **A fault halts the controller.** If a step fails, every task ends at once, without finishing its cycle, every output is written safe, and you get the failure. Under `threads.run`, so does a cancel, or a panic in any function that you gave it. While it halts, each call of `write` or `report` has 5 s of its own to wait, so if one output's driver is slow, stuck in a wait or keeps panicking, the others are still made safe.
   - SIGTERM and Ctrl-C end a program at once, with its outputs as they were. Call `threads.run` inside `sockets.until_signal` to make them a cancel.
   - `Coordinator.advance` runs on your own thread. It catches no panic and doesn't look for a cancel, so it takes a `write` that was cut short as done. If it halts in a canceled task, all of its writes share 5 s.
@@ -61,7 +62,7 @@ The capacity is 100% of one processor, which suits earliest-deadline-first sched
 ## The interface
 | Call | What it does |
 |-|-|
-| `Controller(outputs, modes, capacity_percent)` | Checks a declaration. It refuses a mode that's overloaded or assigns an output twice. |
+| `Controller(outputs, modes, capacity_percent)` | Checks a declaration. It refuses a mode that's overloaded or assigns an output twice. Where loads have to be rounded, it may also refuse one that's exactly full. |
 | `worst_case(controller, from, to)` | Plans a change from a settled mode ahead of time, with an upper bound on each wait. |
 | `threads.run(…)` | Runs each task on its own thread, stops at `until`, and lets the last cycles finish. Past 255 tasks, some share a thread. Call it from main's own task. |
 | `cycle.set`, `owns`, `request`, `stop` | What a step can do. It can also read `task`, `mode`, `at`, `period` and `number`. To take requests from a live source, have a task poll it. |
