@@ -1,0 +1,94 @@
+// What an operator reads after a fault on a small line, with a pump and a heater.
+import modechange { Controller, Cycle, Mode, Output, Task, Timeline }
+import sim
+import tasks
+import ../threads { Request }
+
+data Fault {}
+
+data Record {
+  values: Map<Text, Int> = Map(),
+  timelines: List<Timeline> = [],
+  has_fault: Bool = false,
+}
+
+fn Record.write(edit self, output: Str, value: Int) { @values[output] = value }
+fn Record.report(edit self, ended: Timeline) { @timelines.push(ended) }
+fn Record.note_fault(edit self) { @has_fault = true }
+fn Record.all(self) -> Record { self }
+
+locked port Seen = Record { write, report, note_fault, all }
+
+with Seen = Record {}
+
+// Watch fails at `fails_at`. From then on, some outputs' drivers panic and some never answer.
+data Line { fails_at: Duration, panicking: List<Text> = [], stuck: List<Text> = [] }
+
+fn Line.controller(self) -> Controller {
+  watch = Task { name: "watch", period: 10ms, cost: 2ms }
+  fill = Task { name: "fill", period: 20ms, cost: 4ms, outputs: ["pump", "heater"] }
+  flush = Task { name: "flush", period: 25ms, cost: 10ms, outputs: ["pump"] }
+  Controller(["pump", "heater"].map(name => Output { name, safe: 0 }), [
+    Mode { name: "production", tasks: [watch, fill] },
+    Mode { name: "cleaning", tasks: [watch, flush] },
+  ])
+}
+
+fn Line.step(self, edit cycle: Cycle) {
+  if cycle.task == "fill" {
+    cycle.set("pump", 60)
+    cycle.set("heater", 60)
+  } else if cycle.task == "flush" {
+    cycle.set("pump", 90)
+  } else if cycle.at == @fails_at {
+    Seen.note_fault()
+    fail Fault {}
+  }
+}
+
+fn Line.write(self, output: Str, value: Int) {
+  if Seen.all().has_fault {
+    if @panicking.has(output) { panic("a bug in a driver") }
+    if @stuck.has(output) and tasks.sleep(forever) is not :woke { return }
+  }
+
+  Seen.write(output, value)
+}
+
+const requests: List<Request> = [
+  Request { at: 0ms, mode: "production" },
+  Request { at: 45ms, mode: "cleaning" },
+]
+
+fn Line.run(self) {
+  sim.allow_panics(@panicking.size)
+  threads.run(
+    @controller(),
+    requests,
+    100ms,
+    _ => 0,
+    (edit _state, edit cycle) => @step(edit cycle),
+    (_, output, value) => @write(output, value),
+    ended => Seen.report(ended),
+  )
+}
+
+fn expect_last(number: Int, ending: Str) {
+  timelines = Seen.all().timelines
+  expect timelines.size == number and timelines[number - 1].number == number
+  expect "{timelines[number - 1]}".lines().last()?.trim() == ending
+}
+
+test "a pump whose driver panics or never answers isn't called safe" {
+  line =
+    each(Line { fails_at: 50ms, panicking: ["pump"] }, Line { fails_at: 50ms, stuck: ["pump"] })
+  expect line.run() fails Fault {}
+  expect Seen.all().values == Map.of_pairs([("pump", 60), ("heater", 0)])
+  expect_last(2, "50ms  halted, not confirmed safe: pump")
+}
+
+test "with healthy drivers, a halt says that every output is safe" {
+  expect Line { fails_at: 50ms }.run() fails Fault {}
+  expect Seen.all().values == Map.of_pairs([("pump", 0), ("heater", 0)])
+  expect_last(2, "50ms  halted, with every output safe")
+}
