@@ -1,6 +1,6 @@
 // Runs controllers on threads until something goes wrong, with drivers and logs that take their
 // time, and looks at what reached the outside.
-import modechange { Controller, Mode, Output, Task }
+import modechange { Controller, Mode, Output, Task, Timeline }
 import random { Rng }
 import sim
 import tasks
@@ -8,11 +8,14 @@ import ../threads { Request }
 
 type Trouble = step_fails | step_panics | write_panics | report_panics | deadline
 
+// What's wrong with a driver. One that's late won't be interrupted, and does its write in the end.
+type Defect = stuck | panics | late
+
 data Fault {}
 
 // A call of `write` or `report`. One that isn't whole had no effect.
-data Call { message: Message, is_after_fault: Bool, is_whole: Bool }
-type Message = write(output: Text, value: Int) | report(number: Int)
+data Call { message: Message, is_after_fault: Bool, is_whole: Bool, took: Duration }
+type Message = write(output: Text, value: Int) | report(Timeline)
 
 type Journal { has_fault: Bool = false, calls: List<Call> = [] }
 
@@ -28,9 +31,10 @@ with Outside = Journal {}
 const safe = -1
 const run_time = 60ms
 const stuck_for = 24h
+const limit = 5s
 
-// A deadline is in real time. Any other trouble comes once, when the simulated clock has reached
-// `trouble_at`. From then on, the `stuck` output's driver doesn't answer.
+// A deadline is in real time, and may also come while other trouble is being dealt with. That comes
+// once, when the simulated clock has reached `trouble_at`. After either, the `defects` set in.
 data Scenario {
   write_times: Map<Text, Duration>,
   report_time: Duration,
@@ -38,14 +42,16 @@ data Scenario {
   trouble: Trouble,
   trouble_at: Duration,
   deadline: Duration,
-  stuck: Text?,
+  defects: Map<Text, Defect>,
 }
 
 // A delay is either nothing, for a call that never waits, or under the 5s that a call may take.
 fn draw_delay(edit rng: Rng) -> Duration { max(0, rng.below(6000) - 1500) * 1ms }
 
 fn Scenario.new(edit rng: Rng) -> Scenario {
-  outputs = List.filled_by(2 + rng.below(8), i => "o{i}")
+  var outputs = List.filled_by(2 + rng.below(8), i => "o{i}")
+  rng.shuffle(edit outputs)
+  health = 1 + rng.below(8)
   trouble = Trouble.all[rng.below(Trouble.all.size)]
   Scenario {
     write_times: Map.of(outputs, name => (copy name, draw_delay(edit rng))),
@@ -57,8 +63,15 @@ fn Scenario.new(edit rng: Rng) -> Scenario {
     }),
     trouble,
     trouble_at: rng.below(40) * 1ms,
-    deadline: if trouble is :deadline { rng.below(60_000) * 1ms } else { forever },
-    stuck: outputs.get(rng.below(2 * outputs.size)),
+    deadline: if trouble is :deadline or rng.below(4) == 0 {
+      rng.below(60_000) * 1ms
+    } else {
+      forever
+    },
+    defects: Map.of(
+      outputs.filter(_ => rng.below(health) == 0),
+      name => (copy name, Defect.all[rng.below(Defect.all.size)]),
+    ),
   }
 }
 
@@ -88,17 +101,43 @@ fn Scenario.strikes(self, trouble: Trouble, at: Duration) -> Bool {
   true
 }
 
-fn deliver(take message: Message, delay: Duration, is_panic: Bool) {
-  is_after_fault = Outside.is_after_fault() and not is_panic
+fn Scenario.deliver(
+  self,
+  take message: Message,
+  delay: Duration,
+  trouble: Trouble,
+  at: Duration,
+  defect: Defect? = none,
+) {
+  (is_after_fault, started) = (Outside.is_after_fault(), Clock.monotonic())
+  is_panic = @strikes(trouble, at) or defect == :panics
   is_whole = not is_panic and (delay == 0s or tasks.sleep(delay) is :woke)
   if not is_whole { Outside.note_fault() }
-  Outside.add(Call { message, is_after_fault, is_whole })
+  Outside.add(Call { message, is_after_fault, is_whole, took: Clock.monotonic() - started })
   if is_panic { panic("a bug in a driver or a log") }
+}
+
+fn Scenario.write(self, at: Duration, output: Str, value: Int) {
+  defect: Defect? = if Outside.is_after_fault() { @defects.get(output) } else { none }
+  delay = match defect {
+    some(:stuck) => stuck_for
+    some(:late) => limit + 1s
+    else => @write_times[output]
+  }
+
+  if defect == :late {
+    tasks.uncanceled(forever, () => @deliver(:write(output, value), delay, :write_panics, at))
+  } else {
+    @deliver(:write(output, value), delay, :write_panics, at, defect)
+  }
 }
 
 // Returns the calls that were made, once the run has ended.
 fn Scenario.play(self) -> List<Call> {
-  if @trouble is :step_panics | :write_panics | :report_panics { sim.allow_panics(1) }
+  sim.allow_panics(
+    Int(@trouble is :step_panics | :write_panics | :report_panics)
+      + @defects.count((_, defect) => defect is :panics)
+  )
   started = Clock.monotonic()
   var has_failed = false
   tasks.limit_waits(
@@ -116,16 +155,8 @@ fn Scenario.play(self) -> List<Call> {
         if @strikes(:step_fails, cycle.at) { fail Fault {} }
         if @strikes(:step_panics, cycle.at) { panic("a bug in a task") }
       },
-      (at, output, value) => {
-        is_stuck = @stuck == output and Outside.is_after_fault()
-        delay = if is_stuck { stuck_for } else { @write_times[output] }
-        deliver(:write(output, value), delay, @strikes(:write_panics, at))
-      },
-      ended => deliver(
-        :report(ended.number),
-        @report_time,
-        @strikes(:report_panics, ended.ended_at),
-      ),
+      (at, output, value) => @write(at, output, value),
+      ended => @deliver(:report(ended), @report_time, :report_panics, ended.ended_at),
     ),
   ) catch _ {
     has_failed = true
@@ -146,9 +177,15 @@ fn last_values(calls: [Call]) -> Map<Text, Int> {
   values
 }
 
+fn reported(calls: [Call]) -> List<Timeline> {
+  calls.filter_map(call => if call.message is :report(ended) { some(ended) } else { none })
+}
+
 fn Scenario.expect_safe(self, calls: [Call]) {
   values = last_values(calls)
-  for name, _ in @write_times { expect @stuck == name or values.get(name) == safe }
+  for name, _ in @write_times {
+    expect @defects.get(name) is some(:stuck | :panics) or values.get(name) == safe
+  }
 }
 
 test "however a run ends, each output whose driver answers is left safe" (seed: u32) {
@@ -165,7 +202,7 @@ test "thousands of outputs are all left safe" {
     trouble: each(:step_fails, :deadline),
     trouble_at: 10ms,
     deadline: 40s,
-    stuck: none,
+    defects: Map(),
   }
 
   scenario.expect_safe(scenario.play())
@@ -187,7 +224,30 @@ test "once something has gone wrong, the timelines wait for the outputs, and non
   expect late.map(call => call.message is :report(_)).is_sorted()
   expect late.all(call => call.is_whole or call.message is :write(_, _))
 
-  numbers =
-    calls.filter_map(call => if call.message is :report(number) { some(number) } else { none })
+  numbers = reported(calls).map(ended => ended.number)
   expect numbers.sorted() == List.filled_by(numbers.size, i => i + 1)
+}
+
+test "a halted timeline names just the outputs whose safe write didn't return in time" (seed: u32) {
+  var rng = random.new(seed)
+  scenario = Scenario(edit rng)
+  calls = scenario.play()
+  outputs = scenario.write_times.keys()
+  for ended in reported(calls).filter(ended => ended.outcome is :halted) {
+    // The last writes are the halt's own, one for each output in the order that they were declared.
+    writes = calls.filter(call => call.message is :write(_, _))
+    var unconfirmed = List<Text>()
+    for i, call in writes.last_items(outputs.size) {
+      expect call.message == :write(outputs[i], safe)
+      if not call.is_whole or call.took > limit { unconfirmed.push(outputs[i]) }
+    }
+
+    expect "{ended}".ends_with(
+      if unconfirmed.is_empty() {
+        "  halted, with every output safe"
+      } else {
+        "  halted, not confirmed safe: {unconfirmed.join(", ")}"
+      }
+    )
+  }
 }
