@@ -1,7 +1,7 @@
 # Notes
 
 ## Open questions
-- **Is 5 s right for a driver while halting?** Here that's how long each call may wait, so a stuck one delays the outputs after it by 5 s, and the timeline still says that every output is safe. The limit could be a parameter, or the safe values could be written side by side.
+- **Is 5 s right for a driver while halting?** Here that's how long each call may wait, so a stuck one delays the outputs after it by 5 s. The limit could be a parameter, or the safe values could be written side by side.
 
 ## Rules that must always hold
 1. Every output has exactly one owner, or is held at its declared safe value.
@@ -11,6 +11,7 @@
 5. Nobody waits without a reason, so a transition is over within one period of its slowest retiring task.
 6. Every transition produces one timeline, however it ends, unless the coordinator's own thread has died.
 7. An overloaded mode is never accepted.
+8. Under `threads.run`, a halted timeline names exactly the outputs that its halt didn't confirm. An output is confirmed if the halt's own write of its safe value returned, in time and without a panic.
 
 ## Other rules
 - The latest request wins, unless it's queued. Modes have no priorities, and any mode may follow any other.
@@ -20,9 +21,10 @@
 - A stop isn't final. A later request starts the controller again, even if a task asked for the stop.
 - A queued transition begins the moment that the one before it completes, so a mode in between may get only one cycle of each task.
 - Under `threads.run`, no command is written after a `write` that panicked, or that a cancel may have cut short. Halting then tries each output's safe value once, and reports each timeline that's left, even if those calls panic too. The caller gets the first fault.
+- A safe write that returns after its limit isn't confirmed, even if it took effect, as it may inside `tasks.uncanceled`.
 - A cancel cuts short the waits of a `report` that's under way, and that timeline isn't reported again. The others are reported once the outputs are safe.
 - If the coordinator's own thread panics or runs out of memory under `threads.run`, every output is still written safe, but the timelines that weren't yet reported may be lost, the halt's too.
 - Newcomers with equal loads get budget in the order that their mode declares them.
 - Within one instant, outputs that were left without an owner are written before the others.
 - Loads are exact fractions, unless their common denominator exceeds 2^60. Some are then rounded up, by less than 2 parts in 10^18, so a mode that's exactly full may be refused, depending on the modes that are declared before it.
-- The clock ends after about 36,000 years. If a cycle would outlast it, `threads.run` ends by halting.
+- The clock ends after about 36,000 years. If a cycle would outlast it, `threads.run` ends by halting, and fails if that leaves an output unconfirmed.

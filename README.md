@@ -54,8 +54,9 @@ A task's *cycle* lasts from a release to the end of that period, and its *load* 
 - **A request that arrives midway** takes over by default (`:redirect`), and drops any that are queued. A retiring task that's wanted again just carries on, and a newcomer that has started finishes its cycle. With `:queue`, a request waits its turn. One for the mode that's already being entered begins no new transition.
   - **The queue has no limit.** Tasks that keep queuing requests faster than transitions end will use up the memory. If the coordinator's own thread runs out of memory or panics under `threads.run`, the outputs are written safe, but timelines that weren't yet reported may be lost, the halt's too.
 - **A fault halts the controller.** If a step fails, every task ends at once, without finishing its cycle, every output is written safe, and you get the failure. Under `threads.run`, so does a cancel, or a panic in any function that you gave it. While it halts, each call of `write` or `report` has 5 s of its own to wait, so if one output's driver is slow, stuck in a wait or keeps panicking, the others are still made safe.
+  - **The halted timeline says what wasn't confirmed.** Under `threads.run`, an output is *confirmed* if the halt's own write of its safe value returned, in time and without a panic. So a driver that knows that its write was lost should panic. The other outputs are in the timeline's `unconfirmed`, in the order that they were declared, and its last line reads `halted, not confirmed safe: pump, heater`. If there are none, it reads `halted, with every output safe`.
   - SIGTERM and Ctrl-C end a program at once, with its outputs as they were. Call `threads.run` inside `sockets.until_signal` to make them a cancel.
-  - `Coordinator.advance` runs on your own thread. It catches no panic and doesn't look for a cancel, so it takes a `write` that was cut short as done. If it halts in a canceled task, all of its writes share 5 s.
+  - **`Coordinator.advance` confirms nothing.** Its `unconfirmed` is always empty, so there "with every output safe" means only that `write` was called for each. It runs on your own thread, catches no panic and doesn't look for a cancel, so it takes a `write` that was cut short as done. If it halts in a canceled task, all of its writes share 5 s.
 
 The capacity is 100% of one processor, which suits earliest-deadline-first scheduling. For fixed priorities with the shortest period first, pass a `capacity_percent` of 58 or less. The usual 69 is only for tasks that never change, and a task can miss its deadline with it during a transition. Costs are taken as declared, and aren't measured.
 

@@ -37,7 +37,8 @@ pub OutsideRun is Shown {
 //
 // If a step fails, any of those functions panics or the caller is canceled, every output is written
 // safe at once, and this fails with the step's failure, a StopReport or a CancelReason. Each call
-// of `write` or `report` then has 5s to wait. One that needs more can use `tasks.uncanceled`.
+// of `write` or `report` then has 5s to wait. One that needs more can use `tasks.uncanceled`. The
+// halted timeline lists each output whose safe write panicked or was late as `unconfirmed`.
 pub fn run<S: Owned, E: Copy>(
   plant: Controller,
   requests: [Request],
@@ -90,7 +91,7 @@ fn fail_safe<E: Copy>(
     }
   }) catch fault {
     at = Watchdog.watching() else fail fault
-    for output in plant.outputs { _ = attempt(() => write(at, output.name, output.safe)) }
+    for output in plant.outputs { _ = attempt_write(() => write(at, output.name, output.safe)) }
     fail fault
   }
 }
@@ -177,9 +178,19 @@ fn halt(
   write: concurrent fn(Duration, Str, Int),
   report: concurrent fn(Timeline),
 ) fails StopReport | CancelReason {
-  var attempts = List<Attempt>()
-  lead.halt((at, output, value) => attempts.push(attempt(() => write(at, output, value))))
-  for ended in lead.take_timelines() { attempts.push(attempt(() => report(ended))) }
+  var attempts = List<Attempt>(), unconfirmed = List<Text>()
+  lead.halt((at, output, value) => {
+    written = attempt_write(() => write(at, output, value))
+    if written is not :done { unconfirmed.push(output) }
+    attempts.push(written)
+  })
+
+  var timelines = lead.take_timelines()
+  for edit ended in timelines {
+    if ended.outcome is :halted { ended.unconfirmed = unconfirmed }
+  }
+
+  for ended in timelines { attempts.push(attempt(() => report(ended))) }
   for one in attempts {
     match one {
       :done => {}
@@ -190,6 +201,17 @@ fn halt(
 }
 
 type Attempt = done | stopped(StopReport) | timed_out
+
+// Makes one safe write, which is `:done` only if it returned in time.
+fn attempt_write(f: concurrent fn()) -> Attempt {
+  attempt(() => {
+    f()
+
+    // A driver that computes or won't be interrupted can be late with no wait cut short. Asking
+    // makes `tasks.within` count that too.
+    _ = tasks.is_canceled()
+  })
+}
 
 // Makes one call while halting, with time of its own, so that a slow or stuck driver can't use up
 // the others'. With `as_cleanup`, all the calls would share one limit.

@@ -378,6 +378,21 @@ test "a write that runs out of time while halting isn't taken for a clean end" {
   ) fails CancelReason.timed_out
 }
 
+test "nor is one that can't be interrupted, and returns late" {
+  expect run(
+    abc([task("slow", end_of_time, 1ms, ["pump"])], []),
+    script[..1],
+    40ms,
+    _ => 0,
+    count_up,
+    (at, output, _) => if at > 0s and output == "pump" {
+      _ = tasks.uncanceled(1m, () => tasks.sleep(6s))
+    },
+    ended => Seen.report(ended),
+  ) fails CancelReason.timed_out
+  expect Seen.all().timelines[1].unconfirmed == ["pump"]
+}
+
 test "a driver that needs longer while halting can take it" {
   expect run(
     abc([task("dose", 20ms, 2ms)], []),

@@ -17,6 +17,9 @@ pub type Outcome =
 
 // Transitions are numbered from 1. `from` is the mode that the controller was in or on its way to,
 // and a mode of none means stopped. `plan` is what was meant to happen, and `events` is what did.
+//
+// If it was halted under `threads.run`, `unconfirmed` has the outputs whose safe write panicked or
+// didn't return in time, in the order that they were declared. Otherwise it's empty.
 pub data Timeline {
   number: Int,
   from: Text?,
@@ -26,6 +29,7 @@ pub data Timeline {
   outcome: Outcome,
   plan: Plan,
   events: List<TimedEvent>,
+  unconfirmed: List<Text> = [],
 }
 
 pub Timeline is Shown {
@@ -56,7 +60,8 @@ pub Timeline is Shown {
       :completed => "completed in {@ended_at - @plan.begins_at}"
       :superseded(successor) => "superseded by transition {successor}"
       :dropped => "dropped from the queue"
-      :halted => "halted, with every output safe"
+      :halted if @unconfirmed.is_empty() => "halted, with every output safe"
+      :halted => "halted, not confirmed safe: {@unconfirmed.join(", ")}"
     })
 
     out

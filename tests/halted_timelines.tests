@@ -85,6 +85,7 @@ test "a pump whose driver panics or never answers isn't called safe" {
   expect line.run() fails Fault {}
   expect Seen.all().values == Map.of_pairs([("pump", 60), ("heater", 0)])
   expect_last(2, "50ms  halted, not confirmed safe: pump")
+  expect Seen.all().timelines[1].unconfirmed == ["pump"]
 }
 
 test "with healthy drivers, a halt says that every output is safe" {

@@ -233,7 +233,12 @@ test "a halted timeline names just the outputs whose safe write didn't return in
   scenario = Scenario(edit rng)
   calls = scenario.play()
   outputs = scenario.write_times.keys()
-  for ended in reported(calls).filter(ended => ended.outcome is :halted) {
+  for ended in reported(calls) {
+    if ended.outcome is not :halted {
+      expect ended.unconfirmed.is_empty()
+      continue
+    }
+
     // The last writes are the halt's own, one for each output in the order that they were declared.
     writes = calls.filter(call => call.message is :write(_, _))
     var unconfirmed = List<Text>()
@@ -242,6 +247,7 @@ test "a halted timeline names just the outputs whose safe write didn't return in
       if not call.is_whole or call.took > limit { unconfirmed.push(outputs[i]) }
     }
 
+    expect ended.unconfirmed == unconfirmed
     expect "{ended}".ends_with(
       if unconfirmed.is_empty() {
         "  halted, with every output safe"
