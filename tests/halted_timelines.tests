@@ -1,5 +1,5 @@
 // What an operator reads after a fault on a small line, with a pump and a heater.
-import modechange { Controller, Cycle, Mode, Output, Task, Timeline }
+import modechange { Controller, Coordinator, Cycle, Mode, Output, Task, Timeline }
 import sim
 import tasks
 import ../threads { Request }
@@ -61,7 +61,7 @@ const requests: List<Request> = [
 ]
 
 fn Line.run(self) {
-  sim.allow_panics(@panicking.size)
+  sim.allow_panics(2 * @panicking.size)  // One may start the halt, and another come in it.
   threads.run(
     @controller(),
     requests,
@@ -92,4 +92,75 @@ test "with healthy drivers, a halt says that every output is safe" {
   expect Line { fails_at: 50ms }.run() fails Fault {}
   expect Seen.all().values == Map.of_pairs([("pump", 0), ("heater", 0)])
   expect_last(2, "50ms  halted, with every output safe")
+}
+
+test "a halt in a settled mode gets a timeline of its own" {
+  (line, ending) = each(
+    (Line { fails_at: 30ms, panicking: ["pump"] }, "halted, not confirmed safe: pump"),
+    (Line { fails_at: 30ms }, "halted, with every output safe"),
+  )
+
+  expect line.run() fails Fault {}
+  expect Seen.all().timelines[1..].map(ended => "{ended}").join("\n") == """
+    transition 2: production -> (stopped)
+          30ms  requested
+          30ms  {ending}
+    """
+}
+
+test "a halt just as a change completes is reported after it" {
+  sim.allow_panics(1)
+  line = Line { fails_at: forever }
+  expect threads.run(
+    line.controller(),
+    requests,
+    100ms,
+    _ => 0,
+    (edit _state, edit cycle) => line.step(edit cycle),
+    (_, output, value) => if value == 90 {
+      panic("a bug in a driver")
+    } else {
+      Seen.write(output, value)
+    },
+    ended => Seen.report(ended),
+  ) fails tasks.StopReport { .. }
+
+  expect Seen.all().values == Map.of_pairs([("pump", 0), ("heater", 0)])
+  expect "{Seen.all().timelines[1]}".ends_with("60ms  completed in 15ms")
+  expect_last(3, "60ms  halted, with every output safe")
+  expect "{Seen.all().timelines[2]}".starts_with("transition 3: cleaning -> (stopped)\n")
+}
+
+test "a halt under `advance` gets a timeline too, which takes the next number" {
+  line = Line { fails_at: 30ms }
+  var lead = Coordinator(line.controller())
+  lead.request("production")
+  expect lead.advance(40ms, (edit cycle) => line.step(edit cycle), (_, _, _) => {}) fails Fault {}
+
+  timelines = lead.take_timelines()
+  expect timelines.map(ended => (ended.number, ended.outcome)) == [(1, :completed), (2, :halted)]
+  expect timelines[1] == Timeline {
+    number: 2,
+    from: "production",
+    to: none,
+    requested_at: 30ms,
+    ended_at: 30ms,
+    outcome: :halted,
+    plan: modechange.Plan { begins_at: 30ms, continuing: [], retiring: [], newcomers: [] },
+    events: [],
+    unconfirmed: [],
+  }
+
+  expect lead.request("production") == 3
+}
+
+test "a halt before any mode was entered goes from stopped to stopped" {
+  line = Line { fails_at: forever, panicking: ["pump"] }
+  Seen.note_fault()
+  expect line.run() fails tasks.StopReport { .. }
+  expect Seen.all().timelines.map(ended => "{ended}").join("\n") == """
+    transition 1: (stopped) -> (stopped)
+            0s  requested
+            0s  halted, not confirmed safe: pump
+    """
 }
