@@ -55,6 +55,20 @@ pub type Coordinator {
   claim every method except [advance, drive, tick, release, retire, start_next, halt] {
     identical(@running.runs, old @running.runs)
   }
+  // Only a halt gives a halted timeline, and only the caller takes one away.
+  claim every method except [
+    advance,
+    halt,
+    end_transition,
+    add_timeline,
+    take_timeline,
+    take_timelines,
+  ] { @halted_count() == (old self).halted_count() }
+
+// How many of the timelines that are waiting to be taken are halted.
+internal spec fn Coordinator.halted_count(self) -> Int {
+  @timelines.items().count(ended => ended.outcome is :halted)
+}
 
 // Returns a coordinator at time 0, in no mode and with every output at its safe value.
 pub fn Coordinator.new(take plant: Controller) -> Coordinator {
@@ -125,6 +139,7 @@ pub fn Coordinator.advance<E>(
   require time >= 0s
   claim @publisher.has_sent(@running.outputs)
   claim if fails { @is_safe() } else { @now == old @now + time }
+  claim @halted_count() == (old self).halted_count() + Int(fails)
 
   plant = copy @plant
   until = @now + time
@@ -502,6 +517,7 @@ internal spec fn Coordinator.is_safe(self) -> Bool {
 // writes every output, since a cancel may have cut an earlier write short.
 internal fn Coordinator.halt(edit self, write: fn(Duration, Str, Int)) {
   claim @is_safe() and @publisher.has_sent(@running.outputs)
+  claim @halted_count() == (old self).halted_count() + 1
 
   @end_transition(:halted)
   @drop_queue()

@@ -164,7 +164,11 @@ fn Scenario.play(self) -> List<Call> {
 
   expect has_failed or not Outside.is_after_fault()
   expect Clock.monotonic() - started < stuck_for
-  Outside.all()
+
+  // A run that fails has halted once, and any other hasn't.
+  calls = Outside.all()
+  expect reported(calls).count(ended => ended.outcome is :halted) == Int(has_failed)
+  calls
 }
 
 // The value that each output's driver took last.

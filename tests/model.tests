@@ -241,6 +241,11 @@ fn Model.tick(edit self, acts: Map<Text, Act>, edit seen: List<Sighting>) -> Boo
 }
 
 fn Model.halt(edit self) {
+  if not @is_changing {
+    @last_number += 1
+    @endings.push(Ending { number: @last_number, outcome: :halted, at: @now })
+  }
+
   @end_change(:halted)
   @drop_queue()
   @active.clear()
