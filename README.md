@@ -54,6 +54,7 @@ A task's *cycle* lasts from a release to the end of that period, and its *load* 
 - **A request that arrives midway** takes over by default (`:redirect`), and drops any that are queued. A retiring task that's wanted again just carries on, and a newcomer that has started finishes its cycle. With `:queue`, a request waits its turn. One for the mode that's already being entered begins no new transition.
   - **The queue has no limit.** Tasks that keep queuing requests faster than transitions end will use up the memory. If the coordinator's own thread runs out of memory or panics under `threads.run`, the outputs are written safe, but timelines that weren't yet reported may be lost, the halt's too.
 - **A fault halts the controller.** If a step fails, every task ends at once, without finishing its cycle, every output is written safe, and you get the failure. Under `threads.run`, so does a cancel, or a panic in any function that you gave it. While it halts, each call of `write` or `report` has 5 s of its own to wait, so if one output's driver is slow, stuck in a wait or keeps panicking, the others are still made safe.
+  - **Every halt gives one halted timeline.** If a transition is under way, that's its timeline, and those of any queued requests follow as dropped. If none is, the halt gets its own, after the others. That one has the next number, goes from the current mode to stopped at the time of the halt, and has an empty plan and no events.
   - **The halted timeline says what wasn't confirmed.** Under `threads.run`, an output is *confirmed* if the halt's own write of its safe value returned, in time and without a panic. So a driver that knows that its write was lost should panic. The other outputs are in the timeline's `unconfirmed`, in the order that they were declared, and its last line reads `halted, not confirmed safe: pump, heater`. If there are none, it reads `halted, with every output safe`.
   - SIGTERM and Ctrl-C end a program at once, with its outputs as they were. Call `threads.run` inside `sockets.until_signal` to make them a cancel.
   - **`Coordinator.advance` confirms nothing.** Its `unconfirmed` is always empty, so there "with every output safe" means only that `write` was called for each. It runs on your own thread, catches no panic and doesn't look for a cancel, so it takes a `write` that was cut short as done. If it halts in a canceled task, all of its writes share 5 s.
@@ -84,6 +85,7 @@ These hold for any declaration that's accepted, and any requests, including thos
 - **Newcomers.** Planning a change from what's running never panics or hangs. A plan starts each newcomer just once, either at once or no later than the last retiring task ends its cycle. When a start is due, the task's name, outputs and load are free, so it's never refused, and the clock never passes it.
 - **Requests.** A redirect or a stop changes the mode that's being entered at once. A transition is only called completed when all of its mode's tasks are running, and no others.
 - **Writes.** Each value that's sent to `write` is the one that the coordinator has for that output. By the time `Coordinator.advance` returns, every output has been sent its latest value. If it fails, no task is running and each output was last sent its safe value.
+- **Halts.** A call of `Coordinator.advance` that fails adds exactly one halted timeline, and one that succeeds adds none. What's in that timeline is only tested.
 
 ### Where the proofs stop
 - They end at the coordinator's list of releases and at `send` (publisher.stet). Calling your `step` for each release, bringing back what it set or asked for, and the two lines that pass a value on to your `write` are only tested.

@@ -130,6 +130,7 @@ pub fn Coordinator.stop(edit self) -> ignorable Int {
 // Moves the clock on by `time`, and leaves what's due exactly then for the next call. It calls
 // `step` on this thread for each release, and `write(at, output, value)` when an output changes.
 // If `step` fails, every task ends at once and every output is written safe before this fails too.
+// That gives one halted timeline, which confirms nothing: its `unconfirmed` is always empty.
 pub fn Coordinator.advance<E>(
   edit self,
   time: Duration,
@@ -276,16 +277,17 @@ fn Coordinator.end_transition(edit self, outcome: Outcome) {
   @add_timeline(@serving, ended, outcome)
 }
 
-// A request that never began still gets a timeline, with nothing in its plan.
+// A request that never began still gets a timeline.
 fn Coordinator.drop_queue(edit self) {
   while @queue.pop_front() is some(request) {
-    empty = Plan { begins_at: @now, continuing: [], retiring: [], newcomers: [] }
-    @add_timeline(
-      request,
-      Transition { from: @serving.target, plan: empty, exits_left: 0 },
-      :dropped,
-    )
+    @add_timeline(request, @empty_transition(), :dropped)
   }
+}
+
+// A transition from the current mode, with nothing in its plan.
+fn Coordinator.empty_transition(self) -> Transition {
+  empty = Plan { begins_at: @now, continuing: [], retiring: [], newcomers: [] }
+  Transition { from: @serving.target, plan: empty, exits_left: 0 }
 }
 
 fn Coordinator.add_timeline(edit self, request: Request, take ended: Transition, outcome: Outcome) {
@@ -519,7 +521,14 @@ internal fn Coordinator.halt(edit self, write: fn(Duration, Str, Int)) {
   claim @is_safe() and @publisher.has_sent(@running.outputs)
   claim @halted_count() == (old self).halted_count() + 1
 
-  @end_transition(:halted)
+  if @is_changing() {
+    @end_transition(:halted)
+  } else {
+    @last_number += 1
+    own = Request { number: @last_number, target: none, at: @now }
+    @add_timeline(own, @empty_transition(), :halted)
+  }
+
   @drop_queue()
   @running = Ledger(@plant.value)
   @publisher = Publisher(@plant.outputs.size)

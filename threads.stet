@@ -33,7 +33,8 @@ pub OutsideRun is Shown {
 //
 // A task's thread calls `new_state(task)` before the task's first release, and then `step` for each
 // release. The state lasts for the whole run. The coordinator's thread calls
-// `write(at, output, value)` when an output changes, and `report` when a transition ends.
+// `write(at, output, value)` when an output changes, and `report` when a transition ends or the
+// controller halts.
 //
 // If a step fails, any of those functions panics or the caller is canceled, every output is written
 // safe at once, and this fails with the step's failure, a StopReport or a CancelReason. Each call

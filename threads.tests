@@ -129,7 +129,7 @@ fn run_with_panics(
 }
 
 test "a panic in report doesn't leave a pump running" {
-  sim.allow_panics(1)
+  sim.allow_panics(2)
   expect run(
     abc([task("dose", 20ms, 2ms, ["pump"])], []),
     script[..1],
@@ -292,7 +292,7 @@ test "a timeline is still reported if a deadline came just before it was ready" 
       ended => if tasks.sleep(1s) is :woke { Seen.report(ended) },
     ),
   ) fails CancelReason.timed_out
-  expect Seen.all().timelines.map(ended => ended.outcome) == [:completed]
+  expect Seen.all().timelines.map(ended => ended.outcome) == [:completed, :halted]
 }
 
 test "a deadline doesn't cut short the writes that follow a panic of the coordinator"
@@ -310,7 +310,7 @@ test "a deadline doesn't cut short the writes that follow a panic of the coordin
 }
 
 test "a panic while halting isn't hidden, and doesn't hide the fault that came first" {
-  sim.allow_panics(2)
+  sim.allow_panics(3)
   slow = abc([task("slow", end_of_time, 1ms, ["pump"])], [])
   expect run(
     slow,
@@ -457,7 +457,7 @@ test "a deadline during one report doesn't lose the next timeline" {
       ended => if tasks.sleep(1s) is :woke { Seen.report(ended) },
     ),
   ) fails CancelReason.timed_out
-  expect Seen.all().timelines.map(ended => ended.number) == [2]
+  expect Seen.all().timelines.map(ended => ended.number) == [2, 3]
 }
 
 test "a run that's canceled isn't taken for a clean one, even if it has nothing to write" {

@@ -1,4 +1,4 @@
-// The record of one transition.
+// The record of one transition, or of a halt that came when none was under way.
 import ./plan { Newcomer, Plan }
 
 pub type Event =
