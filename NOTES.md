@@ -1,7 +1,7 @@
 # Notes
 
 ## Open questions
-- **Is 5 s right for a driver while halting?** Here that's how long each call may wait, so a stuck one delays the outputs after it by 5 s. The limit could be a parameter, or the safe values could be written side by side.
+None.
 
 ## Rules that must always hold
 1. Every output has exactly one owner, or is held at its declared safe value.

@@ -15,9 +15,9 @@ import ./modechange { Controller, Coordinator, Cycle, Midway, Timeline, UnknownM
 // A Duration stops at its largest value, which is about 36,000 years.
 const end_of_time = Duration.from_seconds(Int.max_value())
 
-// How long each call of `write` or `report` may wait while halting. It's what the runtime allows a
-// cleanup after a cancel.
-const halting_time = 5s
+// How long each call of `report` may wait while halting. It's what the runtime allows a cleanup
+// after a cancel.
+const report_limit = 5s
 
 // A request from outside the controller, such as an operator's.
 pub data Request { at: Duration, mode: Text, midway: Midway = :redirect }
@@ -26,6 +26,14 @@ pub data OutsideRun { at: Duration }
 
 pub OutsideRun is Shown {
   fn text(self) -> Text { "a request at {@at} is outside the run" }
+}
+
+pub data BadLimit { limit: Duration }
+
+pub BadLimit is Shown {
+  fn text(self) -> Text {
+    "the limit for a safe write must be above zero, and not {@limit}"
+  }
 }
 
 // Makes each request at its time, stops at `until`, and returns once the last cycles have ended and
@@ -37,9 +45,10 @@ pub OutsideRun is Shown {
 // controller halts.
 //
 // If a step fails, any of those functions panics or the caller is canceled, every output is written
-// safe at once, and this fails with the step's failure, a StopReport or a CancelReason. Each call
-// of `write` or `report` then has 5s to wait. One that needs more can use `tasks.uncanceled`. The
-// halted timeline lists each output whose safe write panicked or was late as `unconfirmed`.
+// safe at once, and this fails with the step's failure, a StopReport or a CancelReason. Those
+// writes are made one at a time, and each has `safe_write_limit`, which must be above zero. The
+// halted timeline lists each output whose write panicked or was late as `unconfirmed`. Each call of
+// `report` then has 5s to wait. A call that mustn't be interrupted can use `tasks.uncanceled`.
 pub fn run<S: Owned, E: Copy>(
   plant: Controller,
   requests: [Request],
@@ -48,9 +57,11 @@ pub fn run<S: Owned, E: Copy>(
   step: concurrent fn(edit S, edit Cycle) fails E,
   write: concurrent fn(Duration, Str, Int),
   report: concurrent fn(Timeline),
-) fails E | UnknownMode | OutsideRun | StopReport | CancelReason uses tasks {
+  safe_write_limit: Duration = 5s,
+) fails E | UnknownMode | OutsideRun | BadLimit | StopReport | CancelReason uses tasks {
   require until >= 0s
 
+  if safe_write_limit <= 0s { fail BadLimit { limit: safe_write_limit } }
   for request in requests {
     _ = plant.mode_id(request.mode)
     if not 0s <= request.at < until { fail OutsideRun { at: request.at } }
@@ -61,7 +72,10 @@ pub fn run<S: Owned, E: Copy>(
   with Mailboxes = bells.map(_ => Mailbox {}), Watchdog = Watch {} {
     cores.each(bells.size + 1, core => {
       if core == 0 {
-        fail_safe(plant, write, () => conduct(plant, requests, until, bells, write, report))
+        fail_safe(plant, write, safe_write_limit, () => {
+          conduct(plant, requests, until, bells, write, report, safe_write_limit)
+        })
+
         for thread in 0..bells.size { post(bells, thread, :quit) }
       } else {
         tasks.isolated(() => serve(plant, core - 1, bells[core - 1], new_state, step))
@@ -83,6 +97,7 @@ fn thread_of(plant: Controller, release: Release) -> Size {
 fn fail_safe<E: Copy>(
   plant: Controller,
   write: concurrent fn(Duration, Str, Int),
+  safe_write_limit: Duration,
   f: concurrent fn() fails E,
 ) fails E | StopReport {
   tasks.isolated(() => {
@@ -92,7 +107,10 @@ fn fail_safe<E: Copy>(
     }
   }) catch fault {
     at = Watchdog.watching() else fail fault
-    for output in plant.outputs { _ = attempt_write(() => write(at, output.name, output.safe)) }
+    for output in plant.outputs {
+      _ = attempt_write(safe_write_limit, () => write(at, output.name, output.safe))
+    }
+
     fail fault
   }
 }
@@ -114,6 +132,7 @@ fn conduct(
   bells: [Bells],
   write: concurrent fn(Duration, Str, Int),
   report: concurrent fn(Timeline),
+  safe_write_limit: Duration,
 ) {
   var lead = Coordinator(plant)
   {
@@ -126,12 +145,13 @@ fn conduct(
     lead.stop()
     run_until(edit lead, end_of_time, bells, write, report)
   } catch fault {
-    _ = halt(edit lead, write, report) catch _ {}  // The first fault is the one to pass on.
+    // The first fault is the one to pass on.
+    _ = halt(edit lead, write, report, safe_write_limit) catch _ {}
     fail fault
   }
 
   // A cycle may outlast the clock itself, and its outputs still have to end up safe.
-  if lead.is_changing() { halt(edit lead, write, report) }
+  if lead.is_changing() { halt(edit lead, write, report, safe_write_limit) }
 }
 
 // Goes one instant at a time, so that each timeline is reported as soon as it's ready, and a fault
@@ -178,10 +198,11 @@ fn halt(
   edit lead: Coordinator,
   write: concurrent fn(Duration, Str, Int),
   report: concurrent fn(Timeline),
+  safe_write_limit: Duration,
 ) fails StopReport | CancelReason {
   var attempts = List<Attempt>(), unconfirmed = List<Text>()
   lead.halt((at, output, value) => {
-    written = attempt_write(() => write(at, output, value))
+    written = attempt_write(safe_write_limit, () => write(at, output, value))
     if written is not :done { unconfirmed.push(output) }
     attempts.push(written)
   })
@@ -191,7 +212,7 @@ fn halt(
     if ended.outcome is :halted { ended.unconfirmed = unconfirmed }
   }
 
-  for ended in timelines { attempts.push(attempt(() => report(ended))) }
+  for ended in timelines { attempts.push(attempt(report_limit, () => report(ended))) }
   for one in attempts {
     match one {
       :done => {}
@@ -204,8 +225,8 @@ fn halt(
 type Attempt = done | stopped(StopReport) | timed_out
 
 // Makes one safe write, which is `:done` only if it returned in time.
-fn attempt_write(f: concurrent fn()) -> Attempt {
-  attempt(() => {
+fn attempt_write(limit: Duration, f: concurrent fn()) -> Attempt {
+  attempt(limit, () => {
     f()
 
     // A driver that computes or won't be interrupted can be late with no wait cut short. Asking
@@ -216,10 +237,10 @@ fn attempt_write(f: concurrent fn()) -> Attempt {
 
 // Makes one call while halting, with time of its own, so that a slow or stuck driver can't use up
 // the others'. With `as_cleanup`, all the calls would share one limit.
-fn attempt(f: concurrent fn()) -> Attempt {
+fn attempt(limit: Duration, f: concurrent fn()) -> Attempt {
   // With any timeout but `forever`, the runtime stops a canceled task after 1,000 of these.
   tasks.uncanceled(forever, () => {
-    ended = tasks.within(halting_time, () => tasks.isolated(f)) catch stop { return :stopped(stop) }
+    ended = tasks.within(limit, () => tasks.isolated(f)) catch stop { return :stopped(stop) }
     if ended is :whole(_) { :done } else { :timed_out }
   })
 }

@@ -44,7 +44,7 @@ fn run_seen<E: Copy>(
   plant: Controller,
   requests: [Request],
   step: concurrent fn(edit Int, edit Cycle) fails E,
-) fails E | UnknownMode | OutsideRun | StopReport | CancelReason {
+) fails E | UnknownMode | OutsideRun | BadLimit | StopReport | CancelReason {
   run(
     plant,
     requests,
@@ -186,6 +186,7 @@ test "if the coordinator itself panics, every output that can be written is made
       if output == "heater" { panic("a bug in a driver") }
       Seen.write(at, output, value)
     },
+    5s,
     () => {
       var lead = Coordinator(abc([], []))
       run_until(edit lead, 9ms, [], (_, _, _) => {}, _ => {})
@@ -303,6 +304,7 @@ test "a deadline doesn't cut short the writes that follow a panic of the coordin
     () => fail_safe(
       sample(),
       (at, output, value) => if tasks.sleep(1s) is :woke { Seen.write(at, output, value) },
+      5s,
       () => panic("a bug in the coordinator"),
     ),
   ) fails StopReport { .. }
@@ -348,6 +350,29 @@ test "a run whose coordinator panics leaves every output safe" {
   Mailboxes.take_effects.answer_next(Effects { writes: [Write { task: 0, output: 2, value: 60 }] })
   expect run_seen(sample(), script, count_up) fails StopReport { .. }
   expect Seen.all().writes[3..] == ["0s heater=0", "0s valve=-1", "0s pump=-2"]
+}
+
+test "the limit on a safe write also applies after the coordinator has panicked" {
+  sim.set_max_delay(0ms)
+  sim.allow_panics(1)
+  Mailboxes.take_effects.answer_next(Effects { writes: [Write { task: 0, output: 2, value: 60 }] })
+  started = Clock.monotonic()
+  expect run(
+    sample(),
+    script,
+    40ms,
+    _ => 0,
+    count_up,
+    (at, output, value) => {
+      is_stuck = output == "heater" and Seen.all().writes.size == 3
+      if not is_stuck or tasks.sleep(forever) is :woke { Seen.write(at, output, value) }
+    },
+    _ => {},
+    safe_write_limit: 100ms,
+  ) fails StopReport { .. }
+
+  expect Seen.all().writes[3..] == ["0s valve=-1", "0s pump=-2"]
+  expect Clock.monotonic() - started == 100ms
 }
 
 test "slow drivers don't keep outputs from being made safe after a step fails" {

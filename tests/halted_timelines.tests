@@ -22,13 +22,19 @@ locked port Seen = Record { write, report, note_fault, all }
 with Seen = Record {}
 
 // Watch fails at `fails_at`. From then on, some outputs' drivers panic and some never answer.
-data Line { fails_at: Duration, panicking: List<Text> = [], stuck: List<Text> = [] }
+data Line {
+  fails_at: Duration,
+  panicking: List<Text> = [],
+  stuck: List<Text> = [],
+  valves: List<Text> = [],  // These are declared before the pump.
+  limit: Duration = 5s,
+}
 
 fn Line.controller(self) -> Controller {
   watch = Task { name: "watch", period: 10ms, cost: 2ms }
   fill = Task { name: "fill", period: 20ms, cost: 4ms, outputs: ["pump", "heater"] }
   flush = Task { name: "flush", period: 25ms, cost: 10ms, outputs: ["pump"] }
-  Controller(["pump", "heater"].map(name => Output { name, safe: 0 }), [
+  Controller((@valves + ["pump", "heater"]).map(name => Output { name, safe: 0 }), [
     Mode { name: "production", tasks: [watch, fill] },
     Mode { name: "cleaning", tasks: [watch, flush] },
   ])
@@ -61,6 +67,7 @@ const requests: List<Request> = [
 ]
 
 fn Line.run(self) {
+  sim.set_max_delay(0ms)
   sim.allow_panics(2 * @panicking.size)  // One may start the halt, and another come in it.
   threads.run(
     @controller(),
@@ -70,6 +77,7 @@ fn Line.run(self) {
     (edit _state, edit cycle) => @step(edit cycle),
     (_, output, value) => @write(output, value),
     ended => Seen.report(ended),
+    safe_write_limit: @limit,
   )
 }
 
@@ -163,4 +171,49 @@ test "a halt before any mode was entered goes from stopped to stopped" {
             0s  requested
             0s  halted, not confirmed safe: pump
     """
+}
+
+test "each driver that never answers gets the limit" {
+  line = Line { fails_at: 50ms, stuck: ["pump", "heater"], limit: 100ms }
+  started = Clock.monotonic()
+  expect line.run() fails Fault {}
+  expect Clock.monotonic() - started == 200ms
+  expect_last(2, "50ms  halted, not confirmed safe: pump, heater")
+}
+
+const valves: List<Text> = ["v1", "v2", "v3", "v4"]
+
+test "dead valves delay the heater by the limit each" {
+  (limit, delay) = each((100ms, 400ms), (1m, 4m))
+  started = Clock.monotonic()
+  expect Line { fails_at: 30ms, stuck: valves, valves, limit }.run() fails Fault {}
+  expect Seen.all().values["heater"] == 0 and Clock.monotonic() - started == delay
+  expect_last(2, "30ms  halted, not confirmed safe: v1, v2, v3, v4")
+}
+
+test "the limit is 5s if it's left out" {
+  sim.set_max_delay(0ms)
+  line = Line { fails_at: 30ms, stuck: valves, valves }
+  started = Clock.monotonic()
+  expect threads.run(
+    line.controller(),
+    requests,
+    100ms,
+    _ => 0,
+    (edit _state, edit cycle) => line.step(edit cycle),
+    (_, output, value) => line.write(output, value),
+    _ => {},
+  ) fails Fault {}
+  expect Seen.all().values["heater"] == 0 and Clock.monotonic() - started == 20s
+}
+
+test "a limit that isn't above zero is refused before anything is written" {
+  limit = each(0s, -1us)
+  expect Line { fails_at: 30ms, limit }.run() fails threads.BadLimit { limit }
+  expect Seen.all() == Record {}
+}
+
+test "healthy drivers are confirmed under the least limit, and the greatest" {
+  expect Line { fails_at: 30ms, limit: each(1us, forever) }.run() fails Fault {}
+  expect_last(2, "30ms  halted, with every output safe")
 }

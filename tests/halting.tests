@@ -31,13 +31,13 @@ with Outside = Journal {}
 const safe = -1
 const run_time = 60ms
 const stuck_for = 24h
-const limit = 5s
 
 // A deadline is in real time, and may also come while other trouble is being dealt with. That comes
 // once, when the simulated clock has reached `trouble_at`. After either, the `defects` set in.
 data Scenario {
   write_times: Map<Text, Duration>,
   report_time: Duration,
+  limit: Duration,
   requests: List<Request>,
   trouble: Trouble,
   trouble_at: Duration,
@@ -45,17 +45,21 @@ data Scenario {
   defects: Map<Text, Defect>,
 }
 
-// A delay is either nothing, for a call that never waits, or under the 5s that a call may take.
-fn draw_delay(edit rng: Rng) -> Duration { max(0, rng.below(6000) - 1500) * 1ms }
+// A delay is either nothing, for a call that never waits, or under the limit for that call.
+fn draw_delay(edit rng: Rng, limit: Duration) -> Duration {
+  limit * max(0, rng.below(6000) - 1500) / 5000
+}
 
 fn Scenario.new(edit rng: Rng) -> Scenario {
   var outputs = List.filled_by(2 + rng.below(8), i => "o{i}")
   rng.shuffle(edit outputs)
   health = 1 + rng.below(8)
+  limit = [500ms, 5s, 20s][rng.below(3)]
   trouble = Trouble.all[rng.below(Trouble.all.size)]
   Scenario {
-    write_times: Map.of(outputs, name => (copy name, draw_delay(edit rng))),
-    report_time: draw_delay(edit rng),
+    write_times: Map.of(outputs, name => (copy name, draw_delay(edit rng, limit))),
+    report_time: draw_delay(edit rng, 5s),
+    limit,
     requests: [Request { at: 0ms, mode: "m0" }] + List.filled_by(12, _ => Request {
       at: rng.below(12) * 5ms,
       mode: "m{rng.below(3)}",
@@ -121,7 +125,7 @@ fn Scenario.write(self, at: Duration, output: Str, value: Int) {
   defect: Defect? = if Outside.is_after_fault() { @defects.get(output) } else { none }
   delay = match defect {
     some(:stuck) => stuck_for
-    some(:late) => limit + 1s
+    some(:late) => @limit + 1s
     else => @write_times[output]
   }
 
@@ -157,6 +161,7 @@ fn Scenario.play(self) -> List<Call> {
       },
       (at, output, value) => @write(at, output, value),
       ended => @deliver(:report(ended), @report_time, :report_panics, ended.ended_at),
+      safe_write_limit: @limit,
     ),
   ) catch _ {
     has_failed = true
@@ -202,6 +207,7 @@ test "thousands of outputs are all left safe" {
   scenario = Scenario {
     write_times: Map.of_pairs(List.filled_by(2500, i => ("o{i}", 10ms))),
     report_time: 10ms,
+    limit: 5s,
     requests: [Request { at: 0ms, mode: "m0" }],
     trouble: each(:step_fails, :deadline),
     trouble_at: 10ms,
@@ -248,7 +254,7 @@ test "a halted timeline names just the outputs whose safe write didn't return in
     var unconfirmed = List<Text>()
     for i, call in writes.last_items(outputs.size) {
       expect call.message == :write(outputs[i], safe)
-      if not call.is_whole or call.took > limit { unconfirmed.push(outputs[i]) }
+      if not call.is_whole or call.took > scenario.limit { unconfirmed.push(outputs[i]) }
     }
 
     expect ended.unconfirmed == unconfirmed
