@@ -1,5 +1,5 @@
 // Checks what simulated threads can't: that tasks really run side by side, that there may be more
-// tasks than threads, and that a real panic leaves the outputs safe.
+// tasks than threads, and that a real panic or a driver that spins leaves the other outputs safe.
 import tasks
 import ../modechange { Controller, Mode, Output, Task }
 import ../threads { Request }
@@ -85,6 +85,55 @@ fn check_panic(faulty: Hook) {
   panic("a panic went unreported")
 }
 
+// The ways in which a driver can fail to answer.
+type Hang = waits | spins | retries
+
+// It gives up after 20s, so that this script ends whatever happens.
+fn hang(how: Hang) {
+  deadline = Clock.monotonic() + 20s
+  match how {
+    :waits => { _ = tasks.sleep(20s) }
+    :retries => while Clock.monotonic() < deadline { _ = tasks.sleep(1s) }
+    :spins => while Clock.monotonic() < deadline {}
+  }
+}
+
+data Fault {}
+
+// A step fails, and then the first output's driver hangs. That may hold up the others by its limit,
+// and the rest of the 4s is for a busy machine.
+fn check_hang(how: Hang) {
+  started = Clock.monotonic()
+  threads.run(
+    ring(3),
+    [Request { at: 0ms, mode: "a" }],
+    1s,
+    _ => 0,
+    (edit _state, edit cycle) => if cycle.at == 0ms {
+      cycle.set(cycle.task, 60)
+    } else {
+      fail Fault {}
+    },
+    (at, output, value) => if at > 0ms and output == "0" {
+      hang(how)
+    } else {
+      Probe.write(output, value)
+    },
+    ended => if ended.unconfirmed == ["0"] { Probe.arrive() },
+    safe_write_limit: 1s,
+  ) catch Fault(_) {
+    if Clock.monotonic() - started > 4s { panic("a driver that hung overran its limit") }
+    if ["1", "2"].any(output => Probe.history(output) != [-1, 60, -1]) {
+      panic("an output wasn't left safe")
+    }
+
+    if Probe.arrivals() != 1 { panic("the timeline didn't name the output that hung") }
+    return
+  }
+
+  panic("a failure went unreported")
+}
+
 fn main() {
   with Probe = Bench {} {
     run_ring(6, (hook, at) => if hook == :step and at == 0ms { spin_until_all_arrive(6) })
@@ -98,5 +147,9 @@ fn main() {
 
   for faulty in Hook.all {
     with Probe = Bench {} { check_panic(faulty) }
+  }
+
+  for how in Hang.all {
+    with Probe = Bench {} { check_hang(how) }
   }
 }
