@@ -4,14 +4,20 @@ import tasks
 import ../modechange { Controller, Mode, Output, Task }
 import ../threads { Request }
 
-type Bench { arrived: Int = 0, values: Map<Text, List<Int>> = Map() }
+type Bench {
+  arrived: Int = 0,
+  values: Map<Text, List<Int>> = Map(),
+  calls: List<MonotonicTime> = [],
+}
 
 fn Bench.arrive(edit self) { @arrived += 1 }
 fn Bench.arrivals(self) -> Int { @arrived }
 fn Bench.write(edit self, output: Str, value: Int) { @values.get_or_insert(output, []).push(value) }
 fn Bench.history(self, output: Str) -> List<Int> { @values.get(output) else [] }
+fn Bench.note_call(edit self, at: MonotonicTime) { @calls.push(at) }
+fn Bench.call_times(self) -> List<MonotonicTime> { @calls }
 
-locked port Probe = Bench { arrive, arrivals, write, history }
+locked port Probe = Bench { arrive, arrivals, write, history, note_call, call_times }
 
 // In mode b, each task takes over its neighbor's output.
 fn ring(count: Size) -> Controller {
@@ -85,27 +91,32 @@ fn check_panic(faulty: Hook) {
   panic("a panic went unreported")
 }
 
-// The ways in which a driver can fail to answer.
-type Hang = waits | spins | retries
+// What a driver does once there's been a fault.
+type Driver = spins | retries | waits | panics | answers
 
-// It gives up after 20s, so that this script ends whatever happens.
-fn hang(how: Hang) {
+const limit = 500ms
+
+// Each gives up after 20s, so that this script ends whatever happens.
+fn Driver.write(self, output: Str, value: Int) {
   deadline = Clock.monotonic() + 20s
-  match how {
-    :waits => { _ = tasks.sleep(20s) }
-    :retries => while Clock.monotonic() < deadline { _ = tasks.sleep(1s) }
+  match self {
     :spins => while Clock.monotonic() < deadline {}
+    :retries => while Clock.monotonic() < deadline { _ = tasks.sleep(1s) }
+    :waits => { _ = tasks.sleep(20s) }
+    :panics => panic("this one is meant to happen")
+    :answers => Probe.write(output, value)
   }
 }
 
 data Fault {}
 
-// A step fails, and then the first output's driver hangs. That may hold up the others by its limit,
-// and the rest of the 4s is for a busy machine.
-fn check_hang(how: Hang) {
-  started = Clock.monotonic()
+// A step fails on a ring that has one output for each of the drivers.
+fn check_drivers(drivers: [Driver]) {
+  outputs = List.filled_by(drivers.size, i => "{i}")
+  by_output = Map.of_pairs(List.filled_by(drivers.size, i => (copy outputs[i], drivers[i])))
+  broken = outputs.filter(output => by_output[output] != :answers)
   threads.run(
-    ring(3),
+    ring(drivers.size),
     [Request { at: 0ms, mode: "a" }],
     1s,
     _ => 0,
@@ -114,20 +125,28 @@ fn check_hang(how: Hang) {
     } else {
       fail Fault {}
     },
-    (at, output, value) => if at > 0ms and output == "0" {
-      hang(how)
-    } else {
+    (at, output, value) => if at == 0ms {
       Probe.write(output, value)
+    } else {
+      Probe.note_call(Clock.monotonic())
+      by_output[output].write(output, value)
     },
-    ended => if ended.unconfirmed == ["0"] { Probe.arrive() },
-    safe_write_limit: 1s,
+    ended => if ended.outcome is :halted and ended.unconfirmed == broken {
+      Probe.note_call(Clock.monotonic())
+    },
+    safe_write_limit: limit,
   ) catch Fault(_) {
-    if Clock.monotonic() - started > 4s { panic("a driver that hung overran its limit") }
-    if ["1", "2"].any(output => Probe.history(output) != [-1, 60, -1]) {
-      panic("an output wasn't left safe")
+    calls = Probe.call_times()
+    if calls.size != outputs.size + 1 { panic("a write or the right timeline is missing") }
+    for i, output in outputs {
+      // A driver may wait for its limit, and compute for as long again. The 3s are for a busy
+      // machine.
+      if calls[i + 1] - calls[i] > 2 * limit + 3s { panic("a driver overran its limit") }
+      if not broken.has(output) and Probe.history(output) != [-1, 60, -1] {
+        panic("an output wasn't left safe")
+      }
     }
 
-    if Probe.arrivals() != 1 { panic("the timeline didn't name the output that hung") }
     return
   }
 
@@ -149,7 +168,11 @@ fn main() {
     with Probe = Bench {} { check_panic(faulty) }
   }
 
-  for how in Hang.all {
-    with Probe = Bench {} { check_hang(how) }
+  // Each kind of driver takes a turn in each place.
+  kinds = Driver.all.size
+  for turn in 0..kinds {
+    with Probe = Bench {} {
+      check_drivers(List.filled_by(kinds, i => Driver.all[(i + turn) % kinds]))
+    }
   }
 }
