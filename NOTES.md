@@ -13,6 +13,7 @@ None.
 7. An overloaded mode is never accepted.
 8. Under `threads.run`, a halted timeline names exactly the outputs that its halt didn't confirm. An output is confirmed if the halt's own write of its safe value returned, in time and without a panic.
 9. Every halt gives exactly one halted timeline, unless the coordinator's own thread has died.
+10. A stuck or panicking driver never keeps another output from being written safe.
 
 ## Other rules
 - The latest request wins, unless it's queued. Modes have no priorities, and any mode may follow any other.

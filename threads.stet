@@ -7,7 +7,7 @@
 pub module
 
 import cores
-import tasks { CancelReason, Notify, StopReport }
+import tasks { CancelReason, Limits, Notify, StopReport }
 import ./controller { TaskId }
 import ./cycle { Effects, Release, perform }
 import ./modechange { Controller, Coordinator, Cycle, Midway, Timeline, UnknownMode }
@@ -212,7 +212,10 @@ fn halt(
     if ended.outcome is :halted { ended.unconfirmed = unconfirmed }
   }
 
-  for ended in timelines { attempts.push(attempt(report_limit, () => report(ended))) }
+  for ended in timelines {
+    attempts.push(attempt(report_limit, Limits {}, () => report(ended)))
+  }
+
   for one in attempts {
     match one {
       :done => {}
@@ -226,7 +229,10 @@ type Attempt = done | stopped(StopReport) | timed_out
 
 // Makes one safe write, which is `:done` only if it returned in time.
 fn attempt_write(limit: Duration, f: concurrent fn()) -> Attempt {
-  attempt(limit, () => {
+  // A deadline only ends waits, so a driver that spins or retries has to be stopped. Processor time
+  // is sampled, and a limit of under 50ms on it could stop a healthy one. `stop_after_cancel` would
+  // stop a driver that had only waited inside `tasks.uncanceled`.
+  attempt(limit, Limits { cpu: :total(max(limit, 50ms)) }, () => {
     f()
 
     // A driver that computes or won't be interrupted can be late with no wait cut short. Asking
@@ -237,10 +243,13 @@ fn attempt_write(limit: Duration, f: concurrent fn()) -> Attempt {
 
 // Makes one call while halting, with time of its own, so that a slow or stuck driver can't use up
 // the others'. With `as_cleanup`, all the calls would share one limit.
-fn attempt(limit: Duration, f: concurrent fn()) -> Attempt {
+fn attempt(time: Duration, limits: Limits, f: concurrent fn()) -> Attempt {
   // With any timeout but `forever`, the runtime stops a canceled task after 1,000 of these.
   tasks.uncanceled(forever, () => {
-    ended = tasks.within(limit, () => tasks.isolated(f)) catch stop { return :stopped(stop) }
+    ended = tasks.within(time, () => tasks.isolated(limits: limits, f)) catch stop {
+      return if stop.reason is :cpu { :timed_out } else { :stopped(stop) }
+    }
+
     if ended is :whole(_) { :done } else { :timed_out }
   })
 }
