@@ -491,3 +491,15 @@ test "a run that's canceled isn't taken for a clean one, even if it has nothing 
     () => run_seen(Controller([], []), [], count_up),
   ) fails CancelReason.timed_out
 }
+
+test "a step's failure ends the other steps' waits at once, and is the one that the caller gets" {
+  first = each("watch", "dose")
+  started = Clock.monotonic()
+  expect simulate(only: [], () => run_seen(sample(), script, (edit _count, edit current) => {
+    _ = tasks.sleep(if current.task == first { 1m } else { forever })
+    current.set("fan", 1)
+  })) fails NotOwner { task: first, output: "fan" }
+
+  expect Clock.monotonic() - started < 2m
+  expect Seen.all().timelines.map(ended => ended.outcome) == [:halted]
+}

@@ -2,7 +2,7 @@
 // 10s after one of them has failed. A halt has to be able to take longer than that.
 import tasks
 import server/listener
-import ../modechange { Controller, Mode, Output, Task }
+import ../modechange { Controller, Cycle, Mode, Output, Task }
 import ../threads { Request }
 
 type Notebook { lines: List<Text> = [] }
@@ -14,8 +14,20 @@ locked port Seen = Notebook { add, all }
 
 data Fault {}
 
-// A step fails, and then three dead valves take 5s each before the heater's turn.
-fn run_line() {
+// The ways in which a task's thread can end early.
+type Trouble = step_fails | step_panics | step_fails_at_a_deadline
+
+fn Trouble.step(self, edit cycle: Cycle) {
+  if cycle.at == 0ms { return cycle.set("heater", 60) }
+  match self {
+    :step_fails => fail Fault {}
+    :step_panics => panic("this one is meant to happen")
+    :step_fails_at_a_deadline => if tasks.sleep(20s) is not :woke { fail Fault {} }
+  }
+}
+
+// After the trouble, three dead valves take 3.5s each before the heater's turn.
+fn run_line(trouble: Trouble) {
   plant = Controller(["v1", "v2", "v3", "heater"].map(name => Output { name, safe: 0 }), [
     Mode {
       name: "on",
@@ -28,11 +40,7 @@ fn run_line() {
     [Request { at: 0ms, mode: "on" }],
     1s,
     _ => 0,
-    (edit _state, edit cycle) => if cycle.at == 0ms {
-      cycle.set("heater", 60)
-    } else {
-      fail Fault {}
-    },
+    (edit _state, edit cycle) => trouble.step(edit cycle),
     (at, output, value) => if output == "heater" {
       Seen.add("heater = {value}")
     } else if at > 0ms {
@@ -41,33 +49,38 @@ fn run_line() {
     ended => if ended.outcome is :halted {
       Seen.add("not confirmed: {ended.unconfirmed.join(", ")}")
     },
-  ) catch Fault(_) {
-    Seen.add("the step's failure")
+    safe_write_limit: 3500ms,
+  )
+}
+
+fn check(trouble: Trouble) {
+  tasks.limit_waits(2s, () => run_line(trouble)) catch fault {
+    Seen.add(match fault {
+      Fault(_) => "failed"
+      tasks.StopReport(_) => "panicked"
+      else => "{fault}"
+    })
+  }
+
+  ending = if trouble is :step_panics { "panicked" } else { "failed" }
+  if Seen.all()
+      != ["heater = 0", "heater = 60", "heater = 0", "not confirmed: v1, v2, v3", ending] {
+    panic("the halt didn't run to its end")
   }
 }
 
 fn main() {
-  with Seen = Notebook {} {
-    _ = tasks.race(
-      () => run_line() catch _ { Seen.add("another failure") },
-      () => listener.serve(
-        "127.0.0.1",
-        0,
-        listener.Options {},
-        _ => {},
-        (edit _caller) => {},
-        (_, _) => {},
-      ),
-    )
-
-    if Seen.all() != [
-      "heater = 0",
-      "heater = 60",
-      "heater = 0",
-      "not confirmed: v1, v2, v3",
-      "the step's failure",
-    ] {
-      panic("the halt didn't run to its end")
-    }
-  }
+  _ = tasks.race(
+    () => for trouble in Trouble.all {
+      with Seen = Notebook {} { check(trouble) }
+    },
+    () => listener.serve(
+      "127.0.0.1",
+      0,
+      listener.Options {},
+      _ => {},
+      (edit _caller) => {},
+      (_, _) => {},
+    ),
+  )
 }
