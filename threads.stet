@@ -9,6 +9,7 @@ pub module
 import cores
 import tasks { CancelReason, Limits, Notify, StopReport }
 import ./controller { TaskId }
+import ./crew
 import ./cycle { Effects, Release, perform }
 import ./modechange { Controller, Coordinator, Cycle, Midway, Timeline, UnknownMode }
 
@@ -70,7 +71,7 @@ pub fn run<S: Owned, E: Copy>(
   bells =
     List.filled_by(thread_count(plant), _ => Bells { posted: Notify.new(), finished: Notify.new() })
   with Mailboxes = bells.map(_ => Mailbox {}), Watchdog = Watch {} {
-    cores.each(bells.size + 1, core => {
+    crew.each(bells.size + 1, core => {
       if core == 0 {
         fail_safe(plant, write, safe_write_limit, () => {
           conduct(plant, requests, until, bells, write, report, safe_write_limit)
@@ -268,7 +269,7 @@ fn dispatch(plant: Controller, bells: [Bells], releases: [Release], edit effects
   }
 }
 
-// A task's thread. If it fails, `cores.each` cancels the coordinator's wait, which halts the rest.
+// A task's thread. If it fails, `crew.each` cancels the coordinator's wait, which halts the rest.
 fn serve<S: Owned, E>(
   plant: Controller,
   thread: Int,
