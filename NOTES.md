@@ -1,7 +1,8 @@
 # Notes
 
 ## Open questions
-None.
+- **Should an ordinary `write` have a limit too?** Here only a halt's safe writes do, since runs without a fault are to stay as they were. So a driver that stops answering during a command stalls the run, with the other outputs as they were, until the caller cancels it.
+- **Must rule 10 hold for a driver that can't be interrupted?** Here one that's blocked in a system call, or waits inside `tasks.uncanceled`, holds up the later outputs until it returns. Going on without it would mean two safe writes at once.
 
 ## Rules that must always hold
 1. Every output has exactly one owner, or is held at its declared safe value.
@@ -23,6 +24,7 @@ None.
 - A stop isn't final. A later request starts the controller again, even if a task asked for the stop.
 - A queued transition begins the moment that the one before it completes, so a mode in between may get only one cycle of each task.
 - Under `threads.run`, no command is written after a `write` that panicked, or that a cancel may have cut short. Halting then tries each output's safe value once, and reports each timeline that's left, even if those calls panic too. The caller gets the first fault.
+- A safe write that uses up its processor time is stopped, and counts as timed out.
 - A safe write that returns after its limit isn't confirmed, even if it took effect, as it may inside `tasks.uncanceled`.
 - A cancel cuts short the waits of a `report` that's under way, and that timeline isn't reported again. The others are reported once the outputs are safe.
 - If the coordinator's own thread panics or runs out of memory under `threads.run`, every output is still written safe, but the timelines that weren't yet reported may be lost, the halt's too.

@@ -58,7 +58,7 @@ A task's *cycle* lasts from a release to the end of that period, and its *load* 
   - A safe write that spins is stopped once it has used that much processor time, or 50 ms if that's more. So one that waits out its limit and then retries can take twice as long. Nothing can interrupt a driver that waits inside `tasks.uncanceled` or is blocked in a system call, so use `cores.without_blocking` for a device file that may hang. Outside a halt, `write` has no limit.
   - **Every halt gives one halted timeline.** If a transition is under way, that's its timeline, and those of any queued requests follow as dropped. If none is, the halt gets its own, after the others. That one has the next number, goes from the current mode to stopped at the time of the halt, and has an empty plan and no events.
   - **The halted timeline says what wasn't confirmed.** Under `threads.run`, an output is *confirmed* if the halt's own write of its safe value returned, in time and without a panic. So a driver that knows that its write was lost should panic. The other outputs are in the timeline's `unconfirmed`, in the order that they were declared, and its last line reads `halted, not confirmed safe: pump, heater`. If there are none, it reads `halted, with every output safe`.
-  - SIGTERM and Ctrl-C end a program at once, with its outputs as they were. Call `threads.run` inside `sockets.until_signal` to make them a cancel.
+  - SIGTERM and Ctrl-C end a program at once, with its outputs as they were. Call `threads.run` inside `sockets.until_signal` to make them a cancel, with a `grace` that allows for every stuck output.
   - **`Coordinator.advance` confirms nothing.** Its `unconfirmed` is always empty, so there "with every output safe" means only that `write` was called for each. It runs on your own thread, catches no panic and doesn't look for a cancel, so it takes a `write` that was cut short as done. If it halts in a canceled task, all of its writes share 5 s.
 
 The capacity is 100% of one processor, which suits earliest-deadline-first scheduling. For fixed priorities with the shortest period first, pass a `capacity_percent` of 58 or less. The usual 69 is only for tasks that never change, and a task can miss its deadline with it during a transition. Costs are taken as declared, and aren't measured.
@@ -87,7 +87,7 @@ These hold for any declaration that's accepted, and any requests, including thos
 - **Newcomers.** Planning a change from what's running never panics or hangs. A plan starts each newcomer just once, either at once or no later than the last retiring task ends its cycle. When a start is due, the task's name, outputs and load are free, so it's never refused, and the clock never passes it.
 - **Requests.** A redirect or a stop changes the mode that's being entered at once. A transition is only called completed when all of its mode's tasks are running, and no others.
 - **Writes.** Each value that's sent to `write` is the one that the coordinator has for that output. By the time `Coordinator.advance` returns, every output has been sent its latest value. If it fails, no task is running and each output was last sent its safe value.
-- **Halts.** A call of `Coordinator.advance` that fails adds exactly one halted timeline, and one that succeeds adds none. What's in that timeline is only tested.
+- **Halts.** A call of `Coordinator.advance` that fails leaves exactly one more halted timeline waiting to be taken, and one that succeeds leaves as many as before. What's in that timeline is only tested.
 
 ### Where the proofs stop
 - They end at the coordinator's list of releases and at `send` (publisher.stet). Calling your `step` for each release, bringing back what it set or asked for, and the two lines that pass a value on to your `write` are only tested.
@@ -104,6 +104,6 @@ A task sets only its own outputs.
 - That jobs meet their deadlines through a change. For fixed priorities, tests/priorities.tests tries the hardest kind of change at 58%.
 - The order of queued requests and of tasks' requests, and timelines.
 - That an output doesn't dip to its safe value in a handover, and the order and times of writes.
-- All of `threads`, including that it halts after a failure, a panic or a cancel.
+- All of `threads`, including that it halts after a failure, a panic or a cancel, reports one halted timeline, names the right outputs as unconfirmed, and keeps to `safe_write_limit`.
 
-Random controllers are compared in each millisecond with a model that has no plans (tests/model.tests). They get requests from outside, and their tasks make requests, stop and fail. The comparison covers each release, each write and how each transition ended, and the jobs are run on a simulated processor, where none may miss a deadline. The writes and endings of runs on threads are compared too, in varied orders, and test/real_threads.stet tries real ones. tests/halting.tests ends runs by each kind of fault, with drivers that are slow or stuck.
+Random controllers are compared in each millisecond with a model that has no plans (tests/model.tests). They get requests from outside, and their tasks make requests, stop and fail. The comparison covers each release, each write and how each transition ended, and the jobs are run on a simulated processor, where none may miss a deadline. The writes and endings of runs on threads are compared too, in varied orders, and test/real_threads.stet tries real ones. tests/halting.tests ends runs by each kind of fault, with drivers that are slow, stuck, late or panic, and holds each halted timeline against what the drivers did. Drivers that spin or retry are tried on real threads, and test/beside_a_server.stet tries a long halt in a program that also has a server.
