@@ -101,6 +101,7 @@ fn Driver.write(self, output: Str, value: Int) {
   deadline = Clock.monotonic() + 20s
   match self {
     :spins => while Clock.monotonic() < deadline {}
+    // allow(failure-dropped): this driver is meant to ignore its timeout.
     :retries => while Clock.monotonic() < deadline { _ = tasks.sleep(1s) }
     :waits => { _ = tasks.sleep(20s) }
     :panics => panic("this one is meant to happen")
