@@ -1,8 +1,7 @@
 # Notes
 
 ## Open questions
-- **Should an ordinary `write` have a limit too?** Here only a halt's safe writes do, since runs without a fault are to stay as they were. So a driver that stops answering during a command stalls the run, with the other outputs as they were, until the caller cancels it.
-- **Must rule 10 hold for a driver that can't be interrupted?** Here one that's blocked in a system call, or waits inside `tasks.uncanceled`, holds up the later outputs until it returns. Going on without it would mean two safe writes at once.
+None.
 
 ## Rules that must always hold
 1. Every output has exactly one owner, or is held at its declared safe value.
@@ -14,15 +13,25 @@
 7. An overloaded mode is never accepted.
 8. Under `threads.run`, a halted timeline names exactly the outputs that its halt didn't confirm. An output is confirmed if the halt's own write of its safe value returned, in time and without a panic.
 9. Every halt gives exactly one halted timeline, unless the coordinator's own thread has died.
-10. A stuck or panicking driver never keeps another output from being written safe.
+10. A stuck or panicking driver never keeps another output from being written safe, unless it can't be interrupted.
+11. Each mode that's entered is the last mode or may follow it, whatever requests, stops or halts came between. The last mode is the latest one that a transition has begun to enter.
+12. No other mode is entered until the last mode's stay is served, and no change waits longer than the rules on stays and routes need.
+13. Lists and stays make no difference to a controller that has none.
 
 ## Other rules
-- The latest request wins, unless it's queued. Modes have no priorities, and any mode may follow any other.
+- Limit: an ordinary `write` has no time limit, so a driver that may hang must time itself out and panic.
+- Limit: a driver that can't be interrupted holds up the later safe writes until it returns.
+- The latest request wins, unless it's queued. Modes have no priorities.
+- An empty list isn't the same as no list. It lets no other mode follow, so it's refused unless there's only one mode. A list may name its own mode, or a mode twice, to no effect.
+- When a stay ends, outside requests at that instant come first, then the waiting change begins, and then the releases follow. The stay is served by then, so a new redirect at that instant takes over at once, and its timeline names no stay.
+- A queued request for the mode where the queue already ends queues nothing, so a redirect after it can still be a repeat.
+- Entering the last mode again after a stop or a halt starts a whole new stay, even if the earlier one was served.
+- A dropped change's timeline goes from the mode that the controller was in or entering, and not from the mode before it on its route.
 - `Coordinator.advance` catches no panic, so a step that panics leaves its outputs driven.
 - A request from outside comes before the releases that are due at the same time. A task's own request comes after them.
 - If tasks that were released together make requests, those count in the order that the tasks were first declared, except that a stop comes last and so wins.
 - A stop isn't final. A later request starts the controller again, even if a task asked for the stop.
-- A queued transition begins the moment that the one before it completes, so a mode in between may get only one cycle of each task.
+- A queued transition begins the moment that the one before it completes, unless a stay holds it. So a mode in between that has no stay may get only one cycle of each task.
 - Under `threads.run`, no command is written after a `write` that panicked, or that a cancel may have cut short. Halting then tries each output's safe value once, and reports each timeline that's left, even if those calls panic too. The caller gets the first fault.
 - A safe write that uses up its processor time is stopped, and counts as timed out.
 - A safe write that returns after its limit isn't confirmed, even if it took effect, as it may inside `tasks.uncanceled`.

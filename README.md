@@ -55,7 +55,9 @@ A task's *cycle* lasts from a release to the end of that period, and its *load* 
   - **The queue has no limit.** Tasks that keep queuing requests faster than transitions end will use up the memory. If the coordinator's own thread runs out of memory or panics under `threads.run`, the outputs are written safe, but timelines that weren't yet reported may be lost, the halt's too.
 - **A fault halts the controller.** If a step fails, every task ends at once, without finishing its cycle, every output is written safe, and you get the failure. Under `threads.run`, so does a cancel, or a panic in any function that you gave it.
   - **Each safe write has a limit.** Under `threads.run` it's `safe_write_limit`, which is 5 s if you leave it out. A limit that isn't above zero fails with `BadLimit`, before anything is written. If one output's driver is slow, stuck or keeps panicking, the others are still made safe. But they're written one at a time, in the order that they were declared, so **each stuck output delays the later ones by this limit.** Each `report` then has 5 s, whatever the limit.
-  - A safe write that spins is stopped once it has used that much processor time, or 50 ms if that's more. So one that waits out its limit and then retries can take twice as long. Nothing can interrupt a driver that waits inside `tasks.uncanceled` or is blocked in a system call, so use `cores.without_blocking` for a device file that may hang. Outside a halt, `write` has no limit.
+  - A safe write that spins is stopped once it has used that much processor time, or 50 ms if that's more. So one that waits out its limit and then retries can take twice as long.
+  - **A driver that can't be interrupted holds up the later safe writes** until it returns. That's one that waits inside `tasks.uncanceled` or is blocked in a system call, so use `cores.without_blocking` for a device file that may hang.
+  - **An ordinary write has no limit,** so a driver that may hang must time itself out and panic. Otherwise it stalls the run, with the other outputs as they were, until you cancel it.
   - **Every halt gives one halted timeline.** If a transition is under way, that's its timeline, and those of any queued requests follow as dropped. If none is, the halt gets its own, after the others. That one has the next number, goes from the current mode to stopped at the time of the halt, and has an empty plan and no events.
   - **The halted timeline says what wasn't confirmed.** Under `threads.run`, an output is *confirmed* if the halt's own write of its safe value returned, in time and without a panic. So a driver that knows that its write was lost should panic. The other outputs are in the timeline's `unconfirmed`, in the order that they were declared, and its last line reads `halted, not confirmed safe: pump, heater`. If there are none, it reads `halted, with every output safe`.
   - SIGTERM and Ctrl-C end a program at once, with its outputs as they were. Call `threads.run` inside `sockets.until_signal` to make them a cancel, with a `grace` that allows for every stuck output.
