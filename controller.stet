@@ -4,6 +4,7 @@ part proofs/controller
 
 import bitset { BitSet }
 import ./load { Load, Scale, Share }
+import ./order { Order }
 
 // `safe` is the value that the output is held at while no task owns it.
 pub data Output { name: Text, safe: Int }
@@ -12,7 +13,8 @@ pub data Output { name: Text, safe: Int }
 // Two modes share a task if they declare the same name, period, cost and set of outputs.
 pub data Task { name: Text, period: Duration, cost: Duration, outputs: List<Text> = [] }
 
-pub data Mode { name: Text, tasks: List<Task> }
+// `followed_by` lists the modes that may come next. With no list, any may.
+pub data Mode { name: Text, tasks: List<Task>, followed_by: List<Text>? = none }
 
 pub type Percent = Int where 1 <= it <= 100
 
@@ -25,6 +27,8 @@ pub type Invalid =
   | unknown_output(mode: Text, output: Text)
   | contested_output(mode: Text, output: Text)
   | overloaded(mode: Text)
+  | unknown_follower(mode: Text, follower: Text)
+  | unreachable(mode: Text, from: Text)
 
 pub Invalid is Shown {
   fn text(self) -> Text {
@@ -36,6 +40,8 @@ pub Invalid is Shown {
       :unknown_output(mode, output) => "mode {mode} assigns {output}, which isn't declared"
       :contested_output(mode, output) => "mode {mode} assigns {output} twice"
       :overloaded(mode) => "mode {mode} needs more of the processor than the capacity allows"
+      :unknown_follower(mode, follower) => "mode {mode} lists {follower}, which isn't declared"
+      :unreachable(mode, from) => "mode {mode} can't be reached from mode {from}"
     }
   }
 }
@@ -67,7 +73,8 @@ pub data Lineup { name: Text, versions: List<VersionId>, members: BitSet }
 
 const no_tasks = Lineup { name: "", versions: [], members: BitSet() }
 
-// A declaration that has been checked: each mode fits, and gives no output to two tasks.
+// A declaration that has been checked: each mode fits, gives no output to two tasks, and can be
+// reached from every other.
 pub type Controller {
   internal readonly percent: Percent,
   internal readonly scale: Scale,
@@ -77,6 +84,7 @@ pub type Controller {
   internal readonly task_names: List<Text> = [],
   internal readonly versions: List<Frozen<Version>> = [],
   internal readonly modes: List<Lineup> = [],
+  internal readonly order: Order = Order {},
   mode_ids: Map<Text, ModeId> = Map(),
 }
   // The capacity is exactly the declared percentage.
@@ -197,7 +205,29 @@ pub fn Controller.new(
     controller.add_mode(edit known, mode)
   }
 
+  controller.order = controller.number_lists(modes)
+  if controller.order.find_gap(modes.size) is some((from, to)) {
+    fail :unreachable(modes[to].name, modes[from].name)
+  }
+
   controller
+}
+
+// A list may name a mode that's declared later, so this comes once they all have their ids.
+fn Controller.number_lists(self, modes: [Mode]) -> Order fails Invalid {
+  var numbered = Order {}
+  for id, mode in modes {
+    names = mode.followed_by else continue
+    var followers = List<ModeId>()
+    for name in names {
+      followers.push(@mode_ids.get(name) else fail :unknown_follower(mode.name, name))
+    }
+
+    followers.sort()
+    numbered.lists[id] = followers
+  }
+
+  numbered
 }
 
 fn number_outputs(outputs: [Output]) -> Map<Text, OutputId> fails Invalid {
