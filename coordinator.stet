@@ -13,7 +13,8 @@ type CycleEnd { at: Duration, task: TaskId }
 
 fn is_sooner(a: CycleEnd, b: CycleEnd) -> Bool { (a.at, a.task) < (b.at, b.task) }
 
-type Request { number: Int, target: ModeId?, at: Duration }
+// One change. A caller's request makes one of these for each mode on its route.
+type Request { number: Int, target: ModeId?, at: Duration, midway: Midway = :redirect }
 
 const at_rest = Request { number: 0, target: none, at: 0s }
 
@@ -25,6 +26,7 @@ pub type Coordinator {
   running: Ledger,
   publisher: Publisher,
   serving: Request = at_rest,  // This is the last request to have begun.
+  last: ModeId? = none,  // This is the latest mode that was entered. It outlasts a stop or a halt.
   queue: Deque<Request> = Deque(),
   cycle_ends: Heap<CycleEnd> = Heap(),  // There's one for each running task.
   entries: Deque<Entry> = Deque(),      // These are the newcomers that have yet to start, in order.
@@ -94,11 +96,17 @@ pub fn Coordinator.owner(self, output: Str) -> Str? {
   @plant.task_names[try @running.outputs[try @plant.output_ids.get(output)].owner]
 }
 
-// Returns the plan that a request for `mode` would follow if it were made now.
+// Returns the plan of one direct change to `mode` that began now, whatever the lists say.
 pub fn Coordinator.preview(self, mode: Str) -> Plan fails UnknownMode {
   claim never panics
 
   @schedule(@plant.mode_id(mode)).plan(@plant.value, @running)
+}
+
+// Returns the modes that a redirect to `mode` would now enter, in order. There are none if it's
+// already in that mode or entering it.
+pub fn Coordinator.route(self, mode: Str) -> List<Text> fails UnknownMode {
+  @route_from(@serving.target, @plant.mode_id(mode)).map(id => @plant.modes[id].name)
 }
 
 pub fn Coordinator.is_changing(self) -> Bool { @transition is not none }
@@ -111,11 +119,11 @@ pub fn Coordinator.take_timelines(edit self) -> List<Timeline> {
 // Hands over just the oldest of them.
 internal fn Coordinator.take_timeline(edit self) -> Timeline? { @timelines.pop_front() }
 
-// Heads for `mode`, and returns the number of the transition that serves the request. It comes
-// before any release that's due at this very time.
+// Heads for `mode` by the shortest route that the lists allow, and returns the number of the
+// transition that enters it. It comes before any release that's due at this very time.
 pub fn Coordinator.request(edit self, mode: Str, midway: Midway = :redirect) -> ignorable Int
     fails UnknownMode {
-  claim if succeeds and midway is :redirect { @mode() == mode }
+  claim if succeeds { @plant.mode_name(@latest().target) == mode }
 
   @submit(@plant.mode_id(mode), midway)
 }
@@ -210,18 +218,38 @@ fn Coordinator.schedule(self, target: ModeId?) -> Schedule {
   Schedule(@plant.value, @running, @plant.lineup(target), @now)
 }
 
-fn Coordinator.submit(edit self, target: ModeId?, midway: Midway) -> Int {
-  claim if midway is :redirect { @serving.target == target }
+// The request that the queue ends with, or else the last to have begun.
+fn Coordinator.latest(self) -> Request { @queue.last() else @serving }
 
-  if midway is :redirect { @drop_queue() }
-  previous = @queue.last() else @serving
+// A `from` of none means stopped, which is no way around the order.
+fn Coordinator.route_from(self, from: ModeId?, to: ModeId) -> List<ModeId> {
+  if from is some(mode) { return @plant.order.route(mode, to) }
+  last = @last else return [to]
+  if last == to { [to] } else { @plant.order.route(last, to) }
+}
+
+fn Coordinator.submit(edit self, target: ModeId?, midway: Midway) -> Int {
+  // A redirect that's repeated leaves the rest of its own route in the queue.
+  is_repeat = @latest().midway is :redirect and @latest().target == target
+  if midway is :redirect and not is_repeat { @drop_queue() }
+  previous = @latest()
   if target == previous.target { return previous.number }
 
-  @last_number += 1
-  @queue.push_back(Request { number: @last_number, target, at: @now })
-  if midway is :redirect { @end_transition(:superseded(@last_number)) }
+  first = @last_number + 1
+  if target is some(to) {
+    for mode in @route_from(previous.target, to) { @enqueue(mode, midway) }
+  } else {
+    @enqueue(none, midway)
+  }
+
+  if midway is :redirect { @end_transition(:superseded(first)) }
   @settle()
   @last_number
+}
+
+fn Coordinator.enqueue(edit self, target: ModeId?, midway: Midway) {
+  @last_number += 1
+  @queue.push_back(Request { number: @last_number, target, at: @now, midway })
 }
 
 // Completes the transition if nothing is left of it, and then begins the next that's queued.
@@ -257,6 +285,7 @@ fn Coordinator.begin(edit self, request: Request) {
 
   @entries = Deque.of(take schedule.entries)
   @serving = request
+  @last = request.target else @last
 }
 
 // Whether all of the mode's tasks are running, and no others.

@@ -298,3 +298,75 @@ test "a task owns just its own outputs, whether it has few or many" {
   )
   expect owned == own
 }
+
+// Starts in mode a. Only b may follow a, and only c may follow b.
+fn Rig.in_order() -> Rig {
+  var rig = Rig {
+    coordinator: Coordinator(Controller(three_outputs, [
+      Mode { name: "a", tasks: [dose], followed_by: ["b"] },
+      Mode { name: "b", tasks: [rinse], followed_by: ["c"] },
+      Mode { name: "c", tasks: [watch] },
+    ])),
+  }
+
+  rig.request_at(0ms, "a")
+  rig.run_until(2ms)
+  rig
+}
+
+test "each change on a route is a transition, and repeating the redirect changes nothing" {
+  var rig = Rig.in_order()
+  expect rig.coordinator.route("c") == ["b", "c"] and rig.coordinator.route("a").is_empty()
+  for ms in 2..40 {
+    rig.run_until(ms * 1ms)
+    expect rig.coordinator.request("c") == 3
+  }
+
+  expect rig.times("rinse") == [20] and rig.times("watch")[0] == 20
+  expect rig.outcomes() == [(1, :completed), (2, :completed), (3, :completed)]
+}
+
+test "a redirect is routed from the mode that's being entered, and its first change takes over" {
+  var rig = Rig.in_order()
+  rig.coordinator.request("b")
+  expect rig.coordinator.request("a") == 4 and rig.coordinator.mode() == "c"
+  rig.run_until(1s)
+  expect rig.outcomes() == [(1, :completed), (2, :superseded(3)), (3, :completed), (4, :completed)]
+}
+
+test "a queued request is routed from where the queue ends" {
+  var rig = Rig.in_order()
+  rig.coordinator.request("c")
+  expect rig.coordinator.request("a", :queue) == 4 and rig.coordinator.request("c", :queue) == 6
+  rig.run_until(1s)
+  expect rig.coordinator.take_timelines().map(ended => ended.to else "").join("") == "abcabc"
+}
+
+test "a redirect is only a repeat if nothing was queued since" {
+  var rig = Rig.in_order()
+  rig.coordinator.request("c")
+  rig.coordinator.request("c", :queue)
+  expect rig.coordinator.request("c") == 3
+
+  rig.coordinator.request("a", :queue)
+  rig.coordinator.request("c", :queue)
+  expect rig.coordinator.request("c") == 7
+}
+
+test "a stop or a halt is no way around the order" {
+  var rig = Rig.in_order()
+  if each(true, false) {
+    rig.coordinator.stop()
+  } else {
+    expect rig.coordinator.advance(1s, (edit cycle) => cycle.set("fan", 1), (_, _, _) => {}) fails _
+  }
+
+  expect rig.coordinator.route("a") == ["a"] and rig.coordinator.route("c") == ["b", "c"]
+  expect rig.coordinator.request("c", each(Midway.all)) == 4
+}
+
+test "a new coordinator may begin with any mode" {
+  lead = Coordinator(Rig.in_order().coordinator.plant.value)
+  expect lead.route("c") == ["c"]
+  expect lead.route("z") fails UnknownMode { name: "z" }
+}

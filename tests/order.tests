@@ -1,5 +1,5 @@
 // A line that must never go from cleaning to production without a full rinse.
-import modechange { Controller, Mode, Output, Task }
+import modechange { Controller, Coordinator, Mode, Output, Task }
 
 const watch = Task { name: "watch", period: 10ms, cost: 2ms }
 
@@ -47,4 +47,12 @@ test "an empty list lets no other mode follow" {
   dead_end = Mode { ..rinse, followed_by: [] }
   expect declare([production, cleaning, dead_end]) fails :unreachable("production", "cleaning")
   expect declare([dead_end]) succeeds
+}
+
+test "of two routes that are as short, the one through the mode that was declared first is taken" {
+  others = ["b", "c", "d"].map(name => Mode { name, tasks: [] })
+  first = Mode { name: "a", tasks: [], followed_by: ["c", "b"] }
+  var lead = Coordinator(declare([first] + others))
+  lead.request("a")
+  expect lead.route("d") == ["b", "d"]
 }
