@@ -13,8 +13,14 @@ pub data Output { name: Text, safe: Int }
 // Two modes share a task if they declare the same name, period, cost and set of outputs.
 pub data Task { name: Text, period: Duration, cost: Duration, outputs: List<Text> = [] }
 
-// `followed_by` lists the modes that may come next. With no list, any may.
-pub data Mode { name: Text, tasks: List<Task>, followed_by: List<Text>? = none }
+// `followed_by` lists the modes that may come next. With no list, any may. None of them is entered
+// until this one has lasted `least_stay`, counted from when the transition into it completes.
+pub data Mode {
+  name: Text,
+  tasks: List<Task>,
+  followed_by: List<Text>? = none,
+  least_stay: Duration = 0s,
+}
 
 pub type Percent = Int where 1 <= it <= 100
 
@@ -27,6 +33,7 @@ pub type Invalid =
   | unknown_output(mode: Text, output: Text)
   | contested_output(mode: Text, output: Text)
   | overloaded(mode: Text)
+  | negative_stay(mode: Text)
   | unknown_follower(mode: Text, follower: Text)
   | unreachable(mode: Text, from: Text)
 
@@ -40,6 +47,7 @@ pub Invalid is Shown {
       :unknown_output(mode, output) => "mode {mode} assigns {output}, which isn't declared"
       :contested_output(mode, output) => "mode {mode} assigns {output} twice"
       :overloaded(mode) => "mode {mode} needs more of the processor than the capacity allows"
+      :negative_stay(mode) => "mode {mode} has a negative least stay"
       :unknown_follower(mode, follower) => "mode {mode} lists {follower}, which isn't declared"
       :unreachable(mode, from) => "mode {mode} can't be reached from mode {from}"
     }
@@ -69,9 +77,9 @@ pub data Version {
 }
 
 // A mode's versions in the order that they were declared, and again as a set.
-pub data Lineup { name: Text, versions: List<VersionId>, members: BitSet }
+pub data Lineup { name: Text, versions: List<VersionId>, members: BitSet, least_stay: Duration }
 
-const no_tasks = Lineup { name: "", versions: [], members: BitSet() }
+const no_tasks = Lineup { name: "", versions: [], members: BitSet(), least_stay: 0s }
 
 // A declaration that has been checked: each mode fits, gives no output to two tasks, and can be
 // reached from every other.
@@ -137,9 +145,10 @@ internal spec fn Controller.describes(self, id: VersionId, declared: Task) -> Bo
     }
 }
 
-// Whether the lineup has the mode's name and just its tasks.
+// Whether the lineup has the mode's name, its stay and just its tasks.
 internal spec fn Controller.lines_up(self, lineup: Lineup, mode: Mode) -> Bool {
   lineup.name == mode.name
+    and lineup.least_stay == mode.least_stay
     and lineup.versions.size == mode.tasks.size
     and every i, task in mode.tasks { @describes(lineup.versions[i], task) }
 }
@@ -275,6 +284,7 @@ fn Controller.check_mode(self, mode: Mode) fails Invalid {
   claim if succeeds { @accepts(mode.tasks) }
 
   if @mode_ids.has(mode.name) { fail :repeated_mode(mode.name) }
+  if mode.least_stay < 0s { fail :negative_stay(mode.name) }
   var names = Set<Text>(), assigned = BitSet(), spare = @capacity
   for done, task in mode.tasks {
     invariant @accepts(mode.tasks[..done])
@@ -326,7 +336,12 @@ fn Controller.add_mode(edit self, edit known: Known, mode: Mode) {
 
   prove ids.sum(id => load_at(@versions, id)) == mode.tasks.sum(task => (old self).load_for(task))
   @mode_ids[mode.name] = @modes.size
-  @modes.push(Lineup { name: mode.name, members: BitSet.of(ids), versions: ids })
+  @modes.push(Lineup {
+    name: mode.name,
+    members: BitSet.of(ids),
+    versions: ids,
+    least_stay: mode.least_stay,
+  })
 }
 
 // Returns the version that `declared` describes, and adds it unless an earlier mode has it.

@@ -4,10 +4,11 @@ part proofs/coordinator
 
 import ./controller { Controller, Lineup, ModeId, OutputId, TaskId, UnknownMode, is_feasible }
 import ./cycle { Cycle, Effects, Midway, Release, perform }
+import ./last_mode { LastMode }
 import ./ledger { Ledger, Run }
 import ./plan { Entry, Plan, Schedule, is_in_order_from, is_leaving, is_workable }
 import ./publisher { Publisher }
-import ./timeline { Event, Outcome, TimedEvent, Timeline }
+import ./timeline { Event, Outcome, Stay, TimedEvent, Timeline }
 
 type CycleEnd { at: Duration, task: TaskId }
 
@@ -18,7 +19,13 @@ type Request { number: Int, target: ModeId?, at: Duration, midway: Midway = :red
 
 const at_rest = Request { number: 0, target: none, at: 0s }
 
-type Transition { from: ModeId?, plan: Plan, exits_left: Size, events: List<TimedEvent> = [] }
+type Transition {
+  from: ModeId?,
+  plan: Plan,
+  exits_left: Size,
+  events: List<TimedEvent> = [],
+  after_stay: Stay? = none,
+}
 
 pub type Coordinator {
   pub readonly now: Duration = 0s,
@@ -26,7 +33,7 @@ pub type Coordinator {
   running: Ledger,
   publisher: Publisher,
   serving: Request = at_rest,  // This is the last request to have begun.
-  last: ModeId? = none,  // This is the latest mode that was entered. It outlasts a stop or a halt.
+  last: LastMode? = none,      // This outlasts a stop or a halt.
   queue: Deque<Request> = Deque(),
   cycle_ends: Heap<CycleEnd> = Heap(),  // There's one for each running task.
   entries: Deque<Entry> = Deque(),      // These are the newcomers that have yet to start, in order.
@@ -83,7 +90,8 @@ pub fn Coordinator.new(take plant: Controller) -> Coordinator {
   }
 }
 
-// Returns the mode that it's in or on its way to, or none if it's stopped or stopping.
+// Returns the mode that it's in or entering, or none if it's stopped or stopping. A mode that's
+// further along a route doesn't count until its own transition begins.
 pub fn Coordinator.mode(self) -> Str? { @plant.mode_name(@serving.target) }
 
 // Returns none if there's no such output.
@@ -96,7 +104,7 @@ pub fn Coordinator.owner(self, output: Str) -> Str? {
   @plant.task_names[try @running.outputs[try @plant.output_ids.get(output)].owner]
 }
 
-// Returns the plan of one direct change to `mode` that began now, whatever the lists say.
+// Returns the plan of one direct change to `mode` that began now, whatever the lists and stays say.
 pub fn Coordinator.preview(self, mode: Str) -> Plan fails UnknownMode {
   claim never panics
 
@@ -109,6 +117,7 @@ pub fn Coordinator.route(self, mode: Str) -> List<Text> fails UnknownMode {
   @route_from(@serving.target, @plant.mode_id(mode)).map(id => @plant.modes[id].name)
 }
 
+// A stay is no transition, so this is false while a change waits for one.
 pub fn Coordinator.is_changing(self) -> Bool { @transition is not none }
 
 // Hands over the timelines of the transitions that have ended since the last call.
@@ -128,7 +137,8 @@ pub fn Coordinator.request(edit self, mode: Str, midway: Midway = :redirect) -> 
   @submit(@plant.mode_id(mode), midway)
 }
 
-// Retires every task, which leaves every output at its safe value. It always redirects.
+// Retires every task, which leaves every output at its safe value. It always redirects, and
+// never waits for a stay.
 pub fn Coordinator.stop(edit self) -> ignorable Int {
   claim @mode() is none
 
@@ -180,6 +190,7 @@ internal fn Coordinator.drive<E>(
     invariant @publisher.has_sent(@running.outputs) or (@now < until and @next_instant() == @now)
 
     @now = at
+    if @waiting_until() == at { @settle() }
     @tick(edit releases)
     work(releases, edit effects)
     @settle()
@@ -210,8 +221,20 @@ internal fn Coordinator.next_instant(self) -> Duration? {
 
   proof none_ends_sooner(@cycle_ends.items(), @running.runs)
   first_end = @cycle_ends.peek()?.at
-  entry = @entries.first() else return first_end
-  min(entry.at, first_end else entry.at)
+
+  // Newcomers only start in a transition, and a change only waits for a stay outside one.
+  other = (@entries.first()?.at else @waiting_until()) else return first_end
+  min(other, first_end else other)
+}
+
+// If only a stay keeps the next change in the queue, returns when that will be served.
+fn Coordinator.waiting_until(self) -> Duration? {
+  if @queue.is_empty() { none } else { (try @last).served_at() }
+}
+
+// Whether the last mode's stay keeps a change from beginning now. It never holds a stop.
+fn Coordinator.is_held(self, target: ModeId?) -> Bool {
+  @last is some(last) and target is some(mode) and mode != last.id and not last.is_served(@now)
 }
 
 fn Coordinator.schedule(self, target: ModeId?) -> Schedule {
@@ -221,11 +244,13 @@ fn Coordinator.schedule(self, target: ModeId?) -> Schedule {
 // The request that the queue ends with, or else the last to have begun.
 fn Coordinator.latest(self) -> Request { @queue.last() else @serving }
 
-// A `from` of none means stopped, which is no way around the order.
+// A `from` of none means stopped, which is no way around the order or a stay.
 fn Coordinator.route_from(self, from: ModeId?, to: ModeId) -> List<ModeId> {
   if from is some(mode) { return @plant.order.route(mode, to) }
   last = @last else return [to]
-  if last == to { [to] } else { @plant.order.route(last, to) }
+  var route = @plant.order.route(last.id, to)
+  if last.id == to or not last.is_served(@now) { route.insert(0, last.id) }
+  route
 }
 
 fn Coordinator.submit(edit self, target: ModeId?, midway: Midway) -> Int {
@@ -235,15 +260,20 @@ fn Coordinator.submit(edit self, target: ModeId?, midway: Midway) -> Int {
   previous = @latest()
   if target == previous.target { return previous.number }
 
-  first = @last_number + 1
+  is_next = @queue.is_empty()
   if target is some(to) {
     for mode in @route_from(previous.target, to) { @enqueue(mode, midway) }
   } else {
     @enqueue(none, midway)
   }
 
-  if midway is :redirect { @end_transition(:superseded(first)) }
-  @settle()
+  // A change that was already waiting is left to `drive`, even if its stay ends at this instant,
+  // since more requests from outside may come first.
+  if is_next and not @is_held(@queue[0].target) {
+    if midway is :redirect { @end_transition(:superseded(@queue[0].number)) }
+    @settle()
+  }
+
   @last_number
 }
 
@@ -252,7 +282,8 @@ fn Coordinator.enqueue(edit self, target: ModeId?, midway: Midway) {
   @queue.push_back(Request { number: @last_number, target, at: @now, midway })
 }
 
-// Completes the transition if nothing is left of it, and then begins the next that's queued.
+// Completes the transition if nothing is left of it, and then begins the next that's queued, unless
+// a stay holds it.
 fn Coordinator.settle(edit self) {
   claim if old @transition is none and old @queue.size == 1 { @serving == (old @queue)[0] }
 
@@ -268,9 +299,12 @@ fn Coordinator.settle(edit self) {
     if @transition is some(current) {
       if current.exits_left > 0 or not @entries.is_empty() { return }
       @end_transition(:completed)
+      if @serving.target is not none and edit @last is some(last) { last.start_stay(@now) }
     }
 
-    next = @queue.pop_front() else return
+    next = copy (@queue.first() else return)
+    if @is_held(next.target) { return }
+    @queue.pop_front()
     @begin(next)
   }
 }
@@ -281,11 +315,25 @@ fn Coordinator.begin(edit self, request: Request) {
     from: @serving.target,
     plan: schedule.plan(@plant.value, @running),
     exits_left: schedule.exits.size,
+    after_stay: if request.at < @now { @current_stay() } else { none },
   }
 
   @entries = Deque.of(take schedule.entries)
   @serving = request
-  @last = request.target else @last
+  if request.target is some(mode) {
+    @last = LastMode(mode, @plant.modes[mode].least_stay)
+  } else {
+    @end_stay()
+  }
+}
+
+fn Coordinator.current_stay(self) -> Stay? {
+  mode = @plant.lineup(@serving.target)
+  if mode.least_stay > 0s { Stay { mode: mode.name, time: mode.least_stay } } else { none }
+}
+
+fn Coordinator.end_stay(edit self) {
+  if edit @last is some(last) { last.end_stay(@now) }
 }
 
 // Whether all of the mode's tasks are running, and no others.
@@ -329,6 +377,7 @@ fn Coordinator.add_timeline(edit self, request: Request, take ended: Transition,
     outcome,
     plan: take ended.plan,
     events: take ended.events,
+    after_stay: take ended.after_stay,
   })
 }
 
@@ -552,13 +601,15 @@ internal fn Coordinator.halt(edit self, write: fn(Duration, Str, Int)) {
 
   if @is_changing() {
     @end_transition(:halted)
+    @drop_queue()
   } else {
+    @drop_queue()
     @last_number += 1
     own = Request { number: @last_number, target: none, at: @now }
     @add_timeline(own, @empty_transition(), :halted)
   }
 
-  @drop_queue()
+  @end_stay()
   @running = Ledger(@plant.value)
   @publisher = Publisher(@plant.outputs.size)
   @serving = at_rest

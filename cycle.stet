@@ -3,7 +3,7 @@ import ./controller { Controller, ModeId, OutputId, TaskId, UnknownMode, Version
 
 pub data Release { version: VersionId, mode: ModeId, at: Duration, number: Int }
 
-// What a request does if a transition is under way.
+// What a request does if a transition is under way. Either kind waits for a stay to be served.
 pub type Midway =
   | redirect  // It takes over from that transition, and drops any requests that are queued.
   | queue     // It waits for that transition, and for the requests that were queued before it.

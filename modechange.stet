@@ -36,9 +36,11 @@ pub type Timeline = timeline.Timeline
 pub type TimedEvent = timeline.TimedEvent
 pub type Event = timeline.Event
 pub type Outcome = timeline.Outcome
+pub type Stay = timeline.Stay
 
 // Plans a change without running anything. Each time in the plan is an upper bound, counted from a
-// request for `to` that's made at any time when the controller has settled in `from`.
+// request for `to` that's made at any time when the controller has settled in `from`. It's one
+// direct change, whatever the lists and stays say.
 pub fn worst_case(plant: Controller, from: Str, to: Str) -> Plan fails UnknownMode {
   bounds.worst_case(plant, from, to)
 }

@@ -15,8 +15,12 @@ pub type Outcome =
   | dropped                     // It was still queued at a redirect or a fault, so it never began.
   | halted                      // A fault ended every task.
 
+// A mode and the least stay that it declares.
+pub data Stay { mode: Text, time: Duration }
+
 // Transitions are numbered from 1. `from` is the mode that the controller was in or on its way to,
 // and a mode of none means stopped. `plan` is what was meant to happen, and `events` is what did.
+// If the change waited in the queue until a stay was served, that's `after_stay`.
 //
 // If it was halted under `threads.run`, `unconfirmed` has the outputs whose safe write panicked or
 // didn't return in time, in the order that they were declared. Otherwise it's empty.
@@ -30,6 +34,7 @@ pub data Timeline {
   plan: Plan,
   events: List<TimedEvent>,
   unconfirmed: List<Text> = [],
+  after_stay: Stay? = none,
 }
 
 pub Timeline is Shown {
@@ -38,6 +43,7 @@ pub Timeline is Shown {
     add_line(edit out, @requested_at, "requested")
     if @plan.begins_at > @requested_at and @outcome is not :dropped {
       add_line(edit out, @plan.begins_at, "leaves the queue")
+      if @after_stay is some(stay) { out.add(", after {stay.mode} has stayed {stay.time}") }
     }
 
     for kept in @plan.continuing {

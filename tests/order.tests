@@ -1,5 +1,5 @@
 // A line that must never go from cleaning to production without a full rinse.
-import modechange { Controller, Coordinator, Mode, Output, Task }
+import modechange { Controller, Coordinator, Mode, Outcome, Output, Stay, Task, Timeline }
 
 const watch = Task { name: "watch", period: 10ms, cost: 2ms }
 
@@ -17,9 +17,10 @@ const cleaning = Mode {
   name: "cleaning",
   tasks: pumping("flush", 25ms, 10ms),
   followed_by: ["rinse"],
+  least_stay: 100ms,
 }
 
-const rinse = Mode { name: "rinse", tasks: pumping("water", 30ms, 3ms) }
+const rinse = Mode { name: "rinse", tasks: pumping("water", 30ms, 3ms), least_stay: 50ms }
 
 fn declare(modes: [Mode]) -> Controller { Controller([Output { name: "pump", safe: 0 }], modes) }
 
@@ -55,4 +56,137 @@ test "of two routes that are as short, the one through the mode that was declare
   var lead = Coordinator(declare([first] + others))
   lead.request("a")
   expect lead.route("d") == ["b", "d"]
+}
+
+test "a stay can't be negative" {
+  modes = [production, cleaning, Mode { ..rinse, least_stay: -1ms }]
+  expect declare(modes) fails :negative_stay("rinse")
+  expect refusal(modes) == "mode rinse has a negative least stay"
+}
+
+// A coordinator, and all that has come out of it.
+type Line { lead: Coordinator, releases: List<(Text, Int)> = [], timelines: List<Timeline> = [] }
+
+// Production is requested at 0ms and cleaning at 45ms, so transition 2 completes at 60ms.
+fn Line.new() -> Line {
+  var line = Line { lead: Coordinator(declare([production, cleaning, rinse])) }
+  line.request_at(0ms, "production")
+  line.request_at(45ms, "cleaning")
+  line
+}
+
+fn Line.run_until(edit self, until: Duration) {
+  @lead.advance(
+    until - @lead.now,
+    (edit cycle) => @releases.push((cycle.task, cycle.at.ms())),
+    (_, _, _) => {},
+  )
+
+  @timelines.append(@lead.take_timelines())
+}
+
+fn Line.request_at(edit self, at: Duration, mode: Str) -> ignorable Int {
+  @run_until(at)
+  @lead.request(mode)
+}
+
+fn Line.times(self, task: Str) -> List<Int> {
+  @releases.filter(release => release.0 == task).map(release => release.1)
+}
+
+// How each transition after the second ended, with when it began and ended.
+fn Line.spans(self) -> List<(Int, Outcome, Int, Int)> {
+  @timelines[2..].map(one => (one.number, one.outcome, one.plan.begins_at.ms(), one.ended_at.ms()))
+}
+
+fn texts(timelines: [Timeline]) -> Text { timelines.map(one => "{one}").join("\n") }
+
+const through_a_rinse = """
+  transition 3: cleaning -> rinse
+        70ms  requested
+       160ms  leaves the queue, after cleaning has stayed 100ms
+       160ms  watch carries on, every 10ms from 160ms
+       160ms  flush retires
+       160ms  water starts
+       160ms  pump goes to water
+       160ms  completed in 0s
+  transition 4: rinse -> production
+        70ms  requested
+       210ms  leaves the queue, after rinse has stayed 50ms
+       210ms  watch carries on, every 10ms from 210ms
+       220ms  water retires
+       220ms  fill starts, waited 10ms for water to retire
+       220ms  pump goes to fill
+       220ms  completed in 10ms
+  """
+
+test "production comes after a full cleaning and a full rinse" {
+  var line = Line()
+  line.run_until(70ms)
+  expect line.lead.route("production") == ["rinse", "production"]
+  expect line.lead.route("cleaning").is_empty()
+  expect line.lead.request("production") == 4
+  expect line.lead.mode() == "cleaning" and not line.lead.is_changing()
+
+  line.run_until(300ms)
+  expect texts(line.timelines[2..]) == through_a_rinse
+  expect line.times("watch") == List.filled_by(30, i => 10 * i)
+  expect line.times("flush").last() == 135
+  expect line.timelines.map(one => one.after_stay)
+    == [none, none, Stay { mode: "cleaning", time: 100ms }, Stay { mode: "rinse", time: 50ms }]
+}
+
+test "a mode that has a stay can't be left midway" {
+  var line = Line()
+  line.request_at(50ms, "production")
+  line.run_until(300ms)
+  expect line.timelines[1].outcome is :completed and line.timelines[1].ended_at == 60ms
+  expect texts(line.timelines[2..]) == through_a_rinse.replace(" 70ms  req", " 50ms  req")
+}
+
+test "repeating a redirect during a stay changes nothing" {
+  var line = Line()
+  for at in [70ms, 80ms, 160ms, 170ms] { expect line.request_at(at, "production") == 4 }
+  line.run_until(300ms)
+  expect texts(line.timelines[2..]) == through_a_rinse
+}
+
+test "turning back drops the route, and doesn't start the stay again" {
+  var line = Line()
+  line.request_at(70ms, "production")
+  expect line.request_at(80ms, "cleaning") == 2
+  expect line.request_at(90ms, "rinse") == 5
+  line.run_until(300ms)
+  expect line.spans() == [(3, :dropped, 80, 80), (4, :dropped, 80, 80), (5, :completed, 160, 160)]
+}
+
+test "a rinse that's queued after production goes through a full cleaning" {
+  var line = Line()
+  line.request_at(70ms, "production")
+  line.run_until(80ms)
+  expect line.lead.request("rinse", :queue) == 6
+  line.run_until(400ms)
+  expect line.spans()[2..] == [(5, :completed, 220, 240), (6, :completed, 340, 340)]
+  expect line.timelines[4..].map(one => one.to else "") == ["cleaning", "rinse"]
+  expect line.timelines[4].after_stay is none
+}
+
+test "every outside request at the end of a stay comes before the waiting change" {
+  var line = Line()
+  line.request_at(70ms, "rinse")
+  line.run_until(160ms)
+  expect line.lead.request("production", :queue) == 4
+  expect line.lead.request("cleaning") == 2
+  line.run_until(300ms)
+  expect line.spans() == [(3, :dropped, 160, 160), (4, :dropped, 160, 160)]
+}
+
+test "a preview and a worst case are of one direct change" {
+  var line = Line()
+  line.run_until(70ms)
+  expect line.lead.preview("production").newcomers.map(new => (new.task, new.starts_at))
+    == [("fill", 85ms)]
+  expect modechange.worst_case(declare([production, cleaning, rinse]), "cleaning", "production")
+      .ends_at()
+    == 25ms
 }
