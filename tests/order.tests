@@ -1,5 +1,6 @@
 // A line that must never go from cleaning to production without a full rinse.
 import modechange { Controller, Coordinator, Mode, Outcome, Output, Stay, Task, Timeline }
+import ../threads { Request }
 
 const watch = Task { name: "watch", period: 10ms, cost: 2ms }
 
@@ -189,4 +190,136 @@ test "a preview and a worst case are of one direct change" {
   expect modechange.worst_case(declare([production, cleaning, rinse]), "cleaning", "production")
       .ends_at()
     == 25ms
+}
+
+fn Line.stop_at(edit self, at: Duration) {
+  @run_until(at)
+  @lead.stop()
+}
+
+test "a stop doesn't wait for a stay, and the rinse that it cut short is done again" {
+  var line = Line()
+  line.request_at(70ms, "production")
+  line.stop_at(180ms)
+  expect line.request_at(300ms, "production") == 7
+  line.run_until(400ms)
+  expect line.spans()[1..] == [
+    (4, :dropped, 180, 180),
+    (5, :completed, 180, 190),
+    (6, :completed, 300, 300),
+    (7, :completed, 350, 360),
+  ]
+
+  expect line.timelines[4..].map(one => "{"{one}".lines()[0]}") == [
+    "transition 5: rinse -> (stopped)",
+    "transition 6: (stopped) -> rinse",
+    "transition 7: rinse -> production",
+  ]
+
+  expect line.times("fill").first_where(ms => ms >= 300) == 360
+}
+
+test "a stay counts if it was served by the very time of the stop" {
+  (stop, route, begins, fills) = each(
+    (160ms, "rinse production", "300 350", 360),
+    (159ms, "cleaning rinse production", "300 400 450", 460),
+  )
+
+  var line = Line()
+  line.stop_at(stop)
+  line.run_until(300ms)
+  expect line.lead.route("production").join(" ") == route
+  line.lead.request("production")
+  line.run_until(500ms)
+  expect line.spans()[1..].map(span => "{span.2}").join(" ") == begins
+  expect line.times("fill").first_where(ms => ms >= 300) == fills
+}
+
+test "entering the last mode again starts a whole new stay" {
+  var line = Line()
+  line.stop_at(200ms)
+  expect line.request_at(300ms, "cleaning") == 4
+  line.request_at(310ms, "rinse")
+  line.run_until(500ms)
+  expect line.spans()[1..] == [(4, :completed, 300, 300), (5, :completed, 400, 400)]
+}
+
+data Fault {}
+
+test "a halt in a stay gets its own timeline, after the dropped ones" {
+  var line = Line()
+  line.request_at(70ms, "production")
+  expect line.lead.advance(
+    1s,
+    (edit cycle) => if cycle.task == "watch" and cycle.at == 100ms { fail Fault {} },
+    (_, _, _) => {},
+  ) fails Fault {}
+
+  expect line.request_at(300ms, "production") == 8
+  expect line.spans() == [(3, :dropped, 100, 100), (4, :dropped, 100, 100), (5, :halted, 100, 100)]
+  expect "{line.timelines[4]}".starts_with("transition 5: cleaning -> (stopped)\n")
+
+  line.run_until(500ms)
+  expect line.timelines[5..].map(one => one.to else "") == ["cleaning", "rinse", "production"]
+  expect line.times("fill").first_where(ms => ms >= 300) == 460
+}
+
+test "a stay that outlasts the clock is never served" {
+  longest = Duration.from_seconds(Int.max_value())
+  var lead = Coordinator(declare([
+    Mode { name: "soak", tasks: [], least_stay: longest },
+    Mode { name: "drain", tasks: [] },
+  ]))
+
+  lead.advance(1ms, (edit _cycle) => {}, (_, _, _) => {})
+  lead.request("soak")
+  lead.request("drain")
+  lead.advance(longest, (edit _cycle) => {}, (_, _, _) => {})
+  lead.request("soak")
+  lead.request("drain")
+  expect lead.mode() == "soak"
+}
+
+data Reports { timelines: List<Timeline> = [] }
+
+fn Reports.add(edit self, ended: Timeline) { @timelines.push(ended) }
+fn Reports.all(self) -> List<Timeline> { @timelines }
+
+locked port Reported = Reports { add, all }
+
+with Reported = Reports {}
+
+// Production is asked for at 70ms, either from outside or by a task that polls a switch.
+fn run_on_threads(until: Duration, is_polled: Bool) {
+  var requests: List<Request> = [
+    Request { at: 0ms, mode: "production" },
+    Request { at: 45ms, mode: "cleaning" },
+  ]
+  if not is_polled { requests.push(Request { at: 70ms, mode: "production" }) }
+  simulate(
+    only: [],
+    () => threads.run(
+      declare([production, cleaning, rinse]),
+      requests,
+      until,
+      _ => 0,
+      (edit _state, edit cycle) => if is_polled and cycle.at >= 70ms {
+        cycle.request("production")
+      },
+      (_, _, _) => {},
+      ended => Reported.add(ended),
+    ),
+  )
+}
+
+test "the timelines are the same on threads, even if the tasks poll a switch" {
+  run_on_threads(300ms, each(false, true))
+  expect Reported.all().size == 5 and texts(Reported.all()[2..4]) == through_a_rinse
+}
+
+test "the end of a run doesn't wait for a stay, even one that ends just then" {
+  (until, ends) = each((100ms, 110), (160ms, 160))
+  run_on_threads(until, false)
+  expect Reported.all()[2..].map(one => (one.number, one.outcome, one.ended_at.ms()))
+    == [(3, :dropped, until.ms()), (4, :dropped, until.ms()), (5, :completed, ends)]
 }
