@@ -1,6 +1,8 @@
 // Runs random controllers through the public interface, beside a model that has no plans. The model
 // just looks at the rules again in every millisecond.
-import modechange { Controller, Coordinator, Cycle, Midway, Mode, Outcome, Output, Task, Timeline }
+import modechange {
+  Controller, Coordinator, Cycle, Midway, Mode, Outcome, Output, Stay, Task, Timeline,
+}
 import random { Rng }
 import ../threads { Request }
 
@@ -33,8 +35,8 @@ fn World.admits(self, others: [Task], task: Task) -> Bool {
     )
 }
 
-// Draws three crowded modes from one pool, so that they share some tasks and fight over the rest.
-fn World.new(edit rng: Rng) -> World {
+// Draws crowded modes from one pool, so that they share some tasks and fight over the rest.
+fn World.new(edit rng: Rng, mode_count: Size = 3) -> World {
   var pool = List.filled_by(10, _ => {
     period = periods[rng.below(periods.size)]
     Task {
@@ -46,7 +48,7 @@ fn World.new(edit rng: Rng) -> World {
   })
 
   var world = World { modes: [], percent: if rng.below(3) == 0 { 75 } else { 100 } }
-  for index in 0..3 {
+  for index in 0..mode_count {
     rng.shuffle(edit pool)
     var chosen = List<Task>()
     for task in pool {
@@ -59,6 +61,47 @@ fn World.new(edit rng: Rng) -> World {
   world
 }
 
+// Draws five modes, most with lists and some with stays. Some have no tasks, or another's.
+fn World.in_order(edit rng: Rng) -> World {
+  var world = World(edit rng, 5), ring = world.modes.map(mode => mode.name)
+  rng.shuffle(edit ring)
+  shared_tasks = if rng.below(2) == 0 { copy world.modes[0].tasks } else { [] }
+  for edit mode in world.modes {
+    // Each list has the next mode in a ring, so that every mode can be reached.
+    next = ring[((ring.find(mode.name) else panic("it has them all")) + 1) % ring.size]
+    if rng.below(5) > 0 {
+      mode.followed_by = ring.filter(_ => rng.below(4) == 0) + [next]
+    }
+
+    if rng.below(3) > 0 { mode.least_stay = (1 + rng.below(10)) * 1ms }
+    if rng.below(5) == 0 { mode.tasks = shared_tasks }
+  }
+
+  world
+}
+
+fn may_follow(from: Mode, to: Mode) -> Bool {
+  names = from.followed_by else return true
+  names.has(to.name)
+}
+
+// Tries every walk of each length in turn, with those through the earliest modes first.
+fn World.route(self, from: Mode, to: Mode) -> List<Mode> {
+  var walks: List<List<Size>> = [[]]
+  loop {
+    var longer = List<List<Size>>()
+    for walk in walks {
+      end = if walk.last() is some(index) { @modes[index] } else { from }
+      if end.name == to.name { return walk.map(index => @modes[index]) }
+      for index, mode in @modes {
+        if may_follow(end, mode) { longer.push(walk + [index]) }
+      }
+    }
+
+    walks = longer
+  }
+}
+
 fn World.controller(self) -> Controller {
   Controller(output_names.map(name => Output { name, safe: safe_value(name) }), @modes, @percent)
 }
@@ -69,7 +112,7 @@ const stopped = Mode { name: "", tasks: [] }
 data Ask { mode: Mode, midway: Midway }
 
 fn Ask.new(world: World, edit rng: Rng) -> Ask {
-  mode = world.modes.get(rng.below(10) / 3) else stopped
+  mode = world.modes.get(rng.below(3 * world.modes.size + 1) / 3) else stopped
   Ask { mode, midway: if mode != stopped and rng.below(2) == 0 { :queue } else { :redirect } }
 }
 
@@ -121,13 +164,13 @@ data Active { task: Task, released_at: Duration, cycles: Int = 1, value: Int? = 
 
 fn Active.ends_at(self) -> Duration { @released_at + @task.period }
 
-data Numbered { number: Int, mode: Mode }
+data Numbered { number: Int, mode: Mode, after_stay: Stay? = none }
 
 // How and when a transition ended.
-data Ending { number: Int, outcome: Outcome, at: Duration }
+data Ending { number: Int, outcome: Outcome, at: Duration, after_stay: Stay? = none }
 
 fn ending_of(one: Timeline) -> Ending {
-  Ending { number: one.number, outcome: one.outcome, at: one.ended_at }
+  Ending { number: one.number, outcome: one.outcome, at: one.ended_at, after_stay: one.after_stay }
 }
 
 // What a step sees: its task, period, mode and number.
@@ -142,6 +185,36 @@ type Model {
   last_number: Int = 0,
   active: List<Active> = [],
   endings: List<Ending> = [],
+  last_mode: Mode? = none,
+  stayed: Duration = 0s,       // How long the last mode has run since its transition completed.
+  redirect: Numbered? = none,  // The latest, if nothing was queued, stopped or halted since.
+}
+
+fn Model.pass_to(edit self, now: Duration) {
+  if @target.mode != stopped and not @is_changing { @stayed += now - @now }
+  @now = now
+}
+
+fn Model.is_served(self) -> Bool { @stayed >= (@last_mode?.least_stay else 0s) }
+
+fn Model.may_begin(self, mode: Mode) -> Bool {
+  mode == stopped or @last_mode == mode or @is_served()
+}
+
+fn Model.begin(edit self, change: Numbered) {
+  @target = change
+  @is_changing = true
+  if change.mode != stopped {
+    @last_mode = change.mode
+    @stayed = 0s
+  }
+}
+
+// The route of a redirect.
+fn Model.route(self, to: Mode) -> List<Mode> {
+  last = @last_mode else return [to]
+  is_entered_again = @target.mode == stopped and (last == to or not @is_served())
+  if is_entered_again { [last] + @world.route(last, to) } else { @world.route(last, to) }
 }
 
 fn Model.is_settled(self) -> Bool {
@@ -159,7 +232,12 @@ fn Model.values(self) -> List<Int> {
 
 fn Model.end_change(edit self, outcome: Outcome) {
   if @is_changing {
-    @endings.push(Ending { number: @target.number, outcome, at: @now })
+    @endings.push(Ending {
+      number: @target.number,
+      outcome,
+      at: @now,
+      after_stay: @target.after_stay,
+    })
   }
 
   @is_changing = false
@@ -176,33 +254,55 @@ fn Model.drop_queue(edit self) {
 fn Model.move_on(edit self) {
   while @is_settled() {
     @end_change(:completed)
-    if @queue.is_empty() { return }
-    @target = @queue.remove(0)
-    @is_changing = true
+    if @queue.is_empty() or not @may_begin(@queue[0].mode) { return }
+    @begin(@queue.remove(0))
   }
 }
 
 fn Model.request(edit self, ask: Ask) -> ignorable Int {
-  if ask.midway is :redirect { @drop_queue() }
-  latest = @queue.last() else @target
-  if latest.mode == ask.mode { return latest.number }
-
-  @last_number += 1
-  request = Numbered { number: @last_number, mode: ask.mode }
   if ask.midway is :redirect {
-    @end_change(:superseded(request.number))
-    @target = request
-    @is_changing = true
-  } else {
-    @queue.push(request)
+    if @redirect is some(earlier) and earlier.mode == ask.mode { return earlier.number }
+    @drop_queue()
   }
 
-  @move_on()
-  request.number
+  latest = @queue.last() else @target
+  route = if latest.mode == ask.mode {
+    List<Mode>()
+  } else if ask.mode == stopped {
+    [stopped]
+  } else if @queue.is_empty() {
+    @route(ask.mode)
+  } else {
+    @world.route(latest.mode, ask.mode)
+  }
+
+  is_one_waiting = not @queue.is_empty()
+  for mode in route {
+    @last_number += 1
+    @queue.push(Numbered { number: @last_number, mode })
+    @redirect = none
+  }
+
+  number = if route.is_empty() { latest.number } else { @last_number }
+  if ask.midway is :redirect {
+    @redirect = Numbered { number, mode: ask.mode }
+    if route.first() is some(first) and @may_begin(first) {
+      @end_change(:superseded(@queue[0].number))
+      @begin(@queue.remove(0))
+    }
+  }
+
+  if not is_one_waiting { @move_on() }
+  number
 }
 
 // Plays one millisecond, and adds its releases to `seen`. Returns false if a task failed.
 fn Model.tick(edit self, acts: Map<Text, Act>, edit seen: List<Sighting>) -> Bool {
+  if not @is_changing and not @queue.is_empty() and @is_served() {
+    @queue[0].after_stay = Stay { mode: @target.mode.name, time: @target.mode.least_stay }
+    @move_on()
+  }
+
   @active.retain(one => one.ends_at() > @now or @target.mode.tasks.has(one.task))
   for edit one in @active {
     if one.ends_at() == @now {
@@ -242,6 +342,7 @@ fn Model.tick(edit self, acts: Map<Text, Act>, edit seen: List<Sighting>) -> Boo
 
 fn Model.halt(edit self) {
   if not @is_changing {
+    @drop_queue()
     @last_number += 1
     @endings.push(Ending { number: @last_number, outcome: :halted, at: @now })
   }
@@ -249,6 +350,7 @@ fn Model.halt(edit self) {
   @end_change(:halted)
   @drop_queue()
   @active.clear()
+  @redirect = none
   @target = Numbered { number: 0, mode: stopped }
 }
 
@@ -273,8 +375,7 @@ fn Model.check_writes(self, writes: [(Text, Int)], before: [Int?]) {
   expect writes.map(write => @owner(write.0) is not none).is_sorted()
 }
 
-fn check_world(edit rng: Rng) {
-  world = World(edit rng)
+fn check_world(world: World, edit rng: Rng) {
   var real = Coordinator(world.controller()), model = Model { world }, processor = Processor {}
   unknown = List<Int?>.filled(output_names.size, none)
   var writes = List<(Text, Int)>()
@@ -283,8 +384,12 @@ fn check_world(edit rng: Rng) {
 
   for ms, scene in draw_scenes(world, edit rng) {
     now = ms * 1ms
-    model.now = now
+    model.pass_to(now)
     for ask in scene.asks {
+      if ask.mode != stopped {
+        expect real.route(ask.mode.name) == model.route(ask.mode).map(mode => mode.name)
+      }
+
       expect model.request(ask)
         == if ask.mode == stopped { real.stop() } else { real.request(ask.mode.name, ask.midway) }
     }
@@ -342,6 +447,23 @@ fn check_world(edit rng: Rng) {
   timelines.append(real.take_timelines())
   expect timelines.map(one => one.number).sorted() == List.filled_by(last_number, i => i + 1)
   for one in timelines { check_timeline(one) }
+  check_order(world, timelines)
+}
+
+// The harm that lists and stays are there to prevent, judged from the timelines alone: a mode
+// that's entered out of order, or before the one before it has had its time.
+fn check_order(world: World, timelines: [Timeline]) {
+  begun = timelines.filter(one => one.outcome is not :dropped)
+  var last: Mode? = none, lasted = 0s
+  for i, one in begun {
+    mode = world.modes.first_where(declared => one.to == declared.name) else continue
+    if last is some(before) and before != mode {
+      expect may_follow(before, mode) and lasted >= before.least_stay
+    }
+
+    last = mode
+    lasted = if one.outcome is :completed { begun[i + 1].plan.begins_at - one.ended_at } else { 0s }
+  }
 }
 
 // What happened is what was planned, as far as it got.
@@ -369,7 +491,14 @@ fn check_timeline(one: Timeline) {
 
 test "the coordinator agrees with the model, and no job misses its deadline" (seed: u32) {
   var rng = random.new(seed)
-  for _ in 0..10 { check_world(edit rng) }
+  for _ in 0..10 { check_world(World(edit rng), edit rng) }
+}
+
+test "with lists and stays it agrees too, and no mode is entered out of order or early" (
+  seed: u32,
+) {
+  var rng = random.new(seed)
+  for _ in 0..10 { check_world(World.in_order(edit rng), edit rng) }
 }
 
 // What has come out of a run on threads.
@@ -389,7 +518,7 @@ fn expected_trace(world: World, scenes: [Scene]) -> (Trace, Bool) {
   var model = Model { world }, trace = Trace {}, is_halted = false
   for name in output_names { trace.write(0s, name, safe_value(name)) }
   for ms in 0..=scenes.size + 12 {
-    model.now = ms * 1ms
+    model.pass_to(ms * 1ms)
     for ask in scenes.get(ms)?.asks else [Ask { mode: stopped, midway: :redirect }] {
       model.request(ask)
     }
@@ -407,10 +536,9 @@ fn expected_trace(world: World, scenes: [Scene]) -> (Trace, Bool) {
   (Trace { ..trace, endings: model.endings }, is_halted)
 }
 
-test "a run on threads agrees with the model, in whatever order they go" (seed: u32)
-    with Traced = Trace {} {
-  var rng = random.new(seed)
-  world = World(edit rng)
+with Traced = Trace {}
+
+fn check_on_threads(world: World, edit rng: Rng) {
   var scenes = draw_scenes(world, edit rng), requests = List<Request>()
   for ms, edit scene in scenes {
     scene.asks.retain(ask => ask.mode != stopped)  // From outside, only `until` stops a run.
@@ -436,6 +564,16 @@ test "a run on threads agrees with the model, in whatever order they go" (seed: 
   }
 
   expect (Traced.all(), is_halted) == expected_trace(world, scenes)
+}
+
+test "a run on threads agrees with the model, in whatever order they go" (seed: u32) {
+  var rng = random.new(seed)
+  check_on_threads(World(edit rng), edit rng)
+}
+
+test "so does one with lists and stays" (seed: u32) {
+  var rng = random.new(seed)
+  check_on_threads(World.in_order(edit rng), edit rng)
 }
 
 test "whenever a change is asked for, it's no slower than its worst case" (seed: u32) {
