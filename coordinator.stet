@@ -260,26 +260,29 @@ fn Coordinator.submit(edit self, target: ModeId?, midway: Midway) -> Int {
   previous = @latest()
   if target == previous.target { return previous.number }
 
-  is_next = @queue.is_empty()
   if target is some(to) {
-    for mode in @route_from(previous.target, to) { @enqueue(mode, midway) }
+    for step, mode in @route_from(previous.target, to) {
+      @add_change(mode, midway, takes_over: midway is :redirect and step == 0)
+    }
   } else {
-    @enqueue(none, midway)
-  }
-
-  // A change that was already waiting is left to `drive`, even if its stay ends at this instant,
-  // since more requests from outside may come first.
-  if is_next and not @is_held(@queue[0].target) {
-    if midway is :redirect { @end_transition(:superseded(@queue[0].number)) }
-    @settle()
+    @add_change(none, midway, takes_over: true)
   }
 
   @last_number
 }
 
-fn Coordinator.enqueue(edit self, target: ModeId?, midway: Midway) {
+// Begins a change or queues it. One that was already waiting is left to `drive`, even if its stay
+// ends at this instant, since more requests from outside may come first.
+fn Coordinator.add_change(edit self, target: ModeId?, midway: Midway, takes_over: Bool) {
   @last_number += 1
-  @queue.push_back(Request { number: @last_number, target, at: @now, midway })
+  change = Request { number: @last_number, target, at: @now, midway }
+  if @queue.is_empty() and not @is_held(target) and (takes_over or not @is_changing()) {
+    @end_transition(:superseded(change.number))
+    @begin(change)
+    @settle()
+  } else {
+    @queue.push_back(change)
+  }
 }
 
 // Completes the transition if nothing is left of it, and then begins the next that's queued, unless
@@ -299,13 +302,13 @@ fn Coordinator.settle(edit self) {
     if @transition is some(current) {
       if current.exits_left > 0 or not @entries.is_empty() { return }
       @end_transition(:completed)
-      if @serving.target is not none and edit @last is some(last) { last.start_stay(@now) }
+      if @serving.target is not none and edit @last is some(last) { last.progress = :since(@now) }
     }
 
     next = copy (@queue.first() else return)
     if @is_held(next.target) { return }
-    @queue.pop_front()
     @begin(next)
+    @queue.pop_front()
   }
 }
 
@@ -321,7 +324,7 @@ fn Coordinator.begin(edit self, request: Request) {
   @entries = Deque.of(take schedule.entries)
   @serving = request
   if request.target is some(mode) {
-    @last = LastMode(mode, @plant.modes[mode].least_stay)
+    @last = LastMode { id: mode, least_stay: @plant.modes[mode].least_stay }
   } else {
     @end_stay()
   }
@@ -332,8 +335,9 @@ fn Coordinator.current_stay(self) -> Stay? {
   if mode.least_stay > 0s { Stay { mode: mode.name, time: mode.least_stay } } else { none }
 }
 
+// The time after a stop or a halt doesn't count toward a stay.
 fn Coordinator.end_stay(edit self) {
-  if edit @last is some(last) { last.end_stay(@now) }
+  if edit @last is some(last) { last.progress = :ended_after(last.stayed(@now)) }
 }
 
 // Whether all of the mode's tasks are running, and no others.
