@@ -112,6 +112,7 @@ pub type Controller {
   claim every name, id in @mode_ids { id < @modes.size and @modes[id].name == name }
   claim is_numbered_once(@task_names, @versions)
   claim every lineup in @modes { is_feasible(lineup, @versions, @capacity) }
+  claim @order.is_within(@modes.size)
 
 // Whether two versions have a name or an output in common, and so can't run at once.
 pub spec fn clashes(a: Version, b: Version) -> Bool {
@@ -153,6 +154,21 @@ internal spec fn Controller.lines_up(self, lineup: Lineup, mode: Mode) -> Bool {
     and every i, task in mode.tasks { @describes(lineup.versions[i], task) }
 }
 
+// Whether `list` has only modes that this one lists, and is none only if it has no list.
+spec fn Controller.keeps_list(self, list: read List<ModeId>?, mode: Mode) -> Bool {
+  if list is some(ids) {
+    mode.followed_by is some(names)
+      and every id in ids { id < @modes.size and names.has(@modes[id].name) }
+  } else {
+    mode.followed_by is none
+  }
+}
+
+// Whether no mode has a list or a stay.
+internal spec fn Controller.has_no_order(self) -> Bool {
+  @order.lists.is_empty() and every lineup in @modes { lineup.least_stay == 0s }
+}
+
 // However two modes write a task, they share it if it has the same name, timing and outputs.
 internal proof fn a_task_has_one_version(
   plant: Controller,
@@ -185,6 +201,10 @@ pub fn Controller.new(
   claim if succeeds {
     result.modes.size == modes.size
       and every id, mode in modes { result.lines_up(result.modes[id], mode) }
+  }
+
+  claim if succeeds {
+    every id, mode in modes { result.keeps_list(result.order.lists.get(id), mode) }
   }
 
   capacity = Share { part: capacity_percent, whole: 100 }
@@ -224,11 +244,21 @@ pub fn Controller.new(
 
 // A list may name a mode that's declared later, so this comes once they all have their ids.
 fn Controller.number_lists(self, modes: [Mode]) -> Order fails Invalid {
+  claim if succeeds {
+    result.is_within(@modes.size)
+      and every id, mode in modes { @keeps_list(result.lists.get(id), mode) }
+  }
+
   var numbered = Order {}
   for id, mode in modes {
+    invariant numbered.is_within(@modes.size) and every listed, _ in numbered.lists { listed < id }
+    invariant every done in 0..id { @keeps_list(numbered.lists.get(done), modes[done]) }
+
     names = mode.followed_by else continue
     var followers = List<ModeId>()
     for name in names {
+      invariant every one in followers { one < @modes.size and names.has(@modes[one].name) }
+
       followers.push(@mode_ids.get(name) else fail :unknown_follower(mode.name, name))
     }
 
