@@ -112,7 +112,7 @@ pub type Controller {
   claim every name, id in @mode_ids { id < @modes.size and @modes[id].name == name }
   claim is_numbered_once(@task_names, @versions)
   claim every lineup in @modes { is_feasible(lineup, @versions, @capacity) }
-  claim @order.is_within(@modes.size)
+  claim @order.is_within(@modes.size) and every lineup in @modes { lineup.least_stay >= 0s }
 
 // Whether two versions have a name or an output in common, and so can't run at once.
 pub spec fn clashes(a: Version, b: Version) -> Bool {
@@ -311,7 +311,7 @@ fn Task.share(self) -> Share { Share { part: @cost.micros(), whole: @period.micr
 
 fn Controller.check_mode(self, mode: Mode) fails Invalid {
   proved require every task in mode.tasks { has_timing(task) }
-  claim if succeeds { @accepts(mode.tasks) }
+  claim if succeeds { @accepts(mode.tasks) and mode.least_stay >= 0s }
 
   if @mode_ids.has(mode.name) { fail :repeated_mode(mode.name) }
   if mode.least_stay < 0s { fail :negative_stay(mode.name) }
@@ -348,7 +348,7 @@ fn Controller.check_mode(self, mode: Mode) fails Invalid {
 }
 
 fn Controller.add_mode(edit self, edit known: Known, mode: Mode) {
-  proved require @accepts(mode.tasks) and known.matches(self)
+  proved require @accepts(mode.tasks) and mode.least_stay >= 0s and known.matches(self)
   claim @extends(old self) and known.matches(self)
   claim @modes.size == old @modes.size + 1 and (old @modes).is_prefix_of(@modes)
   claim @lines_up(@modes[old @modes.size], mode)

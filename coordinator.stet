@@ -58,6 +58,26 @@ pub type Coordinator {
     current.exits_left
       == @running.runs.count(slot => is_leaving(slot, @plant.lineup(@serving.target)))
   }
+  // The last mode is the one that it's in or entering, and has the stay that was declared.
+  claim if @serving.target is some(mode) { @last?.id == mode }
+  claim if @last is some(last) { @plant.modes.get(last.id)?.least_stay == last.least_stay }
+  // A stay only runs while the controller is settled in its mode.
+  claim if @last is some(last) {
+    last.stayed(@now) >= 0s
+      and if last.progress is :since(start) {
+        start >= 0s and @serving.target == last.id and @transition is none
+      }
+  }
+  // Each change in the queue may follow the one before it.
+  claim is_in_order(@plant.value, @last?.id, @queue.items())
+  // The clock never passes the end of a stay that a change is waiting for.
+  claim @now >= 0s and if @waiting_until() is some(end) { @now <= end }
+  // With no lists or stays, a redirect never waits.
+  claim if @plant.has_no_order() {
+    every change in @queue.items() { change.midway is :queue }
+  }
+  // A stay never grows by more than the time that passes.
+  claim every method { @stayed() - (old self).stayed() <= @now - old @now }
   // No change to an output is forgotten before it's written.
   claim @publisher.follows(@running.outputs)
   // Only the clock or a fault starts, moves or ends a cycle. A request never does.
@@ -78,6 +98,8 @@ pub type Coordinator {
 internal spec fn Coordinator.halted_count(self) -> Int {
   @timelines.items().count(ended => ended.outcome is :halted)
 }
+
+spec fn Coordinator.stayed(self) -> Duration { @last?.stayed(@now) else 0s }
 
 // Returns a coordinator at time 0, in no mode and with every output at its safe value.
 pub fn Coordinator.new(take plant: Controller) -> Coordinator {
@@ -133,6 +155,7 @@ internal fn Coordinator.take_timeline(edit self) -> Timeline? { @timelines.pop_f
 pub fn Coordinator.request(edit self, mode: Str, midway: Midway = :redirect) -> ignorable Int
     fails UnknownMode {
   claim if succeeds { @plant.mode_name(@latest().target) == mode }
+  claim if succeeds and midway is :redirect and @plant.has_no_order() { @mode() == mode }
 
   @submit(@plant.mode_id(mode), midway)
 }
@@ -188,6 +211,8 @@ internal fn Coordinator.drive<E>(
   @publish(write)
   while @next_instant() is some(at) and at < until {
     invariant @publisher.has_sent(@running.outputs) or (@now < until and @next_instant() == @now)
+    invariant @stayed() - (old self).stayed() <= @now - old @now
+    invariant identical(@plant, old @plant) and @halted_count() == (old self).halted_count()
 
     @now = at
     if @waiting_until() == at { @settle() }
@@ -201,6 +226,7 @@ internal fn Coordinator.drive<E>(
 
 // Moves the clock on to a time that `drive` has worked up to.
 internal fn Coordinator.idle_until(edit self, until: Duration) {
+  require @now <= until
   proved require @has_nothing_before(until)
 
   @now = until
@@ -209,22 +235,27 @@ internal fn Coordinator.idle_until(edit self, until: Duration) {
 internal spec fn Coordinator.has_nothing_before(self, at: Duration) -> Bool {
   (every slot in @running.runs {
     if slot is some(run) { at <= run.cycle_end }
-  }) and every entry in @entries.items() { at <= entry.at }
+  })
+    and (every entry in @entries.items() { at <= entry.at })
+    and if @waiting_until() is some(end) { at <= end }
 }
 
 internal fn Coordinator.next_instant(self) -> Duration? {
   claim if result is some(at) {
     @now <= at and @has_nothing_before(at)
   } else {
-    @entries.is_empty() and every slot in @running.runs { slot is none }
+    @entries.is_empty()
+      and @waiting_until() is none
+      and every slot in @running.runs { slot is none }
   }
 
   proof none_ends_sooner(@cycle_ends.items(), @running.runs)
-  first_end = @cycle_ends.peek()?.at
+  sooner(sooner(@cycle_ends.peek()?.at, @entries.first()?.at), @waiting_until())
+}
 
-  // Newcomers only start in a transition, and a change only waits for a stay outside one.
-  other = (@entries.first()?.at else @waiting_until()) else return first_end
-  min(other, first_end else other)
+fn sooner(a: Duration?, b: Duration?) -> Duration? {
+  at = a else return b
+  min(at, b else at)
 }
 
 // If only a stay keeps the next change in the queue, returns when that will be served.
@@ -246,6 +277,16 @@ fn Coordinator.latest(self) -> Request { @queue.last() else @serving }
 
 // A `from` of none means stopped, which is no way around the order or a stay.
 fn Coordinator.route_from(self, from: ModeId?, to: ModeId) -> List<ModeId> {
+  spec start = from else @last?.id
+  claim if to < @plant.modes.size {
+    every i, mode in result {
+      may_enter(@plant.value, if i == 0 { start } else { result[i - 1] }, mode)
+    }
+  }
+
+  claim if from != to { result.last() == to }
+  claim if @plant.has_no_order() { result.size <= 1 }
+
   if from is some(mode) { return @plant.order.route(mode, to) }
   last = @last else return [to]
   var route = @plant.order.route(last.id, to)
@@ -254,6 +295,12 @@ fn Coordinator.route_from(self, from: ModeId?, to: ModeId) -> List<ModeId> {
 }
 
 fn Coordinator.submit(edit self, target: ModeId?, midway: Midway) -> Int {
+  require if target is some(mode) { mode < @plant.modes.size } else { midway is :redirect }
+  claim @latest().target == target and @now == old @now
+  claim if midway is :redirect and (target is none or @plant.has_no_order()) {
+    @serving.target == target
+  }
+
   // A redirect that's repeated leaves the rest of its own route in the queue.
   is_repeat = @latest().midway is :redirect and @latest().target == target
   if midway is :redirect and not is_repeat { @drop_queue() }
@@ -261,7 +308,18 @@ fn Coordinator.submit(edit self, target: ModeId?, midway: Midway) -> Int {
   if target == previous.target { return previous.number }
 
   if target is some(to) {
-    for step, mode in @route_from(previous.target, to) {
+    spec line_end = @last_in_line()
+    route = @route_from(previous.target, to)
+    for step, mode in route {
+      invariant @now == old @now and identical(@plant, old @plant)
+      invariant if step == 0 {
+        @last_in_line() == line_end
+      } else {
+        @latest().target == route[step - 1]
+      }
+
+      invariant if midway is :redirect and @plant.has_no_order() { @queue.is_empty() }
+
       @add_change(mode, midway, takes_over: midway is :redirect and step == 0)
     }
   } else {
@@ -274,6 +332,18 @@ fn Coordinator.submit(edit self, target: ModeId?, midway: Midway) -> Int {
 // Begins a change or queues it. One that was already waiting is left to `drive`, even if its stay
 // ends at this instant, since more requests from outside may come first.
 fn Coordinator.add_change(edit self, target: ModeId?, midway: Midway, takes_over: Bool) {
+  proved require if target is some(mode) {
+    may_enter(@plant.value, @last_in_line(), mode)
+  } else {
+    takes_over and @queue.is_empty()
+  }
+
+  proved require midway is :queue or not @plant.has_no_order() or (takes_over and @queue.is_empty())
+  claim @latest().target == target and @now == old @now
+  claim if takes_over and old @queue.is_empty() and not (old self).is_held(target) {
+    @queue.is_empty()
+  }
+
   @last_number += 1
   change = Request { number: @last_number, target, at: @now, midway }
   if @queue.is_empty() and not @is_held(target) and (takes_over or not @is_changing()) {
@@ -288,16 +358,14 @@ fn Coordinator.add_change(edit self, target: ModeId?, midway: Midway, takes_over
 // Completes the transition if nothing is left of it, and then begins the next that's queued, unless
 // a stay holds it.
 fn Coordinator.settle(edit self) {
-  claim if old @transition is none and old @queue.size == 1 { @serving == (old @queue)[0] }
+  claim @latest() == (old self).latest() and @queue.size <= old @queue.size and @now == old @now
 
   loop {
-    invariant if old @transition is none and old @queue.size == 1 {
-      if @queue.is_empty() {
-        @serving == (old @queue)[0]
-      } else {
-        @transition is none and identical(@queue, old @queue)
-      }
-    }
+    invariant @latest() == (old self).latest()
+      and @queue.size <= old @queue.size
+      and @now == old @now
+    invariant @stayed() <= (old self).stayed() and @halted_count() == (old self).halted_count()
+    invariant identical(@plant, old @plant) and identical(@running.runs, old @running.runs)
 
     if @transition is some(current) {
       if current.exits_left > 0 or not @entries.is_empty() { return }
@@ -313,20 +381,30 @@ fn Coordinator.settle(edit self) {
 }
 
 fn Coordinator.begin(edit self, request: Request) {
+  // No other mode is entered unless it may follow the last, and that one has stayed long enough.
+  proved require if request.target is some(mode) and @last is some(last) and mode != last.id {
+    @plant.order.allows(last.id, mode) and @stayed() >= @plant.modes[last.id].least_stay
+  }
+
+  proved require @queue.is_empty() or @queue[0] == request
+  claim @serving == request and @last?.id == (request.target else old @last?.id)
+  claim request.target is none or @stayed() == 0s
+  claim identical(@queue, old @queue) and @now == old @now
+
   schedule = @schedule(request.target)
+  after_stay = if request.at < @now { @current_stay() } else { none }
+  @end_stay()
   @transition = Transition {
     from: @serving.target,
     plan: schedule.plan(@plant.value, @running),
     exits_left: schedule.exits.size,
-    after_stay: if request.at < @now { @current_stay() } else { none },
+    after_stay,
   }
 
   @entries = Deque.of(take schedule.entries)
   @serving = request
   if request.target is some(mode) {
     @last = LastMode { id: mode, least_stay: @plant.modes[mode].least_stay }
-  } else {
-    @end_stay()
   }
 }
 
@@ -335,7 +413,7 @@ fn Coordinator.current_stay(self) -> Stay? {
   if mode.least_stay > 0s { Stay { mode: mode.name, time: mode.least_stay } } else { none }
 }
 
-// The time after a stop or a halt doesn't count toward a stay.
+// No later time counts toward the stay, even if no other mode is entered.
 fn Coordinator.end_stay(edit self) {
   if edit @last is some(last) { last.progress = :ended_after(last.stayed(@now)) }
 }
@@ -360,7 +438,9 @@ fn Coordinator.end_transition(edit self, outcome: Outcome) {
 
 // A request that never began still gets a timeline.
 fn Coordinator.drop_queue(edit self) {
-  while @queue.pop_front() is some(request) {
+  claim @queue.is_empty()
+
+  for request in replace(edit @queue, Deque()) {
     @add_timeline(request, @empty_transition(), :dropped)
   }
 }
@@ -602,6 +682,7 @@ internal spec fn Coordinator.is_safe(self) -> Bool {
 internal fn Coordinator.halt(edit self, write: fn(Duration, Str, Int)) {
   claim @is_safe() and @publisher.has_sent(@running.outputs)
   claim @halted_count() == (old self).halted_count() + 1
+  claim @last?.id == old @last?.id
 
   if @is_changing() {
     @end_transition(:halted)

@@ -90,3 +90,20 @@ spec fn is_release_of(release: Release, slot: Run?, now: Duration) -> Bool {
     and release.at == now
     and run.cycle_end == now + run.version.period
 }
+
+// Whether `mode` is the one before it, or may follow that one. The first of all may be any.
+spec fn may_enter(plant: Controller, before: ModeId?, mode: ModeId) -> Bool {
+  mode < plant.modes.size
+    and if before is some(from) { from == mode or plant.order.allows(from, mode) }
+}
+
+// Whether each change enters a mode, and may come after the one before it.
+spec fn is_in_order(plant: Controller, last: ModeId?, queue: [Request]) -> Bool {
+  every i, change in queue {
+    change.target is some(mode)
+      and may_enter(plant, if i == 0 { last } else { queue[i - 1].target }, mode)
+  }
+}
+
+// The mode that will be the last once the queue is empty.
+spec fn Coordinator.last_in_line(self) -> ModeId? { @latest().target else @last?.id }
