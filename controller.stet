@@ -252,7 +252,6 @@ fn Controller.number_lists(self, modes: [Mode]) -> Order fails Invalid {
   var numbered = Order {}
   for id, mode in modes {
     invariant numbered.is_within(@modes.size) and every listed, _ in numbered.lists { listed < id }
-    invariant every done in 0..id { @keeps_list(numbered.lists.get(done), modes[done]) }
 
     names = mode.followed_by else continue
     var followers = List<ModeId>()

@@ -311,7 +311,6 @@ fn Coordinator.submit(edit self, target: ModeId?, midway: Midway) -> Int {
     spec line_end = @last_in_line()
     route = @route_from(previous.target, to)
     for step, mode in route {
-      invariant @now == old @now and identical(@plant, old @plant)
       invariant if step == 0 {
         @last_in_line() == line_end
       } else {

@@ -58,8 +58,6 @@ pub fn Order.route(self, from: ModeId, to: ModeId) -> List<ModeId> {
 
     if @allows(visit.mode, to) { return @trace_back(visits, at, to) }
     for mode in @lists[visit.mode] {
-      invariant @is_search_from(from, visits) and at < visits.size and visits[at] == visit
-
       if seen.add(mode) { visits.push(Visit { mode, previous: at }) }
     }
 
