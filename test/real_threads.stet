@@ -1,5 +1,6 @@
 // Checks what simulated threads can't: that tasks really run side by side, that there may be more
 // tasks than threads, and that a real panic or a driver that spins leaves the other outputs safe.
+// It also tries a route that's too long for an ordinary test.
 import tasks
 import ../modechange { Controller, Mode, Output, Task }
 import ../threads { Request }
@@ -154,7 +155,36 @@ fn check_drivers(drivers: [Driver]) {
   panic("a failure went unreported")
 }
 
+// Each mode lists just the next, and has a stay. A task asks for the last one at every release.
+fn check_long_route(count: Size) {
+  poll = Task { name: "poll", period: 5ms, cost: 10us }
+  modes = List.filled_by(count, i => Mode {
+    name: "{i}",
+    tasks: [poll],
+    followed_by: ["{(i + 1) % count}"],
+    least_stay: 1ms,
+  })
+
+  threads.run(
+    Controller([], modes),
+    [Request { at: 0ms, mode: "0" }],
+    count * 1ms,
+    _ => 0,
+    (edit _state, edit cycle) => cycle.request("{count - 1}"),
+    (_, _, _) => {},
+    ended => if ended.outcome is :completed and ended.to is some(mode) {
+      Probe.write(mode, ended.ended_at.ms())
+    },
+  )
+
+  for i in 0..count {
+    if Probe.history("{i}") != [i] { panic("a mode wasn't entered just once, and on time") }
+  }
+}
+
 fn main() {
+  with Probe = Bench {} { check_long_route(100_000) }
+
   with Probe = Bench {} {
     run_ring(6, (hook, at) => if hook == :step and at == 0ms { spin_until_all_arrive(6) })
     check_handovers(6)
