@@ -44,6 +44,49 @@ transition 2: production -> cleaning
 ```
 demo/main.stet is a fuller example, with waits for budget and a request that arrives midway. Build and run it with `stet build demo/main.stet -o tmp/demo && tmp/demo`.
 
+## Keeping modes in order
+A mode may list the modes that may follow it, and with no list, any may. It may also have a least stay. This line can't get from cleaning to production without a full rinse:
+```stet
+water = Task { name: "water", period: 30ms, cost: 3ms, outputs: ["pump"] }
+line = Controller(
+  [Output { name: "pump", safe: 0 }],
+  [
+    Mode { name: "production", tasks: [watch, fill], followed_by: ["cleaning"] },
+    Mode { name: "cleaning", tasks: [watch, flush], followed_by: ["rinse"], least_stay: 100ms },
+    Mode { name: "rinse", tasks: [watch, water], least_stay: 50ms },
+  ],
+)
+```
+In the run above, add `Request { at: 70ms, mode: "production" }` and make `until` 300ms. That one request then gives these two timelines:
+```text
+transition 3: cleaning -> rinse
+      70ms  requested
+     160ms  leaves the queue, after cleaning has stayed 100ms
+     160ms  watch carries on, every 10ms from 160ms
+     160ms  flush retires
+     160ms  water starts
+     160ms  pump goes to water
+     160ms  completed in 0s
+transition 4: rinse -> production
+      70ms  requested
+     210ms  leaves the queue, after rinse has stayed 50ms
+     210ms  watch carries on, every 10ms from 210ms
+     220ms  water retires
+     220ms  fill starts, waited 10ms for water to retire
+     220ms  pump goes to fill
+     220ms  completed in 10ms
+```
+**A new coordinator or run remembers nothing, so its first mode may be any.** If your program restarts during cleaning, nothing here keeps it from beginning with production. So save the mode yourself, or always begin with one that's safe, such as cleaning.
+
+- **Stays.** The *last mode* is the latest one that a transition has begun to enter. Its stay starts afresh when that transition completes, and is *served* the instant that it has lasted its full time. Until then its tasks run as usual, and no change to another mode begins. A change that waited for a stay has that mode and its declared stay in its timeline's `after_stay`.
+  - A mode with no stay may be left midway, even before its tasks have started. So give a stay to any mode that has work to finish.
+- **Routes.** Every request, a task's too, takes the route with the fewest changes that the lists allow. In a tie, each step goes to the mode that was declared first. Each change is a transition of its own, numbered when the request is made, and the request returns the last number.
+  - A queued request is routed from where the queue ends.
+  - A redirect drops the queue, and is routed from the last mode. Its first change takes over at once, unless a stay holds it in the queue.
+  - Repeating a redirect changes nothing and returns the same number, if nothing was queued, stopped or halted since. So a task can poll a switch.
+- **Stops, halts and the end of a run never wait for a stay,** and they drop the queue. But the next request is still routed from the last mode, and one for the last mode itself enters it directly. If its stay wasn't served by the time of the stop or halt, the route begins by entering it again, for a whole stay.
+- **`preview` and `worst_case` plan one direct change, and ignore lists and stays.** So they don't say how long a request will take if it has a route or a stay to get through. `Coordinator.route(mode)` says which modes a redirect would now go through.
+
 ## The protocol
 A task's *cycle* lasts from a release to the end of that period, and its *load* is `cost / period`. Its step runs at the release, and the clock stands still until the step returns.
 
@@ -51,14 +94,14 @@ A task's *cycle* lasts from a release to the end of that period, and its *load* 
 - **Any other running task retires** when its cycle ends. It keeps its outputs and its load until then.
 - **A newcomer starts** as soon as its outputs are free, no task of its name is running, and its load fits. If budget is scarce, the lightest goes first. So a transition takes at most one period of its slowest retiring task.
 - **An output is safe** from its owner's retirement until a new owner sets it. If both happen at the same instant, `write` sees only the new value. Every output is written safe before any task runs.
-- **A request that arrives midway** takes over by default (`:redirect`), and drops any that are queued. A retiring task that's wanted again just carries on, and a newcomer that has started finishes its cycle. With `:queue`, a request waits its turn. One for the mode that's already being entered begins no new transition.
+- **A request that arrives midway** takes over by default (`:redirect`), unless a stay holds it, and drops any that are queued. A retiring task that's wanted again just carries on, and a newcomer that has started finishes its cycle. With `:queue`, a request waits its turn. One for the mode that's already being entered begins no new transition.
   - **The queue has no limit.** Tasks that keep queuing requests faster than transitions end will use up the memory. If the coordinator's own thread runs out of memory or panics under `threads.run`, the outputs are written safe, but timelines that weren't yet reported may be lost, the halt's too.
 - **A fault halts the controller.** If a step fails, every task ends at once, without finishing its cycle, every output is written safe, and you get the failure. Under `threads.run`, so does a cancel, or a panic in any function that you gave it.
   - **Each safe write has a limit.** Under `threads.run` it's `safe_write_limit`, which is 5 s if you leave it out. A limit that isn't above zero fails with `BadLimit`, before anything is written. If one output's driver is slow, stuck or keeps panicking, the others are still made safe. But they're written one at a time, in the order that they were declared, so **each stuck output delays the later ones by this limit.** Each `report` then has 5 s, whatever the limit.
   - A safe write that spins is stopped once it has used that much processor time, or 50 ms if that's more. So one that waits out its limit and then retries can take twice as long.
   - **A driver that can't be interrupted holds up the later safe writes** until it returns. That's one that waits inside `tasks.uncanceled` or is blocked in a system call, so use `cores.without_blocking` for a device file that may hang.
   - **An ordinary write has no limit,** so a driver that may hang must time itself out and panic. Otherwise it stalls the run, with the other outputs as they were, until you cancel it.
-  - **Every halt gives one halted timeline.** If a transition is under way, that's its timeline, and those of any queued requests follow as dropped. If none is, the halt gets its own, after the others. That one has the next number, goes from the current mode to stopped at the time of the halt, and has an empty plan and no events.
+  - **Every halt gives one halted timeline.** If a transition is under way, that's its timeline, and those of any queued requests follow as dropped. If none is, as during a stay, the halt gets its own, after any that it dropped. That one has the next number, goes from the current mode to stopped at the time of the halt, and has an empty plan and no events.
   - **The halted timeline says what wasn't confirmed.** Under `threads.run`, an output is *confirmed* if the halt's own write of its safe value returned, in time and without a panic. So a driver that knows that its write was lost should panic. The other outputs are in the timeline's `unconfirmed`, in the order that they were declared, and its last line reads `halted, not confirmed safe: pump, heater`. If there are none, it reads `halted, with every output safe`.
   - SIGTERM and Ctrl-C end a program at once, with its outputs as they were. Call `threads.run` inside `sockets.until_signal` to make them a cancel, with a `grace` that allows for every stuck output.
   - **`Coordinator.advance` confirms nothing.** Its `unconfirmed` is always empty, so there "with every output safe" means only that `write` was called for each. It runs on your own thread, catches no panic and doesn't look for a cancel, so it takes a `write` that was cut short as done. If it halts in a canceled task, all of its writes share 5 s.
@@ -68,11 +111,11 @@ The capacity is 100% of one processor, which suits earliest-deadline-first sched
 ## The interface
 | Call | What it does |
 |-|-|
-| `Controller(outputs, modes, capacity_percent)` | Checks a declaration. It refuses a mode that's overloaded or assigns an output twice. Where loads have to be rounded, it may also refuse one that's exactly full. |
-| `worst_case(controller, from, to)` | Plans a change from a settled mode ahead of time, with an upper bound on each wait. |
+| `Controller(outputs, modes, capacity_percent)` | Checks a declaration. It refuses a mode that's overloaded, assigns an output twice, lists an unknown mode, has a negative stay, or can't be reached from another. Where loads have to be rounded, it may also refuse one that's exactly full. |
+| `worst_case(controller, from, to)` | Plans one direct change from a settled mode ahead of time, with an upper bound on each wait. |
 | `threads.run(…)` | Runs each task on its own thread, stops at `until`, and lets the last cycles finish. Past 255 tasks, some share a thread. Call it from main's own task. |
 | `cycle.set`, `owns`, `request`, `stop` | What a step can do. It can also read `task`, `mode`, `at`, `period` and `number`. To take requests from a live source, have a task poll it. |
-| `Coordinator(controller)` | The same protocol on your own thread. Drive it with `request`, `stop` and `advance`, and look at it with `preview`, `mode`, `is_changing`, `owner`, `value` and `take_timelines`. |
+| `Coordinator(controller)` | The same protocol on your own thread. Drive it with `request`, `stop` and `advance`, and look at it with `route`, `preview`, `mode`, `is_changing`, `owner`, `value` and `take_timelines`. While a change waits for a stay, `mode` is the one that's staying, and `is_changing` is false. |
 
 A `Plan` and a `Timeline` are plain data (plan.stet and timeline.stet).
 
@@ -87,7 +130,9 @@ These hold for any declaration that's accepted, and any requests, including thos
 - **Load.** The running tasks' loads add up to no more than the capacity. So in any span of time, the whole cycles that those tasks could have ask for no more than your percentage of it.
 - **Rhythm.** The clock never passes the end of a cycle. At that instant, a task that the mode being entered has is released once, for one more period, and any other task retires. Only a halt ends a cycle early, and a request never moves one.
 - **Newcomers.** Planning a change from what's running never panics or hangs. A plan starts each newcomer just once, either at once or no later than the last retiring task ends its cycle. When a start is due, the task's name, outputs and load are free, so it's never refused, and the clock never passes it.
-- **Requests.** A redirect or a stop changes the mode that's being entered at once. A transition is only called completed when all of its mode's tasks are running, and no others.
+- **Order.** Each mode that's entered, after the first, is the last mode or one that its declaration lets follow it. A stop or a halt doesn't change which is the last mode.
+- **Stays.** No other mode is entered until the last mode has stayed its declared time. That time counts from zero whenever the mode is entered, only while the controller is settled in it, and no faster than the clock. Once it's counting, the clock never passes its end while a change is in the queue.
+- **Requests.** After a request, the queue ends with its mode, or else is empty and that's the mode that the controller is in or entering. A stop takes over at once, and so does a redirect if no mode has a list or a stay. A transition is only called completed when all of its mode's tasks are running, and no others.
 - **Writes.** Each value that's sent to `write` is the one that the coordinator has for that output. By the time `Coordinator.advance` returns, every output has been sent its latest value. If it fails, no task is running and each output was last sent its safe value.
 - **Halts.** A call of `Coordinator.advance` that fails leaves exactly one more halted timeline waiting to be taken, and one that succeeds leaves as many as before. What's in that timeline is only tested.
 
@@ -104,8 +149,10 @@ A task sets only its own outputs.
 - That a valid declaration is accepted, and which error an invalid one gets.
 - That newcomers start as early as they can, that a transition ends as soon as it can, and all of `worst_case`.
 - That jobs meet their deadlines through a change. For fixed priorities, tests/priorities.tests tries the hardest kind of change at 58%.
+- That a route is the shortest, how ties are settled, and that a repeated redirect changes nothing.
+- That a stay starts counting as soon as it should, and that no change waits longer than it has to.
 - The order of queued requests and of tasks' requests, and timelines.
 - That an output doesn't dip to its safe value in a handover, and the order and times of writes.
 - All of `threads`, including that it halts after a failure, a panic or a cancel, reports one halted timeline, names the right outputs as unconfirmed, and keeps to `safe_write_limit`.
 
-Random controllers are compared in each millisecond with a model that has no plans (tests/model.tests). They get requests from outside, and their tasks make requests, stop and fail. The comparison covers each release, each write and how each transition ended, and the jobs are run on a simulated processor, where none may miss a deadline. The writes and endings of runs on threads are compared too, in varied orders, and test/real_threads.stet tries real ones. tests/halting.tests ends runs by each kind of fault, with drivers that are slow, stuck, late or panic, and holds each halted timeline against what the drivers did. Drivers that spin or retry are tried on real threads, and test/beside_a_server.stet tries a long halt in a program that also has a server.
+Random controllers are compared in each millisecond with a model that has no plans (tests/model.tests). Some have lists and stays. They get requests from outside, and their tasks make requests, stop and fail. The comparison covers each release, each write and how each transition ended, and the jobs are run on a simulated processor, where none may miss a deadline. The writes and endings of runs on threads are compared too, in varied orders, and test/real_threads.stet tries real ones, with a route through 100,000 modes. tests/halting.tests ends runs by each kind of fault, with drivers that are slow, stuck, late or panic, and holds each halted timeline against what the drivers did. Drivers that spin or retry are tried on real threads, and test/beside_a_server.stet tries a long halt in a program that also has a server.
