@@ -13,6 +13,10 @@ pub data Output { name: Text, safe: Int }
 // Two modes share a task if they declare the same name, period, cost and set of outputs.
 pub data Task { name: Text, period: Duration, cost: Duration, outputs: List<Text> = [] }
 
+// After `time`, counted from when the transition into a mode begins, the controller moves on to the
+// mode called `then`. Like a redirect, that keeps to the lists and waits for a stay.
+pub data TimeLimit { time: Duration, then: Text }
+
 // `followed_by` lists the modes that may come next. With no list, any may. None of them is entered
 // until this one has lasted `least_stay`, counted from when the transition into it completes.
 pub data Mode {
@@ -20,6 +24,7 @@ pub data Mode {
   tasks: List<Task>,
   followed_by: List<Text>? = none,
   least_stay: Duration = 0s,
+  time_limit: TimeLimit? = none,
 }
 
 pub type Percent = Int where 1 <= it <= 100
@@ -36,6 +41,9 @@ pub type Invalid =
   | negative_stay(mode: Text)
   | unknown_follower(mode: Text, follower: Text)
   | unreachable(mode: Text, from: Text)
+  | bad_time_limit(mode: Text)
+  | limit_to_unknown(mode: Text, then: Text)
+  | limit_to_itself(mode: Text)
 
 pub Invalid is Shown {
   fn text(self) -> Text {
@@ -50,6 +58,9 @@ pub Invalid is Shown {
       :negative_stay(mode) => "mode {mode} has a negative least stay"
       :unknown_follower(mode, follower) => "mode {mode} lists {follower}, which isn't declared"
       :unreachable(mode, from) => "mode {mode} can't be reached from mode {from}"
+      :bad_time_limit(mode) => "mode {mode} has a time limit that isn't above zero"
+      :limit_to_unknown(mode, then) => "mode {mode} moves on to {then}, which isn't declared"
+      :limit_to_itself(mode) => "mode {mode} moves on to itself"
     }
   }
 }
@@ -81,6 +92,9 @@ pub data Lineup { name: Text, versions: List<VersionId>, members: BitSet, least_
 
 const no_tasks = Lineup { name: "", versions: [], members: BitSet(), least_stay: 0s }
 
+// A time limit, with the id of the mode to go to.
+pub data Limit { time: Duration, then: ModeId }
+
 // A declaration that has been checked: each mode fits, gives no output to two tasks, and can be
 // reached from every other.
 pub type Controller {
@@ -93,6 +107,7 @@ pub type Controller {
   internal readonly versions: List<Frozen<Version>> = [],
   internal readonly modes: List<Lineup> = [],
   internal readonly order: Order = Order {},
+  internal readonly limits: Map<ModeId, Limit> = Map(),
   mode_ids: Map<Text, ModeId> = Map(),
 }
   // The capacity is exactly the declared percentage.
@@ -239,6 +254,7 @@ pub fn Controller.new(
     fail :unreachable(modes[to].name, modes[from].name)
   }
 
+  controller.limits = controller.number_limits(modes)
   controller
 }
 
@@ -263,6 +279,20 @@ fn Controller.number_lists(self, modes: [Mode]) -> Order fails Invalid {
 
     followers.sort()
     numbered.lists[id] = followers
+  }
+
+  numbered
+}
+
+// So may a time limit.
+fn Controller.number_limits(self, modes: [Mode]) -> Map<ModeId, Limit> fails Invalid {
+  var numbered = Map<ModeId, Limit>()
+  for id, mode in modes {
+    limit = mode.time_limit else continue
+    if limit.time <= 0s { fail :bad_time_limit(mode.name) }
+    then = @mode_ids.get(limit.then) else fail :limit_to_unknown(mode.name, limit.then)
+    if then == id { fail :limit_to_itself(mode.name) }
+    numbered[id] = Limit { time: limit.time, then }
   }
 
   numbered

@@ -13,6 +13,7 @@ import ./timeline
 // Declaring a controller.
 pub type Controller = controller.Controller
 pub type Mode = controller.Mode
+pub type TimeLimit = controller.TimeLimit
 pub type Task = controller.Task
 pub type Output = controller.Output
 pub type Percent = controller.Percent
