@@ -8,14 +8,20 @@ import ./last_mode { LastMode }
 import ./ledger { Ledger, Run }
 import ./plan { Entry, Plan, Schedule, is_in_order_from, is_leaving, is_workable }
 import ./publisher { Publisher }
-import ./timeline { Event, Outcome, Stay, TimedEvent, Timeline }
+import ./timeline { Event, Outcome, ReachedLimit, Stay, TimedEvent, Timeline }
 
 type CycleEnd { at: Duration, task: TaskId }
 
 fn is_sooner(a: CycleEnd, b: CycleEnd) -> Bool { (a.at, a.task) < (b.at, b.task) }
 
 // One change. A caller's request makes one of these for each mode on its route.
-type Request { number: Int, target: ModeId?, at: Duration, midway: Midway = :redirect }
+type Request {
+  number: Int,
+  target: ModeId?,
+  at: Duration,
+  midway: Midway = :redirect,
+  limit_of: ModeId? = none,  // This is the mode whose time limit asked for it, if one did.
+}
 
 const at_rest = Request { number: 0, target: none, at: 0s }
 
@@ -34,6 +40,7 @@ pub type Coordinator {
   publisher: Publisher,
   serving: Request = at_rest,  // This is the last request to have begun.
   last: LastMode? = none,      // This outlasts a stop or a halt.
+  deadline: Duration? = none,  // This is when the current mode's time is up.
   queue: Deque<Request> = Deque(),
   cycle_ends: Heap<CycleEnd> = Heap(),  // There's one for each running task.
   entries: Deque<Entry> = Deque(),      // These are the newcomers that have yet to start, in order.
@@ -215,6 +222,7 @@ internal fn Coordinator.drive<E>(
     invariant identical(@plant, old @plant) and @halted_count() == (old self).halted_count()
 
     @now = at
+    if @deadline == at { @reach_limit() }
     if @waiting_until() == at { @settle() }
     @tick(edit releases)
     work(releases, edit effects)
@@ -250,7 +258,7 @@ internal fn Coordinator.next_instant(self) -> Duration? {
   }
 
   proof none_ends_sooner(@cycle_ends.items(), @running.runs)
-  sooner(sooner(@cycle_ends.peek()?.at, @entries.first()?.at), @waiting_until())
+  sooner(sooner(@cycle_ends.peek()?.at, @entries.first()?.at), sooner(@waiting_until(), @deadline))
 }
 
 fn sooner(a: Duration?, b: Duration?) -> Duration? {
@@ -294,7 +302,16 @@ fn Coordinator.route_from(self, from: ModeId?, to: ModeId) -> List<ModeId> {
   route
 }
 
-fn Coordinator.submit(edit self, target: ModeId?, midway: Midway) -> Int {
+// Moves on from a mode whose time is up. That's a redirect, so it keeps to the lists and waits for
+// a stay, but it's never a repeat.
+fn Coordinator.reach_limit(edit self) {
+  mode = @serving.target else panic("only a mode has a limit")
+  @deadline = none
+  @drop_queue()
+  _ = @submit(@plant.limits[mode].then, :redirect, limit_of: mode)
+}
+
+fn Coordinator.submit(edit self, target: ModeId?, midway: Midway, limit_of: ModeId? = none) -> Int {
   require if target is some(mode) { mode < @plant.modes.size } else { midway is :redirect }
   claim @latest().target == target and @now == old @now
   claim if midway is :redirect and (target is none or @plant.has_no_order()) {
@@ -319,10 +336,10 @@ fn Coordinator.submit(edit self, target: ModeId?, midway: Midway) -> Int {
 
       invariant if midway is :redirect and @plant.has_no_order() { @queue.is_empty() }
 
-      @add_change(mode, midway, takes_over: midway is :redirect and step == 0)
+      @add_change(mode, midway, limit_of, takes_over: midway is :redirect and step == 0)
     }
   } else {
-    @add_change(none, midway, takes_over: true)
+    @add_change(none, midway, limit_of, takes_over: true)
   }
 
   @last_number
@@ -330,7 +347,13 @@ fn Coordinator.submit(edit self, target: ModeId?, midway: Midway) -> Int {
 
 // Begins a change or queues it. One that was already waiting is left to `drive`, even if its stay
 // ends at this instant, since more requests from outside may come first.
-fn Coordinator.add_change(edit self, target: ModeId?, midway: Midway, takes_over: Bool) {
+fn Coordinator.add_change(
+  edit self,
+  target: ModeId?,
+  midway: Midway,
+  limit_of: ModeId?,
+  takes_over: Bool,
+) {
   proved require if target is some(mode) {
     may_enter(@plant.value, @last_in_line(), mode)
   } else {
@@ -344,7 +367,7 @@ fn Coordinator.add_change(edit self, target: ModeId?, midway: Midway, takes_over
   }
 
   @last_number += 1
-  change = Request { number: @last_number, target, at: @now, midway }
+  change = Request { number: @last_number, target, at: @now, midway, limit_of }
   if @queue.is_empty() and not @is_held(target) and (takes_over or not @is_changing()) {
     @end_transition(:superseded(change.number))
     @begin(change)
@@ -402,8 +425,10 @@ fn Coordinator.begin(edit self, request: Request) {
 
   @entries = Deque.of(take schedule.entries)
   @serving = request
+  @deadline = none
   if request.target is some(mode) {
     @last = LastMode { id: mode, least_stay: @plant.modes[mode].least_stay }
+    if @plant.limits.get(mode) is some(limit) { @deadline = @now + limit.time }
   }
 }
 
@@ -461,6 +486,10 @@ fn Coordinator.add_timeline(edit self, request: Request, take ended: Transition,
     plan: take ended.plan,
     events: take ended.events,
     after_stay: take ended.after_stay,
+    reached_limit: request.limit_of.map(mode => ReachedLimit {
+      mode: @plant.modes[mode].name,
+      time: @plant.limits[mode].time,
+    }),
   })
 }
 
@@ -697,6 +726,7 @@ internal fn Coordinator.halt(edit self, write: fn(Duration, Str, Int)) {
   @running = Ledger(@plant.value)
   @publisher = Publisher(@plant.outputs.size)
   @serving = at_rest
+  @deadline = none
   @cycle_ends.clear()
   @entries.clear()
   as_cleanup(() => @publish(write))

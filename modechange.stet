@@ -38,6 +38,7 @@ pub type TimedEvent = timeline.TimedEvent
 pub type Event = timeline.Event
 pub type Outcome = timeline.Outcome
 pub type Stay = timeline.Stay
+pub type ReachedLimit = timeline.ReachedLimit
 
 // Plans a change without running anything. Each time in the plan is an upper bound, counted from a
 // request for `to` that's made at any time when the controller has settled in `from`. It's one

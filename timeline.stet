@@ -18,9 +18,13 @@ pub type Outcome =
 // A mode and the least stay that it declares.
 pub data Stay { mode: Text, time: Duration }
 
+// A mode and the time limit that it declares.
+pub data ReachedLimit { mode: Text, time: Duration }
+
 // Transitions are numbered from 1. `from` is the mode that the controller was in or on its way to,
 // and a mode of none means stopped. `plan` is what was meant to happen, and `events` is what did.
-// If the change waited in the queue until a stay was served, that's `after_stay`.
+// If the change waited in the queue until a stay was served, that's `after_stay`. If it was a
+// time limit that asked for the change, that's `reached_limit`.
 //
 // If it was halted under `threads.run`, `unconfirmed` has the outputs whose safe write panicked or
 // didn't return in time, in the order that they were declared. Otherwise it's empty.
@@ -35,12 +39,17 @@ pub data Timeline {
   events: List<TimedEvent>,
   unconfirmed: List<Text> = [],
   after_stay: Stay? = none,
+  reached_limit: ReachedLimit? = none,
 }
 
 pub Timeline is Shown {
   fn text(self) -> Text {
     var out = "transition {@number}: {@from else "(stopped)"} -> {@to else "(stopped)"}"
     add_line(edit out, @requested_at, "requested")
+    if @reached_limit is some(limit) {
+      out.add(", as {limit.mode} reached its limit of {limit.time}")
+    }
+
     if @plan.begins_at > @requested_at and @outcome is not :dropped {
       add_line(edit out, @plan.begins_at, "leaves the queue")
       if @after_stay is some(stay) { out.add(", after {stay.mode} has stayed {stay.time}") }

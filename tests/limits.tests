@@ -1,5 +1,8 @@
 // A line that must not go on cleaning all night.
-import modechange { Controller, Mode, Output, Task, TimeLimit }
+import modechange {
+  Controller, Coordinator, Midway, Mode, Outcome, Output, ReachedLimit, Task, TimeLimit, Timeline,
+}
+import ../threads { Request }
 
 const watch = Task { name: "watch", period: 10ms, cost: 2ms }
 
@@ -62,4 +65,246 @@ test "a limit can't name its own mode" {
 test "a limit doesn't make a mode reachable" {
   trap = Mode { ..rinse, followed_by: ["cleaning"] }
   expect declare([production, cleaning, trap]) fails :unreachable("production", "cleaning")
+}
+
+// A coordinator, and all that has come out of it.
+type Line { lead: Coordinator, releases: List<(Text, Int)> = [], timelines: List<Timeline> = [] }
+
+// Production is requested at 0ms and cleaning at 45ms, so transition 2 completes at 60ms.
+fn Line.new(modes: [Mode] = [production, cleaning, rinse]) -> Line {
+  var line = Line { lead: Coordinator(declare(modes)) }
+  line.request_at(0ms, "production")
+  line.request_at(45ms, "cleaning")
+  line
+}
+
+fn Line.run_until(edit self, until: Duration) {
+  @lead.advance(
+    until - @lead.now,
+    (edit cycle) => @releases.push((cycle.task, cycle.at.ms())),
+    (_, _, _) => {},
+  )
+
+  @timelines.append(@lead.take_timelines())
+}
+
+fn Line.request_at(
+  edit self,
+  at: Duration,
+  mode: Str,
+  midway: Midway = :redirect,
+) -> ignorable Int {
+  @run_until(at)
+  @lead.request(mode, midway)
+}
+
+fn Line.times(self, task: Str) -> List<Int> {
+  @releases.filter(release => release.0 == task).map(release => release.1)
+}
+
+// Where each transition after the first two to end was going, how it ended, and when it began and
+// ended.
+fn spans(timelines: [Timeline]) -> List<(Int, Text, Outcome, Int, Int)> {
+  timelines[2..].map(
+    one => (one.number, one.to else "", one.outcome, one.plan.begins_at.ms(), one.ended_at.ms())
+  )
+}
+
+fn texts(timelines: [Timeline]) -> Text { timelines.map(one => "{one}").join("\n") }
+
+const by_itself = """
+  transition 3: cleaning -> rinse
+       245ms  requested, as cleaning reached its limit of 200ms
+       245ms  watch carries on, every 10ms from 250ms
+       260ms  flush retires
+       260ms  water starts, waited 15ms for flush to retire
+       260ms  pump goes to water
+       260ms  completed in 15ms
+  transition 4: rinse -> production
+       345ms  requested, as rinse reached its limit of 100ms
+       345ms  watch carries on, every 10ms from 350ms
+       350ms  water retires
+       350ms  fill starts, waited 5ms for water to retire
+       350ms  pump goes to fill
+       350ms  completed in 5ms
+  """
+
+test "the line gets back to production with no request" {
+  var line = Line()
+  line.run_until(901ms)
+  expect texts(line.timelines[2..]) == by_itself
+  expect line.times("watch") == List.filled_by(91, i => 10 * i)
+  expect line.lead.mode() == "production" and line.times("fill").last() == 890
+  expect line.timelines.map(one => one.reached_limit) == [
+    none,
+    none,
+    ReachedLimit { mode: "cleaning", time: 200ms },
+    ReachedLimit { mode: "rinse", time: 100ms },
+  ]
+}
+
+test "asking for the mode again doesn't start its time again" {
+  midway = each(Midway.all)
+  var line = Line()
+  for at in [50ms, 200ms, 245ms] { expect line.request_at(at, "cleaning", midway) == 2 }
+  line.run_until(900ms)
+  expect texts(line.timelines[2..]) == by_itself
+}
+
+test "a limit no longer applies once its mode has been left" {
+  var line = Line()
+  line.request_at(180ms, "rinse")
+  line.run_until(900ms)
+  expect spans(line.timelines)
+    == [(3, "rinse", :completed, 180, 185), (4, "production", :completed, 280, 305)]
+  expect "{line.timelines[2]}".contains("180ms  requested\n")
+  expect line.timelines[3].reached_limit == ReachedLimit { mode: "rinse", time: 100ms }
+  expect line.times("fill").first_where(ms => ms > 45) == 305
+}
+
+test "an outside request comes before a limit at the same instant" {
+  var line = Line()
+  expect line.request_at(245ms, "rinse", each(Midway.all)) == 3
+  line.run_until(900ms)
+  expect texts(line.timelines[2..])
+    == by_itself.replace(", as cleaning reached its limit of 200ms", "")
+}
+
+test "a limit comes before the releases at the same instant" {
+  var line = Line(cleaning_for(190ms))
+  line.run_until(236ms)
+  expect spans(line.timelines) == [(3, "rinse", :completed, 235, 235)]
+  expect line.times("flush").last() == 210 and line.times("water") == [235]
+}
+
+test "a limit doesn't undo a stop, and starts afresh when its mode is entered again" {
+  var line = Line()
+  line.run_until(200ms)
+  line.lead.stop()
+  expect line.request_at(500ms, "cleaning") == 4
+  expect line.releases.all(release => release.1 < 200)
+
+  line.run_until(900ms)
+  expect spans(line.timelines) == [
+    (3, "", :completed, 200, 210),
+    (4, "cleaning", :completed, 500, 500),
+    (5, "rinse", :completed, 700, 700),
+    (6, "production", :completed, 800, 820),
+  ]
+
+  expect line.times("fill").first_where(ms => ms > 45) == 820
+}
+
+data Fault {}
+
+test "a limit doesn't undo a halt" {
+  var line = Line()
+  expect line.lead.advance(
+    1s,
+    (edit cycle) => if cycle.task == "watch" and cycle.at == 200ms { fail Fault {} },
+    (_, _, _) => {},
+  ) fails Fault {}
+
+  line.releases.clear()
+  line.run_until(900ms)
+  expect line.releases.is_empty() and spans(line.timelines) == [(3, "", :halted, 200, 200)]
+}
+
+test "a limit supersedes the transition into its mode, and drops the queue" {
+  var line = Line([
+    Mode { name: "production", tasks: production.tasks },
+    Mode {
+      name: "cleaning",
+      tasks: cleaning.tasks,
+      time_limit: TimeLimit { time: 10ms, then: "production" },
+    },
+    Mode { name: "rinse", tasks: rinse.tasks },
+  ])
+
+  expect line.request_at(50ms, "rinse", :queue) == 3
+  line.run_until(100ms)
+  expect line.timelines[1..].map(one => (one.number, one.outcome, one.ended_at.ms()))
+    == [(3, :dropped, 55), (2, :superseded(4), 55), (4, :completed, 55)]
+  expect "{line.timelines[3]}".starts_with("transition 4: cleaning -> production\n")
+  expect line.times("flush").is_empty() and line.times("fill") == [0, 20, 40, 60, 80]
+}
+
+test "modes with no tasks move on too, and a limit that outlasts the clock is never reached" {
+  longest = Duration.from_seconds(Int.max_value())
+  var line = Line {
+    lead: Coordinator(declare([
+      Mode { name: "soak", tasks: [], time_limit: TimeLimit { time: 1us, then: "drain" } },
+      Mode { name: "drain", tasks: [], time_limit: TimeLimit { time: longest, then: "soak" } },
+    ])),
+  }
+
+  line.request_at(0ms, "soak")
+  line.run_until(longest)
+  expect line.timelines.map(one => one.ended_at) == [0s, 1us] and line.lead.mode() == "drain"
+}
+
+test "a limit is no way around the rinse" {
+  var line = Line(cleaning_for(200ms, "production"))
+  line.run_until(900ms)
+  expect spans(line.timelines)
+    == [(3, "rinse", :completed, 245, 260), (4, "production", :completed, 310, 320)]
+  expect line.timelines[2..].all(
+    one => one.reached_limit == ReachedLimit { mode: "cleaning", time: 200ms }
+  )
+}
+
+test "a limit doesn't cut a stay short, whether it's up before the stay starts or during it" {
+  (limit, up) = each((10ms, "55ms"), (110ms, "155ms"))
+  var line = Line(cleaning_for(limit))
+  line.run_until(200ms)
+  expect line.timelines[1].outcome is :completed
+  expect "{line.timelines[2]}".lines()[1..3].map(words => copy words.trim()) == [
+    "{up}  requested, as cleaning reached its limit of {limit}",
+    "160ms  leaves the queue, after cleaning has stayed 100ms",
+  ]
+}
+
+test "a limit that's up just as a stay ends drops the change that was waiting" {
+  var line = Line(cleaning_for(115ms))
+  line.request_at(70ms, "rinse")
+  line.run_until(200ms)
+  expect spans(line.timelines)
+    == [(3, "rinse", :dropped, 160, 160), (4, "rinse", :completed, 160, 160)]
+}
+
+data Reports { timelines: List<Timeline> = [] }
+
+fn Reports.add(edit self, ended: Timeline) { @timelines.push(ended) }
+fn Reports.all(self) -> List<Timeline> { @timelines }
+
+locked port Reported = Reports { add, all }
+
+with Reported = Reports {}
+
+fn run_on_threads(until: Duration) {
+  simulate(
+    only: [],
+    () => threads.run(
+      declare([production, cleaning, rinse]),
+      [Request { at: 0ms, mode: "production" }, Request { at: 45ms, mode: "cleaning" }],
+      until,
+      _ => 0,
+      (edit _state, edit _cycle) => {},
+      (_, _, _) => {},
+      ended => Reported.add(ended),
+    ),
+  )
+}
+
+test "the timelines are the same on threads" {
+  run_on_threads(900ms)
+  expect Reported.all().size == 5 and texts(Reported.all()[2..4]) == by_itself
+  expect "{Reported.all()[4]}".starts_with("transition 5: production -> (stopped)\n")
+}
+
+test "the end of a run comes before a limit at the same instant" {
+  run_on_threads(245ms)
+  expect spans(Reported.all()) == [(3, "", :completed, 245, 260)]
+  expect Reported.all()[2].from == "cleaning"
+  expect Reported.all().all(one => not "{one}".contains("water"))
 }
