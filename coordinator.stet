@@ -41,6 +41,7 @@ pub type Coordinator {
   serving: Request = at_rest,  // This is the last request to have begun.
   last: LastMode? = none,      // This outlasts a stop or a halt.
   deadline: Duration? = none,  // This is when the current mode's time is up.
+  is_overdue: Bool = false,    // It was up before the stay was served, and the stay still holds.
   queue: Deque<Request> = Deque(),
   cycle_ends: Heap<CycleEnd> = Heap(),  // There's one for each running task.
   entries: Deque<Entry> = Deque(),      // These are the newcomers that have yet to start, in order.
@@ -222,7 +223,7 @@ internal fn Coordinator.drive<E>(
     invariant identical(@plant, old @plant) and @halted_count() == (old self).halted_count()
 
     @now = at
-    if @deadline == at { @reach_limit() }
+    if @limit_due() == at { @reach_limit() }
     if @waiting_until() == at { @settle() }
     @tick(edit releases)
     work(releases, edit effects)
@@ -258,7 +259,10 @@ internal fn Coordinator.next_instant(self) -> Duration? {
   }
 
   proof none_ends_sooner(@cycle_ends.items(), @running.runs)
-  sooner(sooner(@cycle_ends.peek()?.at, @entries.first()?.at), sooner(@waiting_until(), @deadline))
+  sooner(
+    sooner(@cycle_ends.peek()?.at, @entries.first()?.at),
+    sooner(@waiting_until(), @limit_due()),
+  )
 }
 
 fn sooner(a: Duration?, b: Duration?) -> Duration? {
@@ -269,6 +273,12 @@ fn sooner(a: Duration?, b: Duration?) -> Duration? {
 // If only a stay keeps the next change in the queue, returns when that will be served.
 fn Coordinator.waiting_until(self) -> Duration? {
   if @queue.is_empty() { none } else { (try @last).served_at() }
+}
+
+// Returns when the mode's limit will ask for its change. Once it has, it asks again only if the
+// mode is left with no change waiting.
+fn Coordinator.limit_due(self) -> Duration? {
+  if not @is_overdue { @deadline } else if @queue.is_empty() { @now } else { none }
 }
 
 // Whether the last mode's stay keeps a change from beginning now. It never holds a stop.
@@ -306,9 +316,10 @@ fn Coordinator.route_from(self, from: ModeId?, to: ModeId) -> List<ModeId> {
 // a stay, but it's never a repeat.
 fn Coordinator.reach_limit(edit self) {
   mode = @serving.target else panic("only a mode has a limit")
-  @deadline = none
+  then = @plant.limits[mode].then
+  @is_overdue = @is_held(then)
   @drop_queue()
-  _ = @submit(@plant.limits[mode].then, :redirect, limit_of: mode)
+  _ = @submit(then, :redirect, limit_of: mode)
 }
 
 fn Coordinator.submit(edit self, target: ModeId?, midway: Midway, limit_of: ModeId? = none) -> Int {
@@ -316,6 +327,15 @@ fn Coordinator.submit(edit self, target: ModeId?, midway: Midway, limit_of: Mode
   claim @latest().target == target and @now == old @now
   claim if midway is :redirect and (target is none or @plant.has_no_order()) {
     @serving.target == target
+  }
+
+  // A task that polls for a mode whose time is up would otherwise drop the limit's change each
+  // time.
+  if @is_overdue
+      and midway is :redirect
+      and target == @serving.target
+      and @latest().limit_of == target {
+    return @serving.number
   }
 
   // A redirect that's repeated leaves the rest of its own route in the queue.
@@ -426,6 +446,7 @@ fn Coordinator.begin(edit self, request: Request) {
   @entries = Deque.of(take schedule.entries)
   @serving = request
   @deadline = none
+  @is_overdue = false
   if request.target is some(mode) {
     @last = LastMode { id: mode, least_stay: @plant.modes[mode].least_stay }
     if @plant.limits.get(mode) is some(limit) { @deadline = @now + limit.time }
@@ -727,6 +748,7 @@ internal fn Coordinator.halt(edit self, write: fn(Duration, Str, Int)) {
   @publisher = Publisher(@plant.outputs.size)
   @serving = at_rest
   @deadline = none
+  @is_overdue = false
   @cycle_ends.clear()
   @entries.clear()
   as_cleanup(() => @publish(write))

@@ -272,6 +272,47 @@ test "a limit that's up just as a stay ends drops the change that was waiting" {
     == [(3, "rinse", :dropped, 160, 160), (4, "rinse", :completed, 160, 160)]
 }
 
+test "asking for a mode whose time is up doesn't call off the change that its stay holds" {
+  var line = Line(cleaning_for(10ms))
+  for at in [55ms, 56ms, 100ms, 160ms] { expect line.request_at(at, "cleaning") == 2 }
+  expect line.lead.request("rinse") == 3
+  line.run_until(200ms)
+  expect spans(line.timelines) == [(3, "rinse", :completed, 160, 160)]
+}
+
+test "a later redirect replaces the change that a stay holds" {
+  var line = Line(cleaning_for(10ms))
+  expect line.request_at(100ms, "production") == 5
+  line.run_until(900ms)
+  expect spans(line.timelines) == [
+    (3, "rinse", :dropped, 100, 100),
+    (4, "rinse", :completed, 160, 160),
+    (5, "production", :completed, 210, 220),
+  ]
+
+  expect line.timelines[2..].map(one => one.reached_limit is not none) == [true, false, false]
+}
+
+test "if that's called off, the limit asks again" {
+  (midway, at) = (each(Midway.all), each(120ms, 160ms))
+  var line = Line(cleaning_for(10ms))
+  last = line.request_at(100ms, "production", midway)
+  expect line.request_at(at, "cleaning") == 2
+  line.run_until(200ms)
+  expect spans(line.timelines).filter(span => span.2 is not :dropped)
+    == [(last + 1, "rinse", :completed, 160, 160)]
+  expect line.timelines[last].requested_at == at
+  expect line.timelines[last].reached_limit == ReachedLimit { mode: "cleaning", time: 10ms }
+}
+
+test "a stop drops the change that a stay holds, and the limit doesn't ask again" {
+  var line = Line(cleaning_for(10ms))
+  line.run_until(100ms)
+  line.lead.stop()
+  line.run_until(900ms)
+  expect spans(line.timelines) == [(3, "rinse", :dropped, 100, 100), (4, "", :completed, 100, 110)]
+}
+
 data Reports { timelines: List<Timeline> = [] }
 
 fn Reports.add(edit self, ended: Timeline) { @timelines.push(ended) }
