@@ -1,7 +1,8 @@
 // Runs random controllers through the public interface, beside a model that has no plans. The model
 // just looks at the rules again in every millisecond.
 import modechange {
-  Controller, Coordinator, Cycle, Midway, Mode, Outcome, Output, Stay, Task, Timeline,
+  Controller, Coordinator, Cycle, Midway, Mode, Outcome, Output, ReachedLimit, Stay, Task,
+  TimeLimit, Timeline,
 }
 import random { Rng }
 import ../threads { Request }
@@ -75,6 +76,20 @@ fn World.in_order(edit rng: Rng) -> World {
 
     if rng.below(3) > 0 { mode.least_stay = (1 + rng.below(10)) * 1ms }
     if rng.below(5) == 0 { mode.tasks = shared_tasks }
+  }
+
+  world
+}
+
+// Gives most modes a limit, with no regard for any lists and stays, so that they often clash.
+fn World.with_limits(edit rng: Rng) -> World {
+  var world = if rng.below(3) == 0 { World(edit rng) } else { World.in_order(edit rng) }
+  names = world.modes.map(mode => mode.name)
+  for index, edit mode in world.modes {
+    then = names[(index + 1 + rng.below(names.size - 1)) % names.size]
+    if rng.below(4) > 0 {
+      mode.time_limit = TimeLimit { time: (1 + rng.below(16)) * 1ms, then }
+    }
   }
 
   world
@@ -164,13 +179,25 @@ data Active { task: Task, released_at: Duration, cycles: Int = 1, value: Int? = 
 
 fn Active.ends_at(self) -> Duration { @released_at + @task.period }
 
-data Numbered { number: Int, mode: Mode, after_stay: Stay? = none }
+data Numbered { number: Int, mode: Mode, after_stay: Stay? = none, limit: ReachedLimit? = none }
 
 // How and when a transition ended.
-data Ending { number: Int, outcome: Outcome, at: Duration, after_stay: Stay? = none }
+data Ending {
+  number: Int,
+  outcome: Outcome,
+  at: Duration,
+  after_stay: Stay? = none,
+  limit: ReachedLimit? = none,
+}
 
 fn ending_of(one: Timeline) -> Ending {
-  Ending { number: one.number, outcome: one.outcome, at: one.ended_at, after_stay: one.after_stay }
+  Ending {
+    number: one.number,
+    outcome: one.outcome,
+    at: one.ended_at,
+    after_stay: one.after_stay,
+    limit: one.reached_limit,
+  }
 }
 
 // What a step sees: its task, period, mode and number.
@@ -188,10 +215,12 @@ type Model {
   last_mode: Mode? = none,
   stayed: Duration = 0s,       // How long the last mode has run since its transition completed.
   redirect: Numbered? = none,  // The latest, if nothing was queued, stopped or halted since.
+  lasted: Duration = 0s,       // How long it is since the latest transition began.
 }
 
 fn Model.pass_to(edit self, now: Duration) {
   if @target.mode != stopped and not @is_changing { @stayed += now - @now }
+  @lasted += now - @now
   @now = now
 }
 
@@ -204,6 +233,7 @@ fn Model.may_begin(self, mode: Mode) -> Bool {
 fn Model.begin(edit self, change: Numbered) {
   @target = change
   @is_changing = true
+  @lasted = 0s
   if change.mode != stopped {
     @last_mode = change.mode
     @stayed = 0s
@@ -237,6 +267,7 @@ fn Model.end_change(edit self, outcome: Outcome) {
       outcome,
       at: @now,
       after_stay: @target.after_stay,
+      limit: @target.limit,
     })
   }
 
@@ -245,7 +276,7 @@ fn Model.end_change(edit self, outcome: Outcome) {
 
 fn Model.drop_queue(edit self) {
   for one in @queue {
-    @endings.push(Ending { number: one.number, outcome: :dropped, at: @now })
+    @endings.push(Ending { number: one.number, outcome: :dropped, at: @now, limit: one.limit })
   }
 
   @queue.clear()
@@ -259,8 +290,10 @@ fn Model.move_on(edit self) {
   }
 }
 
-fn Model.request(edit self, ask: Ask) -> ignorable Int {
+fn Model.request(edit self, ask: Ask, limit: ReachedLimit? = none) -> ignorable Int {
   if ask.midway is :redirect {
+    is_moving_on = not @queue.is_empty() and @queue.all(one => one.limit?.mode == @target.mode.name)
+    if ask.mode == @target.mode and is_moving_on { return @target.number }
     if @redirect is some(earlier) and earlier.mode == ask.mode { return earlier.number }
     @drop_queue()
   }
@@ -279,7 +312,7 @@ fn Model.request(edit self, ask: Ask) -> ignorable Int {
   is_one_waiting = not @queue.is_empty()
   for mode in route {
     @last_number += 1
-    @queue.push(Numbered { number: @last_number, mode })
+    @queue.push(Numbered { number: @last_number, mode, limit })
     @redirect = none
   }
 
@@ -296,8 +329,22 @@ fn Model.request(edit self, ask: Ask) -> ignorable Int {
   number
 }
 
+// A limit asks for its mode when the time is up, and after that whenever no change is waiting.
+fn Model.check_limit(edit self, is_first_round: Bool) {
+  limit = copy (@target.mode.time_limit else return)
+  if (is_first_round and @lasted == limit.time) or (@lasted >= limit.time and @queue.is_empty()) {
+    then = @world.modes.first_where(mode => mode.name == limit.then) else panic("it's declared")
+    @redirect = none
+    @request(
+      Ask { mode: then, midway: :redirect },
+      ReachedLimit { mode: @target.mode.name, time: limit.time },
+    )
+  }
+}
+
 // Plays one millisecond, and adds its releases to `seen`. Returns false if a task failed.
 fn Model.tick(edit self, acts: Map<Text, Act>, edit seen: List<Sighting>) -> Bool {
+  @check_limit(is_first_round: true)
   if not @is_changing and not @queue.is_empty() and @is_served() {
     @queue[0].after_stay = Stay { mode: @target.mode.name, time: @target.mode.least_stay }
     @move_on()
@@ -337,6 +384,7 @@ fn Model.tick(edit self, acts: Map<Text, Act>, edit seen: List<Sighting>) -> Boo
     @move_on()
     asks = @world.task_names().filter(name => round.has(name)).flat_map(name => acts[name].asks)
     for ask in asks.sorted_by(ask => ask.mode == stopped) { @request(ask) }
+    @check_limit(is_first_round: false)
   }
 }
 
@@ -448,6 +496,29 @@ fn check_world(world: World, edit rng: Rng) {
   expect timelines.map(one => one.number).sorted() == List.filled_by(last_number, i => i + 1)
   for one in timelines { check_timeline(one) }
   check_order(world, timelines)
+  check_limits(world, timelines)
+}
+
+// The harms that limits must not allow or cause, judged from the timelines alone: a mode that goes
+// on after both its time and its stay are up, one that's cut short, and a start that nobody asked
+// for.
+fn check_limits(world: World, timelines: [Timeline]) {
+  begun = timelines.filter(one => one.outcome is not :dropped)
+  for i, one in begun {
+    if one.reached_limit is some(reached) {
+      expect one.from is not none
+      expect begun[..i].any(
+        entry => entry.to == reached.mode
+          and entry.plan.begins_at + reached.time <= one.requested_at
+      )
+    }
+
+    mode = world.modes.first_where(declared => one.to == declared.name) else continue
+    limit = mode.time_limit else continue
+    left_at = if one.outcome is :completed { begun[i + 1].plan.begins_at } else { one.ended_at }
+    expect left_at <= one.plan.begins_at + limit.time
+      or (mode.least_stay > 0s and left_at <= one.ended_at + mode.least_stay)
+  }
 }
 
 // The harm that lists and stays are there to prevent, judged from the timelines alone: a mode
@@ -499,6 +570,11 @@ test "with lists and stays it agrees too, and no mode is entered out of order or
 ) {
   var rng = random.new(seed)
   for _ in 0..10 { check_world(World.in_order(edit rng), edit rng) }
+}
+
+test "with time limits it agrees too, and no mode goes on for too long" (seed: u32) {
+  var rng = random.new(seed)
+  for _ in 0..10 { check_world(World.with_limits(edit rng), edit rng) }
 }
 
 // What has come out of a run on threads.
@@ -574,6 +650,11 @@ test "a run on threads agrees with the model, in whatever order they go" (seed: 
 test "so does one with lists and stays" (seed: u32) {
   var rng = random.new(seed)
   check_on_threads(World.in_order(edit rng), edit rng)
+}
+
+test "so does one with time limits" (seed: u32) {
+  var rng = random.new(seed)
+  check_on_threads(World.with_limits(edit rng), edit rng)
 }
 
 test "whenever a change is asked for, it's no slower than its worst case" (seed: u32) {
