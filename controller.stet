@@ -128,6 +128,9 @@ pub type Controller {
   claim is_numbered_once(@task_names, @versions)
   claim every lineup in @modes { is_feasible(lineup, @versions, @capacity) }
   claim @order.is_within(@modes.size) and every lineup in @modes { lineup.least_stay >= 0s }
+  claim every id, limit in @limits {
+    limit.time > 0s and limit.then < @modes.size and limit.then != id
+  }
 
 // Whether two versions have a name or an output in common, and so can't run at once.
 pub spec fn clashes(a: Version, b: Version) -> Bool {
@@ -179,6 +182,18 @@ spec fn Controller.keeps_list(self, list: read List<ModeId>?, mode: Mode) -> Boo
   }
 }
 
+// Whether `limit` is the one that this mode declares, and is none only if it declares none.
+spec fn Controller.keeps_limit(self, limit: read Limit?, mode: Mode) -> Bool {
+  if limit is some(kept) {
+    mode.time_limit is some(declared)
+      and kept.time == declared.time
+      and kept.then < @modes.size
+      and @modes[kept.then].name == declared.then
+  } else {
+    mode.time_limit is none
+  }
+}
+
 // Whether no mode has a list or a stay.
 internal spec fn Controller.has_no_order(self) -> Bool {
   @order.lists.is_empty() and every lineup in @modes { lineup.least_stay == 0s }
@@ -220,6 +235,10 @@ pub fn Controller.new(
 
   claim if succeeds {
     every id, mode in modes { result.keeps_list(result.order.lists.get(id), mode) }
+  }
+
+  claim if succeeds {
+    every id, mode in modes { result.keeps_limit(result.limits.get(id), mode) }
   }
 
   capacity = Share { part: capacity_percent, whole: 100 }
@@ -286,8 +305,16 @@ fn Controller.number_lists(self, modes: [Mode]) -> Order fails Invalid {
 
 // So may a time limit.
 fn Controller.number_limits(self, modes: [Mode]) -> Map<ModeId, Limit> fails Invalid {
+  claim if succeeds {
+    (every id, limit in result {
+      limit.time > 0s and limit.then < @modes.size and limit.then != id
+    }) and every id, mode in modes { @keeps_limit(result.get(id), mode) }
+  }
+
   var numbered = Map<ModeId, Limit>()
   for id, mode in modes {
+    invariant every limited, _ in numbered { limited < id }
+
     limit = mode.time_limit else continue
     if limit.time <= 0s { fail :bad_time_limit(mode.name) }
     then = @mode_ids.get(limit.then) else fail :limit_to_unknown(mode.name, limit.then)

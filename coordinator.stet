@@ -39,9 +39,10 @@ pub type Coordinator {
   running: Ledger,
   publisher: Publisher,
   serving: Request = at_rest,  // This is the last request to have begun.
-  last: LastMode? = none,      // This outlasts a stop or a halt.
+  last: LastMode? = none,  // This outlasts a stop or a halt.
   deadline: Duration? = none,  // This is when the current mode's time is up.
-  is_overdue: Bool = false,    // It was up before the stay was served, and the stay still holds.
+  is_overdue: Bool = false,  // It was up before the stay was served, and the stay still holds.
+  began_at: ProofOnly<Duration> = proof_only(0s),  // This is when `serving` began.
   queue: Deque<Request> = Deque(),
   cycle_ends: Heap<CycleEnd> = Heap(),  // There's one for each running task.
   entries: Deque<Entry> = Deque(),      // These are the newcomers that have yet to start, in order.
@@ -80,6 +81,18 @@ pub type Coordinator {
   claim is_in_order(@plant.value, @last?.id, @queue.items())
   // The clock never passes the end of a stay that a change is waiting for.
   claim @now >= 0s and if @waiting_until() is some(end) { @now <= end }
+  // Time counts from when the transition into a mode began. Without a mode and a limit, none does.
+  claim if @serving.target is some(mode) and @plant.limits.get(mode) is some(limit) {
+    @deadline == @began_at + limit.time
+  } else {
+    @deadline is none
+  }
+  // A mode never goes on past its limit, except to finish a stay.
+  claim if @deadline is some(end) and @now > end { @is_finishing_stay() }
+  claim if @is_overdue {
+    @deadline is some(end) and end <= @now and @is_finishing_stay()
+  }
+  claim if @limit_due() is some(due) { @now <= due }
   // With no lists or stays, a redirect never waits.
   claim if @plant.has_no_order() {
     every change in @queue.items() { change.midway is :queue }
@@ -108,6 +121,16 @@ internal spec fn Coordinator.halted_count(self) -> Int {
 }
 
 spec fn Coordinator.stayed(self) -> Duration { @last?.stayed(@now) else 0s }
+
+// Whether the last mode has a stay, and hasn't yet stayed for any longer than that.
+spec fn Coordinator.is_finishing_stay(self) -> Bool {
+  @last is some(last) and last.least_stay > 0s and last.stayed(@now) <= last.least_stay
+}
+
+// Whether the mode's time is up, and the queue ends with a change that its limit asked for.
+spec fn Coordinator.is_moving_on(self) -> Bool {
+  @is_overdue and @latest().limit_of == @serving.target
+}
 
 // Returns a coordinator at time 0, in no mode and with every output at its safe value.
 pub fn Coordinator.new(take plant: Controller) -> Coordinator {
@@ -162,7 +185,11 @@ internal fn Coordinator.take_timeline(edit self) -> Timeline? { @timelines.pop_f
 // transition that enters it. It comes before any release that's due at this very time.
 pub fn Coordinator.request(edit self, mode: Str, midway: Midway = :redirect) -> ignorable Int
     fails UnknownMode {
-  claim if succeeds { @plant.mode_name(@latest().target) == mode }
+  claim if succeeds {
+    @plant.mode_name(@latest().target) == mode
+      or (midway is :redirect and @mode() == mode and @is_moving_on() and identical(self, old self))
+  }
+
   claim if succeeds and midway is :redirect and @plant.has_no_order() { @mode() == mode }
 
   @submit(@plant.mode_id(mode), midway)
@@ -246,7 +273,8 @@ internal spec fn Coordinator.has_nothing_before(self, at: Duration) -> Bool {
     if slot is some(run) { at <= run.cycle_end }
   })
     and (every entry in @entries.items() { at <= entry.at })
-    and if @waiting_until() is some(end) { at <= end }
+    and (if @waiting_until() is some(end) { at <= end })
+    and if @limit_due() is some(due) { at <= due }
 }
 
 internal fn Coordinator.next_instant(self) -> Duration? {
@@ -255,6 +283,7 @@ internal fn Coordinator.next_instant(self) -> Duration? {
   } else {
     @entries.is_empty()
       and @waiting_until() is none
+      and @limit_due() is none
       and every slot in @running.runs { slot is none }
   }
 
@@ -315,22 +344,36 @@ fn Coordinator.route_from(self, from: ModeId?, to: ModeId) -> List<ModeId> {
 // Moves on from a mode whose time is up. That's a redirect, so it keeps to the lists and waits for
 // a stay, but it's never a repeat.
 fn Coordinator.reach_limit(edit self) {
+  // A limit never acts early, and never on a controller that has stopped or halted.
+  proved require @serving.target is some(current)
+    and @plant.limits.get(current) is some(limit)
+    and @now >= @began_at + limit.time
+  claim old @serving.target is some(left) and @latest().target == @plant.limits.get(left)?.then
+  claim @now == old @now
+
   mode = @serving.target else panic("only a mode has a limit")
   then = @plant.limits[mode].then
-  @is_overdue = @is_held(then)
+  if @is_held(then) { @is_overdue = true }
   @drop_queue()
   _ = @submit(then, :redirect, limit_of: mode)
 }
 
 fn Coordinator.submit(edit self, target: ModeId?, midway: Midway, limit_of: ModeId? = none) -> Int {
   require if target is some(mode) { mode < @plant.modes.size } else { midway is :redirect }
-  claim @latest().target == target and @now == old @now
+  claim @latest().target == target
+    or (midway is :redirect
+      and @serving.target == target
+      and @is_moving_on()
+      and identical(self, old self))
+  claim @now == old @now
+
+  // Asking for the mode that it's in or entering doesn't start its time again.
+  claim if target == old @serving.target { @deadline == old @deadline }
   claim if midway is :redirect and (target is none or @plant.has_no_order()) {
     @serving.target == target
   }
 
-  // A task that polls for a mode whose time is up would otherwise drop the limit's change each
-  // time.
+  // Otherwise, each poll for a mode whose time is up would drop the limit's change.
   if @is_overdue
       and midway is :redirect
       and target == @serving.target
@@ -355,6 +398,9 @@ fn Coordinator.submit(edit self, target: ModeId?, midway: Midway, limit_of: Mode
       }
 
       invariant if midway is :redirect and @plant.has_no_order() { @queue.is_empty() }
+      invariant if target == old @serving.target {
+        @deadline == old @deadline and not @queue.is_empty()
+      }
 
       @add_change(mode, midway, limit_of, takes_over: midway is :redirect and step == 0)
     }
@@ -385,6 +431,8 @@ fn Coordinator.add_change(
   claim if takes_over and old @queue.is_empty() and not (old self).is_held(target) {
     @queue.is_empty()
   }
+
+  claim if not old @queue.is_empty() { @deadline == old @deadline and not @queue.is_empty() }
 
   @last_number += 1
   change = Request { number: @last_number, target, at: @now, midway, limit_of }
@@ -431,6 +479,7 @@ fn Coordinator.begin(edit self, request: Request) {
   proved require @queue.is_empty() or @queue[0] == request
   claim @serving == request and @last?.id == (request.target else old @last?.id)
   claim request.target is none or @stayed() == 0s
+  claim @began_at == @now
   claim identical(@queue, old @queue) and @now == old @now
 
   schedule = @schedule(request.target)
@@ -445,6 +494,7 @@ fn Coordinator.begin(edit self, request: Request) {
 
   @entries = Deque.of(take schedule.entries)
   @serving = request
+  @began_at = proof_only(@now)
   @deadline = none
   @is_overdue = false
   if request.target is some(mode) {
