@@ -1,8 +1,8 @@
 // Checks what simulated threads can't: that tasks really run side by side, that there may be more
 // tasks than threads, and that a real panic or a driver that spins leaves the other outputs safe.
-// It also tries a route that's too long for an ordinary test.
+// It also tries a route, and a chain of time limits, that are too long for an ordinary test.
 import tasks
-import ../modechange { Controller, Mode, Output, Task }
+import ../modechange { Controller, Mode, Output, Task, TimeLimit }
 import ../threads { Request }
 
 type Bench {
@@ -182,8 +182,39 @@ fn check_long_route(count: Size) {
   }
 }
 
+// Each mode's limit leads to the next. Every other one has a stay that holds it for as long again,
+// and a task keeps asking for whichever mode it's in.
+fn check_long_chain(count: Size) {
+  poll = Task { name: "poll", period: 1ms, cost: 10us }
+  modes = List.filled_by(count, i => Mode {
+    name: "{i}",
+    tasks: [poll],
+    least_stay: i % 2 * 2ms,
+    time_limit: TimeLimit { time: 1ms, then: "{(i + 1) % count}" },
+  })
+
+  threads.run(
+    Controller([], modes),
+    [Request { at: 0ms, mode: "0" }],
+    count / 2 * 3ms,
+    _ => 0,
+    (edit _state, edit cycle) => cycle.request(cycle.mode),
+    (_, _, _) => {},
+    ended => if ended.outcome is :completed and ended.to is some(mode) {
+      Probe.write(mode, ended.ended_at.ms())
+    },
+  )
+
+  for i in 0..count {
+    if Probe.history("{i}") != [i + i / 2] {
+      panic("a limit didn't move on just once, and on time")
+    }
+  }
+}
+
 fn main() {
   with Probe = Bench {} { check_long_route(100_000) }
+  with Probe = Bench {} { check_long_chain(100_000) }
 
   with Probe = Bench {} {
     run_ring(6, (hook, at) => if hook == :step and at == 0ms { spin_until_all_arrive(6) })
