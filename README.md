@@ -83,9 +83,56 @@ transition 4: rinse -> production
 - **Routes.** Every request, a task's too, takes the route with the fewest changes that the lists allow. In a tie, each step goes to the mode that was declared first. Each change is a transition of its own, numbered when the request is made, and the request returns the last number.
   - A queued request is routed from where the queue ends.
   - A redirect drops the queue, and is routed from the last mode. Its first change takes over at once, unless a stay holds it in the queue.
-  - Repeating a redirect changes nothing and returns the same number, if nothing was queued, stopped or halted since. So a task can poll a switch.
+  - Repeating a redirect changes nothing and returns the same number, if nothing was queued, stopped or halted since, and no time limit was reached. So a task can poll a switch.
 - **Stops, halts and the end of a run never wait for a stay,** and they drop the queue. But the next request is still routed from the last mode, and one for the last mode itself enters it directly. If its stay wasn't served by the time of the stop or halt, the route begins by entering it again, for a whole stay.
 - **`preview` and `worst_case` plan one direct change, and ignore lists and stays.** So they don't say how long a request will take if it has a route or a stay to get through. `Coordinator.route(mode)` says which modes a redirect would now go through.
+
+## Moving on when the time is up
+A mode may have a `TimeLimit`, which names the mode to go to then. This line won't go on cleaning all night:
+```stet
+line = Controller(
+  [Output { name: "pump", safe: 0 }],
+  [
+    Mode { name: "production", tasks: [watch, fill], followed_by: ["cleaning"] },
+    Mode {
+      name: "cleaning",
+      tasks: [watch, flush],
+      followed_by: ["rinse"],
+      least_stay: 100ms,
+      time_limit: TimeLimit { time: 200ms, then: "rinse" },
+    },
+    Mode {
+      name: "rinse",
+      tasks: [watch, water],
+      least_stay: 50ms,
+      time_limit: TimeLimit { time: 100ms, then: "production" },
+    },
+  ],
+)
+```
+Import `TimeLimit` too, keep just the first run's two requests, and make `until` 900ms. Nothing is requested after 45ms, and yet:
+```text
+transition 3: cleaning -> rinse
+     245ms  requested, as cleaning reached its limit of 200ms
+     245ms  watch carries on, every 10ms from 250ms
+     260ms  flush retires
+     260ms  water starts, waited 15ms for flush to retire
+     260ms  pump goes to water
+     260ms  completed in 15ms
+transition 4: rinse -> production
+     345ms  requested, as rinse reached its limit of 100ms
+     345ms  watch carries on, every 10ms from 350ms
+     350ms  water retires
+     350ms  fill starts, waited 5ms for water to retire
+     350ms  pump goes to fill
+     350ms  completed in 5ms
+```
+- **The time counts from when the transition into the mode begins,** and starts afresh each time that the mode is entered. Asking for the mode that the controller is in or entering doesn't start it again.
+- **When it's up, the limit makes a redirect,** with the next number. That drops the queue and supersedes a transition that's under way. It comes after that instant's outside requests, and before its releases. The timeline's `reached_limit` has the mode and its declared limit. The mode's tasks still finish their cycles, so flush keeps the pump until 260ms.
+- **A limit ends** once a change to another mode has begun, and at a stop, a halt or the end of a run.
+- **A limit never cuts a stay short.** If the time is up first, the change waits in the queue until the stay is served, and asking for the same mode can't call it off. A stay only starts when the transition completes, so for a limit to be exact, make it at least the stay plus the `worst_case` of entering the mode.
+- **A limit keeps to the lists.** If its mode may not follow, it takes the shortest route there.
+- **A later request can enter the mode again, with a whole new limit.** So a task that polls a switch should ask when the switch moves. If it asks for cleaning at every release, it sends the line back there each time that the limit has moved it on.
 
 ## The protocol
 A task's *cycle* lasts from a release to the end of that period, and its *load* is `cost / period`. Its step runs at the release, and the clock stands still until the step returns.
@@ -111,7 +158,7 @@ The capacity is 100% of one processor, which suits earliest-deadline-first sched
 ## The interface
 | Call | What it does |
 |-|-|
-| `Controller(outputs, modes, capacity_percent)` | Checks a declaration. It refuses a mode that's overloaded, assigns an output twice, lists an unknown mode, has a negative stay, or can't be reached from another. Where loads have to be rounded, it may also refuse one that's exactly full. |
+| `Controller(outputs, modes, capacity_percent)` | Checks a declaration. It refuses a mode that's overloaded, assigns an output twice, lists an unknown mode, has a negative stay, or can't be reached from another. It refuses a time limit that isn't above zero, or that names an unknown mode or its own. Where loads have to be rounded, it may also refuse one that's exactly full. |
 | `worst_case(controller, from, to)` | Plans one direct change from a settled mode ahead of time, with an upper bound on each wait. |
 | `threads.run(…)` | Runs each task on its own thread, stops at `until`, and lets the last cycles finish. Past 255 tasks, some share a thread. Call it from main's own task. |
 | `cycle.set`, `owns`, `request`, `stop` | What a step can do. It can also read `task`, `mode`, `at`, `period` and `number`. To take requests from a live source, have a task poll it. |
@@ -132,7 +179,8 @@ These hold for any declaration that's accepted, and any requests, including thos
 - **Newcomers.** Planning a change from what's running never panics or hangs. A plan starts each newcomer just once, either at once or no later than the last retiring task ends its cycle. When a start is due, the task's name, outputs and load are free, so it's never refused, and the clock never passes it.
 - **Order.** Each mode that's entered, after the first, is the last mode or one that its declaration lets follow it. A stop or a halt doesn't change which is the last mode.
 - **Stays.** No other mode is entered until the last mode has stayed its declared time. That time counts from zero whenever the mode is entered, only while the controller is settled in it, and no faster than the clock. Once it's counting, the clock never passes its end while a change is in the queue.
-- **Requests.** After a request, the queue ends with its mode, or else is empty and that's the mode that the controller is in or entering. A stop takes over at once, and so does a redirect if no mode has a list or a stay. A transition is only called completed when all of its mode's tasks are running, and no others.
+- **Time limits.** Each mode has the limit that you declared, counted from when the transition into it began. The clock never passes that time while the controller is in or entering the mode, unless the mode has a stay, and then it never passes both that time and the end of the stay. A limit never acts early, or when the controller has stopped or halted, and when it acts it heads for the mode that it names. Asking for the current mode doesn't move it. The rules on order and stays hold for a limit's changes too.
+- **Requests.** After a request, the queue ends with its mode, or else is empty and that's the mode that the controller is in or entering. The one exception is a redirect to a mode whose time is up, while the queue ends with its limit's change, and that changes nothing. A stop takes over at once, and so does a redirect if no mode has a list or a stay. A transition is only called completed when all of its mode's tasks are running, and no others.
 - **Writes.** Each value that's sent to `write` is the one that the coordinator has for that output. By the time `Coordinator.advance` returns, every output has been sent its latest value. If it fails, no task is running and each output was last sent its safe value.
 - **Halts.** A call of `Coordinator.advance` that fails leaves exactly one more halted timeline waiting to be taken, and one that succeeds leaves as many as before. What's in that timeline is only tested.
 
@@ -151,8 +199,9 @@ A task sets only its own outputs.
 - That jobs meet their deadlines through a change. For fixed priorities, tests/priorities.tests tries the hardest kind of change at 58%.
 - That a route is the shortest, how ties are settled, and that a repeated redirect changes nothing.
 - That a stay starts counting as soon as it should, and that no change waits longer than it has to.
+- That a limit drops the queue and supersedes a transition, where it comes among the requests and releases of its instant, and that a run gets past that instant.
 - The order of queued requests and of tasks' requests, and timelines.
 - That an output doesn't dip to its safe value in a handover, and the order and times of writes.
 - All of `threads`, including that it halts after a failure, a panic or a cancel, reports one halted timeline, names the right outputs as unconfirmed, and keeps to `safe_write_limit`.
 
-Random controllers are compared in each millisecond with a model that has no plans (tests/model.tests). Some have lists and stays. They get requests from outside, and their tasks make requests, stop and fail. The comparison covers each release, each write and how each transition ended, and the jobs are run on a simulated processor, where none may miss a deadline. The writes and endings of runs on threads are compared too, in varied orders, and test/real_threads.stet tries real ones, with a route through 100,000 modes. tests/halting.tests ends runs by each kind of fault, with drivers that are slow, stuck, late or panic, and holds each halted timeline against what the drivers did. Drivers that spin or retry are tried on real threads, and test/beside_a_server.stet tries a long halt in a program that also has a server.
+Random controllers are compared in each millisecond with a model that has no plans (tests/model.tests). Some have lists, stays and time limits. They get requests from outside, and their tasks make requests, stop and fail. The comparison covers each release, each write and how each transition ended, and the jobs are run on a simulated processor, where none may miss a deadline. The writes and endings of runs on threads are compared too, in varied orders, and test/real_threads.stet tries real ones, with a route and a chain of limits through 100,000 modes. tests/halting.tests ends runs by each kind of fault, with drivers that are slow, stuck, late or panic, and holds each halted timeline against what the drivers did. Drivers that spin or retry are tried on real threads, and test/beside_a_server.stet tries a long halt in a program that also has a server.
