@@ -130,8 +130,8 @@ transition 4: rinse -> production
 - **The time counts from when the transition into the mode begins,** and starts afresh each time that the mode is entered. Asking for the mode that the controller is in or entering doesn't start it again.
 - **When it's up, the limit makes a redirect,** with the next number. That drops the queue and supersedes a transition that's under way. It comes after that instant's outside requests, and before its releases. The timeline's `reached_limit` has the mode and its declared limit. The mode's tasks still finish their cycles, so flush keeps the pump until 260ms.
 - **A limit ends** once a change to another mode has begun, and at a stop, a halt or the end of a run.
-- **A limit never cuts a stay short.** If the time is up first, the change waits in the queue until the stay is served, and asking for the same mode can't call it off. A stay only starts when the transition completes, so for a limit to be exact, make it at least the stay plus the `worst_case` of entering the mode.
-- **A limit keeps to the lists.** If its mode may not follow, it takes the shortest route there.
+- **A limit never cuts a stay short.** If the time is up first, the change waits in the queue until the stay is served, and asking for the same mode can't call it off. A stay only starts when the transition completes, so for a limit to be exact, make it at least the stay plus the longest period of any task that may have to retire.
+- **A limit keeps to the lists.** If the mode that it names may not follow, it takes the shortest route there.
 - **A later request can enter the mode again, with a whole new limit.** So a task that polls a switch should ask when the switch moves. If it asks for cleaning at every release, it sends the line back there each time that the limit has moved it on.
 
 ## The protocol
@@ -179,7 +179,7 @@ These hold for any declaration that's accepted, and any requests, including thos
 - **Newcomers.** Planning a change from what's running never panics or hangs. A plan starts each newcomer just once, either at once or no later than the last retiring task ends its cycle. When a start is due, the task's name, outputs and load are free, so it's never refused, and the clock never passes it.
 - **Order.** Each mode that's entered, after the first, is the last mode or one that its declaration lets follow it. A stop or a halt doesn't change which is the last mode.
 - **Stays.** No other mode is entered until the last mode has stayed its declared time. That time counts from zero whenever the mode is entered, only while the controller is settled in it, and no faster than the clock. Once it's counting, the clock never passes its end while a change is in the queue.
-- **Time limits.** Each mode has the limit that you declared, counted from when the transition into it began. The clock never passes that time while the controller is in or entering the mode, unless the mode has a stay, and then it never passes both that time and the end of the stay. A limit never acts early, or when the controller has stopped or halted, and when it acts it heads for the mode that it names. Asking for the current mode doesn't move it. The rules on order and stays hold for a limit's changes too.
+- **Time limits.** Each mode has the limit that you declared, counted from when the transition into it began. The clock never passes that time while the controller is in or entering the mode, unless the mode has a stay, and then it never passes both that time and the end of the stay. A limit never acts early, or when the controller has stopped or halted, and when it acts it heads for the mode that it names. Asking for the current mode doesn't start its time again. The rules on order and stays hold for a limit's changes too.
 - **Requests.** After a request, the queue ends with its mode, or else is empty and that's the mode that the controller is in or entering. The one exception is a redirect to a mode whose time is up, while the queue ends with its limit's change, and that changes nothing. A stop takes over at once, and so does a redirect if no mode has a list or a stay. A transition is only called completed when all of its mode's tasks are running, and no others.
 - **Writes.** Each value that's sent to `write` is the one that the coordinator has for that output. By the time `Coordinator.advance` returns, every output has been sent its latest value. If it fails, no task is running and each output was last sent its safe value.
 - **Halts.** A call of `Coordinator.advance` that fails leaves exactly one more halted timeline waiting to be taken, and one that succeeds leaves as many as before. What's in that timeline is only tested.
