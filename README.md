@@ -175,17 +175,24 @@ These hold for any declaration that's accepted, and any requests, including thos
 - **The declaration is kept.** Each mode has just the tasks that you declared, and two modes share a task if they declare it alike. The capacity is exactly your percentage, and a load is the cost over the period, rounded up by less than 2 parts in 10^18 of the processor.
 - **Outputs.** Every output belongs to one running task that declared it, or is at its declared safe value. No two running tasks have an output in common. A new owner starts from the safe value. A release changes no output, and setting one changes no other.
 - **Load.** The running tasks' loads add up to no more than the capacity. So in any span of time, the whole cycles that those tasks could have ask for no more than your percentage of it.
-- **Rhythm.** The clock never passes the end of a cycle. At that instant, a task that the mode being entered has is released once, for one more period, and any other task retires. Only a halt ends a cycle early, and a request never moves one.
-- **Newcomers.** Planning a change from what's running never panics or hangs. A plan starts each newcomer just once, either at once or no later than the last retiring task ends its cycle. When a start is due, the task's name, outputs and load are free, so it's never refused, and the clock never passes it.
-- **Order.** Each mode that's entered, after the first, is the last mode or one that its declaration lets follow it. A stop or a halt doesn't change which is the last mode.
-- **Stays.** No other mode is entered until the last mode has stayed its declared time. That time counts from zero whenever the mode is entered, only while the controller is settled in it, and no faster than the clock. Once it's counting, the clock never passes its end while a change is in the queue.
-- **Time limits.** Each mode has the limit that you declared, counted from when the transition into it began. The clock never passes that time while the controller is in or entering the mode, unless the mode has a stay, and then it never passes both that time and the end of the stay. A limit never acts early, or when the controller has stopped or halted, and when it acts it heads for the mode that it names. Asking for the current mode doesn't start its time again. The rules on order and stays hold for a limit's changes too.
-- **Requests.** After a request, the queue ends with its mode, or else is empty and that's the mode that the controller is in or entering. The one exception is a redirect to a mode whose time is up, while the queue ends with its limit's change, and that changes nothing. A stop takes over at once, and so does a redirect if no mode has a list or a stay. A transition is only called completed when all of its mode's tasks are running, and no others.
+- **Rhythm.** The clock stops at the end of every cycle. If the mode that the controller is in or entering has that task, it's released once, for one more period. Otherwise it retires. Only a halt ends a cycle early, and a request never moves one.
+- **Newcomers.** Planning a change from what's running never panics or hangs. A plan starts each newcomer just once, either at once or no later than the last retiring task ends its cycle. When a start is due, the task's name, outputs and load are free, so it's never refused or late.
+- **Order.** Each mode that's entered, after the first, is the last mode or one that may follow it, even after a stop or a halt.
+- **Stays.** No other mode is entered until the last mode has stayed its declared time. Only time spent settled in the mode counts, and it counts from zero each time that the mode is entered. Once a stay has started, it holds no change past its end.
+- **Time limits.** A mode's time counts from when the transition into it began, and asking for that mode again doesn't change when it's up.
+  - A mode with no stay is left no later than its declared limit, though its tasks then finish their cycles.
+  - A mode with a stay goes on past its limit only until the stay is served. **That it moves on at all is only tested,** since nothing proves that its stay starts.
+  - A limit never acts early, or after a stop or a halt. It heads for the mode that it names, and keeps to the lists and stays.
+- **Requests.** After a request, its mode is the last in the queue, or the current mode if the queue is empty. The exception is a redirect to a mode whose time is up: if the limit's change is last in the queue, the redirect changes nothing.
+  - A stop takes over at once. So does a redirect, if no mode has a list or a stay.
+  - A transition is only called completed when all of its mode's tasks are running, and no others.
 - **Writes.** Each value that's sent to `write` is the one that the coordinator has for that output. By the time `Coordinator.advance` returns, every output has been sent its latest value. If it fails, no task is running and each output was last sent its safe value.
 - **Halts.** A call of `Coordinator.advance` that fails leaves exactly one more halted timeline waiting to be taken, and one that succeeds leaves as many as before. What's in that timeline is only tested.
 
 ### Where the proofs stop
 - They end at the coordinator's list of releases and at `send` (publisher.stet). Calling your `step` for each release, bringing back what it set or asked for, and the two lines that pass a value on to your `write` are only tested.
+- **They don't show that a change gets finished.** It's only tested that a transition completes once its tasks have changed over, that the mode's stay then starts, and that the next change in the queue then begins.
+- Order and stays are proved against the coordinator's own record of the last mode. It's only tested that `stop` leaves that record alone, and that looking a mode up in a list (`Order.allows`) gives the right answer.
 - What happens to a task is proved of one instant, or one request, at a time. No one claim is about a whole run.
 - They don't rule out every panic in the coordinator. Under `threads.run`, one would still leave the outputs safe, which is tested. Nothing can be done about a panic that ends the whole process, as one in a shared value's `edit self` method does.
 - The claims on `advance` and on writes are proved for the functions that this package passes, and `advance`'s also for any that have no effects.
@@ -198,7 +205,7 @@ A task sets only its own outputs.
 - That newcomers start as early as they can, that a transition ends as soon as it can, and all of `worst_case`.
 - That jobs meet their deadlines through a change. For fixed priorities, tests/priorities.tests tries the hardest kind of change at 58%.
 - That a route is the shortest, how ties are settled, and that a repeated redirect changes nothing.
-- That a stay starts counting as soon as it should, and that no change waits longer than it has to.
+- That no change waits longer than it has to.
 - That a limit drops the queue and supersedes a transition, where it comes among the requests and releases of its instant, and that a run gets past that instant.
 - The order of queued requests and of tasks' requests, and timelines.
 - That an output doesn't dip to its safe value in a handover, and the order and times of writes.
