@@ -67,6 +67,15 @@ test "a limit doesn't make a mode reachable" {
   expect declare([production, cleaning, trap]) fails :unreachable("production", "cleaning")
 }
 
+const log = Task { name: "log", period: 60s, cost: 1ms }
+
+fn logging(mode: Mode) -> Mode { Mode { ..mode, tasks: mode.tasks + [log] } }
+
+test "a limit is refused if another mode's slow task could keep its stay from ending in time" {
+  expect refusal([logging(production), cleaning, rinse])
+    == "mode cleaning needs a time limit of at least 60.1s, to wait for log to retire and then stay"
+}
+
 // A coordinator, and all that has come out of it.
 type Line { lead: Coordinator, releases: List<(Text, Int)> = [], timelines: List<Timeline> = [] }
 
