@@ -87,8 +87,8 @@ pub type Coordinator {
   } else {
     @deadline is none
   }
-  // A mode never goes on past its limit, except to finish a stay.
-  claim if @deadline is some(end) and @now > end { @is_finishing_stay() }
+  // A mode never goes on past its limit.
+  claim if @deadline is some(end) { @now <= end }
   claim if @is_overdue {
     @deadline is some(end) and end <= @now and @is_finishing_stay()
   }

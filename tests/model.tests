@@ -1,7 +1,7 @@
 // Runs random controllers through the public interface, beside a model that has no plans. The model
 // just looks at the rules again in every millisecond.
 import modechange {
-  Controller, Coordinator, Cycle, Midway, Mode, Outcome, Output, ReachedLimit, Stay, Task,
+  Controller, Coordinator, Cycle, Invalid, Midway, Mode, Outcome, Output, ReachedLimit, Stay, Task,
   TimeLimit, Timeline,
 }
 import random { Rng }
@@ -81,18 +81,26 @@ fn World.in_order(edit rng: Rng) -> World {
   world
 }
 
-// Gives most modes a limit, with no regard for any lists and stays, so that they often clash.
+// Gives most modes a limit, with no regard for any lists and stays. One that's refused is
+// lengthened until it isn't, so many are the shortest that's accepted.
 fn World.with_limits(edit rng: Rng) -> World {
   var world = if rng.below(3) == 0 { World(edit rng) } else { World.in_order(edit rng) }
   names = world.modes.map(mode => mode.name)
-  for index, edit mode in world.modes {
+  for index in 0..names.size {
     then = names[(index + 1 + rng.below(names.size - 1)) % names.size]
-    if rng.below(4) > 0 {
-      mode.time_limit = TimeLimit { time: (1 + rng.below(16)) * 1ms, then }
+    if rng.below(4) == 0 { continue }
+    for ms in 1 + rng.below(16)..run_ms {
+      world.modes[index].time_limit = TimeLimit { time: ms * 1ms, then }
+      if world.refusal() is none { break }
     }
   }
 
   world
+}
+
+fn World.refusal(self) -> Invalid? {
+  _ = @controller() catch invalid { return invalid }
+  none
 }
 
 fn may_follow(from: Mode, to: Mode) -> Bool {
@@ -500,8 +508,7 @@ fn check_world(world: World, edit rng: Rng) {
 }
 
 // The harms that limits must not allow or cause, judged from the timelines alone: a mode that goes
-// on after both its time and its stay are up, one that's cut short, and a start that nobody asked
-// for.
+// on after its time is up, one that's cut short, and a start that nobody asked for.
 fn check_limits(world: World, timelines: [Timeline]) {
   begun = timelines.filter(one => one.outcome is not :dropped)
   for i, one in begun {
@@ -517,7 +524,6 @@ fn check_limits(world: World, timelines: [Timeline]) {
     limit = mode.time_limit else continue
     left_at = if one.outcome is :completed { begun[i + 1].plan.begins_at } else { one.ended_at }
     expect left_at <= one.plan.begins_at + limit.time
-      or (mode.least_stay > 0s and left_at <= one.ended_at + mode.least_stay)
   }
 }
 
