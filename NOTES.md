@@ -1,8 +1,7 @@
 # Notes
 
 ## Open questions
-1. **Should a time limit be able to cut a least stay short?** Its change is meant to begin the instant that the time is up, but rule 12 says that a stay is served first. For now the stay wins, so the mode outlasts its limit until the stay is served. That can happen even if the limit is the longer of the two, since it counts from when the transition begins, and the stay from when it completes.
-2. **Should a time limit be able to go to a mode that the list doesn't let follow?** Rule 11 says that nothing may. For now the list wins, so the limit takes the shortest route to its mode, as a redirect does.
+None.
 
 ## Rules that must always hold
 1. Every output has exactly one owner, or is held at its declared safe value.
@@ -18,7 +17,7 @@
 11. Each mode that's entered is the last mode or may follow it, whatever requests, stops or halts came between. The last mode is the latest one that a transition has begun to enter.
 12. No other mode is entered until the last mode's stay is served, and no change waits longer than the rules on stays and routes need.
 13. Lists, stays and time limits make no difference to a controller that has none.
-14. A mode whose time is up moves on with no request: at that instant, or as soon as rule 12 allows. Asking for that mode again never puts this off.
+14. A mode whose time is up moves on with no request, at that very instant, and no stay is cut short for it. A declaration in which the two could conflict is refused. Asking for that mode again never puts this off.
 15. A time limit never starts a controller that has stopped or halted.
 
 ## Other rules
@@ -28,7 +27,8 @@
 - An empty list isn't the same as no list. It lets no other mode follow, so it's refused unless there's only one mode. A list may name its own mode, or a mode twice, to no effect.
 - When a stay ends, outside requests at that instant come first, then a time limit that's up just then, then the waiting change begins, and then the releases follow. The stay is served by then, so a new redirect or a limit at that instant takes over at once, and its timeline names no stay.
 - A time limit drops the queue and takes the next number even if a change to the same mode was waiting. Each change on its route names the limit in its timeline, even if it's dropped.
-- While a stay holds a limit's change, a redirect to another mode replaces it, and a queued request goes behind it. A redirect to the mode whose time is up then drops those, and the limit asks again at that instant, with a new number. If there are none to drop, it changes nothing.
+- If no task can delay a mode's stay, its limit must still be at least that stay, and the refusal names no task.
+- Where tasks tie for that refusal, a name that's declared in two ways counts as two tasks, each from where it's first declared that way.
 - A time limit doesn't count toward whether a mode can be reached.
 - A queued request for the mode where the queue already ends queues nothing, so a redirect after it can still be a repeat.
 - Entering the last mode again after a stop or a halt starts a whole new stay, even if the earlier one was served.

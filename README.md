@@ -130,8 +130,10 @@ transition 4: rinse -> production
 - **The time counts from when the transition into the mode begins,** and starts afresh each time that the mode is entered. Asking for the mode that the controller is in or entering doesn't start it again.
 - **When it's up, the limit makes a redirect,** with the next number. That drops the queue and supersedes a transition that's under way. It comes after that instant's outside requests, and before its releases. The timeline's `reached_limit` has the mode and its declared limit. The mode's tasks still finish their cycles, so flush keeps the pump until 260ms.
 - **A limit ends** once a change to another mode has begun, and at a stop, a halt or the end of a run.
-- **A limit never cuts a stay short.** If the time is up first, the change waits in the queue until the stay is served, and asking for the same mode can't call it off. A stay only starts when the transition completes, so for a limit to be exact, make it at least the stay plus the longest period of any task that may have to retire.
-- **A limit keeps to the lists.** If the mode that it names may not follow, it takes the shortest route there.
+- **A limit and a stay are both kept, so a declaration in which they could conflict is refused.** A stay only starts when the transition completes. So if a mode has both, its limit must be at least its stay plus the longest period of any task that another mode has and this one doesn't share. Every other mode counts, whatever the lists say.
+  - The refusal is `:limit_too_short(mode, task, least)`. It names the first such mode, that task (the first declared, in a tie, or none if every task is shared), and the least limit that would do. Giving production a task `log` with a period of 60s gets `mode cleaning needs a time limit of at least 60.1s, to wait for log to retire and then stay`.
+  - **There are two remedies: make the limit longer, or share the task.** To share it, declare it in this mode too, with the same name, period, cost and outputs. It then carries on, and nothing waits for it.
+- **A limit keeps to the lists.** If the mode that it names may not follow, it takes the shortest route there. **The modes on that route run their tasks, and drive their outputs,** even though nobody named them. If cleaning's only way to idle were through production, fill would run the pump straight after the caustic.
 - **A later request can enter the mode again, with a whole new limit.** So a task that polls a switch should ask when the switch moves. If it asks for cleaning at every release, it sends the line back there each time that the limit has moved it on.
 
 ## The protocol
@@ -158,7 +160,7 @@ The capacity is 100% of one processor, which suits earliest-deadline-first sched
 ## The interface
 | Call | What it does |
 |-|-|
-| `Controller(outputs, modes, capacity_percent)` | Checks a declaration. It refuses a mode that's overloaded, assigns an output twice, lists an unknown mode, has a negative stay, or can't be reached from another. It refuses a time limit that isn't above zero, or that names an unknown mode or its own. Where loads have to be rounded, it may also refuse one that's exactly full. |
+| `Controller(outputs, modes, capacity_percent)` | Checks a declaration. It refuses a mode that's overloaded, assigns an output twice, lists an unknown mode, has a negative stay, or can't be reached from another. It refuses a time limit that isn't above zero, that names an unknown mode or its own, or that could be up before its mode's stay is served. Where loads have to be rounded, it may also refuse one that's exactly full. |
 | `worst_case(controller, from, to)` | Plans one direct change from a settled mode ahead of time, with an upper bound on each wait. |
 | `threads.run(…)` | Runs each task on its own thread, stops at `until`, and lets the last cycles finish. Past 255 tasks, some share a thread. Call it from main's own task. |
 | `cycle.set`, `owns`, `request`, `stop` | What a step can do. It can also read `task`, `mode`, `at`, `period` and `number`. To take requests from a live source, have a task poll it. |

@@ -14,7 +14,8 @@ pub data Output { name: Text, safe: Int }
 pub data Task { name: Text, period: Duration, cost: Duration, outputs: List<Text> = [] }
 
 // After `time`, counted from when the transition into a mode begins, the controller moves on to the
-// mode called `then`. Like a redirect, that keeps to the lists and waits for a stay.
+// mode called `then`. Like a redirect, that keeps to the lists. If the mode has a stay, `time` must
+// be at least that plus the longest period of any task that only other modes have.
 pub data TimeLimit { time: Duration, then: Text }
 
 // `followed_by` lists the modes that may come next. With no list, any may. None of them is entered
@@ -44,6 +45,8 @@ pub type Invalid =
   | bad_time_limit(mode: Text)
   | limit_to_unknown(mode: Text, then: Text)
   | limit_to_itself(mode: Text)
+  // `task` is the slowest that may delay the mode's stay, if any may. A limit of `least` would do.
+  | limit_too_short(mode: Text, task: Text?, least: Duration)
 
 pub Invalid is Shown {
   fn text(self) -> Text {
@@ -61,6 +64,10 @@ pub Invalid is Shown {
       :bad_time_limit(mode) => "mode {mode} has a time limit that isn't above zero"
       :limit_to_unknown(mode, then) => "mode {mode} moves on to {then}, which isn't declared"
       :limit_to_itself(mode) => "mode {mode} moves on to itself"
+      :limit_too_short(mode, slowest, least) => {
+        wait = if slowest is some(task) { "wait for {task} to retire and then " } else { "" }
+        "mode {mode} needs a time limit of at least {least}, to {wait}stay"
+      }
     }
   }
 }
@@ -273,7 +280,9 @@ pub fn Controller.new(
     fail :unreachable(modes[to].name, modes[from].name)
   }
 
-  controller.limits = controller.number_limits(modes)
+  limits = controller.number_limits(modes)
+  controller.check_stays_fit(limits)
+  controller.limits = limits
   controller
 }
 
@@ -323,6 +332,24 @@ fn Controller.number_limits(self, modes: [Mode]) -> Map<ModeId, Limit> fails Inv
   }
 
   numbered
+}
+
+// A limit counts from when the transition into its mode begins, but a stay from when it completes,
+// which may take a whole period of any task that the mode doesn't share.
+fn Controller.check_stays_fit(self, limits: Map<ModeId, Limit>) fails Invalid {
+  if limits.is_empty() { return }
+
+  // Each search of these passes only the mode's own tasks. Ties keep their declared order.
+  slowest_first = @versions.sorted_by(version => -version.period)
+  for id, lineup in @modes {
+    limit = limits.get(id) else continue
+    if lineup.least_stay == 0s { continue }
+    slowest = slowest_first.first_where(version => not lineup.members.has(version.id))
+    least = lineup.least_stay + (slowest?.period else 0s)
+    if limit.time < least {
+      fail :limit_too_short(lineup.name, slowest.map(version => @task_names[version.task]), least)
+    }
+  }
 }
 
 fn number_outputs(outputs: [Output]) -> Map<Text, OutputId> fails Invalid {

@@ -182,15 +182,15 @@ fn check_long_route(count: Size) {
   }
 }
 
-// Each mode's limit leads to the next. Every other one has a stay that holds it for as long again,
-// and a task keeps asking for whichever mode it's in.
+// Each mode's limit leads to the next. Every other one is twice as long, with a stay to match, and
+// a task keeps asking for whichever mode it's in.
 fn check_long_chain(count: Size) {
   poll = Task { name: "poll", period: 1ms, cost: 10us }
   modes = List.filled_by(count, i => Mode {
     name: "{i}",
     tasks: [poll],
     least_stay: i % 2 * 2ms,
-    time_limit: TimeLimit { time: 1ms, then: "{(i + 1) % count}" },
+    time_limit: TimeLimit { time: (1 + i % 2) * 1ms, then: "{(i + 1) % count}" },
   })
 
   threads.run(

@@ -38,6 +38,14 @@ fn cleaning_for(time: Duration, then: Str = "rinse") -> List<Mode> {
   [production, Mode { ..cleaning, time_limit: TimeLimit { time, then } }, rinse]
 }
 
+// The three modes, with other limits on both cleaning and rinse.
+fn limited_to(cleaning_time: Duration, rinse_time: Duration) -> List<Mode> {
+  cleaning_for(cleaning_time)[..2]
+    + [Mode { ..rinse, time_limit: TimeLimit { time: rinse_time, then: "production" } }]
+}
+
+fn without_stays(modes: [Mode]) -> List<Mode> { modes.map(mode => Mode { ..mode, least_stay: 0s }) }
+
 fn refusal(modes: [Mode]) -> Text {
   _ = declare(modes) catch invalid { return "{invalid}" }
   "accepted"
@@ -47,7 +55,7 @@ test "a limit has to be above zero" {
   modes = cleaning_for(each(0ms, -1ms))
   expect declare(modes) fails :bad_time_limit("cleaning")
   expect refusal(modes) == "mode cleaning has a time limit that isn't above zero"
-  expect declare(cleaning_for(1us)) succeeds
+  expect declare(without_stays(cleaning_for(1us))) succeeds
 }
 
 test "a limit can't name an unknown mode" {
@@ -74,6 +82,72 @@ fn logging(mode: Mode) -> Mode { Mode { ..mode, tasks: mode.tasks + [log] } }
 test "a limit is refused if another mode's slow task could keep its stay from ending in time" {
   expect refusal([logging(production), cleaning, rinse])
     == "mode cleaning needs a time limit of at least 60.1s, to wait for log to retire and then stay"
+}
+
+test "the refusal names the first such mode, the slowest task and the least limit that would do" {
+  expect declare([logging(production), cleaning, rinse]) fails :limit_too_short(
+    "cleaning",
+    "log",
+    60.1s,
+  )
+  expect declare([logging(production)] + cleaning_for(60.1s)[1..]) fails :limit_too_short(
+    "rinse",
+    "log",
+    60.05s,
+  )
+  expect declare(limited_to(129ms, 75ms)) fails :limit_too_short("cleaning", "water", 130ms)
+  expect declare(limited_to(130ms, 74ms)) fails :limit_too_short("rinse", "flush", 75ms)
+}
+
+// A mode with a stay of 100ms and a limit of `time`, after other modes that have these tasks.
+fn soaking(own: [Task], time: Duration, others: [List<Task>]) -> List<Mode> {
+  List.filled_by(others.size, i => Mode { name: "m{i}", tasks: others[i] }) + [
+    Mode {
+      name: "soak",
+      tasks: own,
+      least_stay: 100ms,
+      time_limit: TimeLimit { time, then: "m0" },
+    },
+  ]
+}
+
+test "a task with the same name isn't shared unless it's declared alike" {
+  other = each(Task { ..log, cost: 2ms }, Task { ..log, outputs: ["pump"] })
+  expect declare(soaking([log], 1s, [[other]])) fails :limit_too_short("soak", "log", 60.1s)
+}
+
+test "in a tie, the refusal names the task that was first declared with that period" {
+  tally = Task { ..log, name: "tally" }
+  expect declare(soaking([], 1s, [
+    [Task { ..log, period: 1s }, tally],
+    [log],
+  ])) fails :limit_too_short("soak", "tally", 60.1s)
+}
+
+test "if a mode shares every task, its limit still has to cover its stay" {
+  modes = soaking([log], 100ms - 1us, [[log], []])
+  expect declare(modes) fails :limit_too_short("soak", none, 100ms)
+  expect refusal(modes) == "mode soak needs a time limit of at least 100ms, to stay"
+  expect declare(soaking([log], 100ms, [[log], []])) succeeds
+}
+
+test "only a limit that's never reached allows for a task that outlasts the clock" {
+  longest = Duration.from_seconds(Int.max_value())
+  endless: List<Task> = [Task { ..log, period: longest }]
+  expect declare(soaking([], longest - 1us, [endless])) fails :limit_too_short(
+    "soak",
+    "log",
+    longest,
+  )
+  expect declare(soaking([], longest, [endless])) succeeds
+}
+
+test "a later mode's other faults are refused before a limit that's too short" {
+  early = cleaning_for(1ms)[..2]
+  expect declare(
+    early + [Mode { ..rinse, time_limit: TimeLimit { time: 1s, then: "rinse" } }]
+  ) fails :limit_to_itself("rinse")
+  expect declare(early + [Mode { ..rinse, followed_by: [] }]) fails :unreachable(_, _)
 }
 
 // A coordinator, and all that has come out of it.
@@ -262,64 +336,40 @@ test "a limit is no way around the rinse" {
   )
 }
 
-test "a limit doesn't cut a stay short, whether it's up before the stay starts or during it" {
-  (limit, up) = each((10ms, "55ms"), (110ms, "155ms"))
-  var line = Line(cleaning_for(limit))
-  line.run_until(200ms)
-  expect line.timelines[1].outcome is :completed
-  expect "{line.timelines[2]}".lines()[1..3].map(words => copy words.trim()) == [
-    "{up}  requested, as cleaning reached its limit of {limit}",
-    "160ms  leaves the queue, after cleaning has stayed 100ms",
-  ]
+test "a slow task that every mode shares doesn't hold up a limit" {
+  var line = Line([production, cleaning, rinse].map(logging))
+  line.run_until(300ms)
+  expect spans(line.timelines) == [(3, "rinse", :completed, 245, 260)]
+  expect "{line.timelines[2]}".contains("260ms  flush retires\n")
+}
+
+test "nor does one that isn't shared, if there are no stays" {
+  var line = Line(without_stays([logging(production), cleaning, rinse]))
+  line.run_until(300ms)
+  expect line.timelines[1].outcome == :superseded(3) and line.timelines[1].ended_at == 245ms
+  expect line.times("flush").last() == 235 and line.times("water").first() == 260
+}
+
+test "the shortest limits that are accepted are kept to the instant" {
+  var line = Line(limited_to(130ms, 75ms))
+  line.run_until(900ms)
+  expect spans(line.timelines)
+    == [(3, "rinse", :completed, 175, 185), (4, "production", :completed, 250, 275)]
+  expect line.times("water").first() == 185 and line.times("fill").first_where(ms => ms > 45) == 275
 }
 
 test "a limit that's up just as a stay ends drops the change that was waiting" {
-  var line = Line(cleaning_for(115ms))
+  // Cleaning is requested just after water's release at 60ms, so it waits for a whole period.
+  var line = Line { lead: Coordinator(declare(cleaning_for(130ms))) }
+  line.request_at(0ms, "rinse")
+  line.run_until(60ms)
+  line.lead.advance(1ms, (edit cycle) => cycle.request("cleaning"), (_, _, _) => {})
   line.request_at(70ms, "rinse")
-  line.run_until(200ms)
+  line.run_until(220ms)
+  expect line.timelines[1].plan.begins_at == 60ms and line.timelines[1].ended_at == 90ms
   expect spans(line.timelines)
-    == [(3, "rinse", :dropped, 160, 160), (4, "rinse", :completed, 160, 160)]
-}
-
-test "asking for a mode whose time is up doesn't call off the change that its stay holds" {
-  var line = Line(cleaning_for(10ms))
-  for at in [55ms, 56ms, 100ms, 160ms] { expect line.request_at(at, "cleaning") == 2 }
-  expect line.lead.request("rinse") == 3
-  line.run_until(200ms)
-  expect spans(line.timelines) == [(3, "rinse", :completed, 160, 160)]
-}
-
-test "a later redirect replaces the change that a stay holds" {
-  var line = Line(cleaning_for(10ms))
-  expect line.request_at(100ms, "production") == 5
-  line.run_until(900ms)
-  expect spans(line.timelines) == [
-    (3, "rinse", :dropped, 100, 100),
-    (4, "rinse", :completed, 160, 160),
-    (5, "production", :completed, 210, 220),
-  ]
-
-  expect line.timelines[2..].map(one => one.reached_limit is not none) == [true, false, false]
-}
-
-test "if that's called off, the limit asks again" {
-  (midway, at) = (each(Midway.all), each(120ms, 160ms))
-  var line = Line(cleaning_for(10ms))
-  last = line.request_at(100ms, "production", midway)
-  expect line.request_at(at, "cleaning") == 2
-  line.run_until(200ms)
-  expect spans(line.timelines).filter(span => span.2 is not :dropped)
-    == [(last + 1, "rinse", :completed, 160, 160)]
-  expect line.timelines[last].requested_at == at
-  expect line.timelines[last].reached_limit == ReachedLimit { mode: "cleaning", time: 10ms }
-}
-
-test "a stop drops the change that a stay holds, and the limit doesn't ask again" {
-  var line = Line(cleaning_for(10ms))
-  line.run_until(100ms)
-  line.lead.stop()
-  line.run_until(900ms)
-  expect spans(line.timelines) == [(3, "rinse", :dropped, 100, 100), (4, "", :completed, 100, 110)]
+    == [(3, "rinse", :dropped, 190, 190), (4, "rinse", :completed, 190, 190)]
+  expect line.timelines[3].after_stay is none
 }
 
 data Reports { timelines: List<Timeline> = [] }

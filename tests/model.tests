@@ -583,6 +583,37 @@ test "with time limits it agrees too, and no mode goes on for too long" (seed: u
   for _ in 0..10 { check_world(World.with_limits(edit rng), edit rng) }
 }
 
+// The refusal that the limits call for, found by comparing each mode with every task there is.
+fn World.short_limit(self) -> Invalid? {
+  for mode in @modes {
+    limit = mode.time_limit else continue
+    var slowest: Text? = none, wait = 0s
+    for task in @modes.flat_map(other => other.tasks) {
+      if not mode.tasks.has(task) and task.period > wait {
+        slowest = task.name
+        wait = task.period
+      }
+    }
+
+    if mode.least_stay > 0s and limit.time < mode.least_stay + wait {
+      return :limit_too_short(mode.name, slowest, mode.least_stay + wait)
+    }
+  }
+
+  none
+}
+
+test "limits are refused just when they could clash with stays" (seed: u32) {
+  var rng = random.new(seed)
+  var world = World.with_limits(edit rng)
+  for _ in 0..20 {
+    expect world.refusal() == world.short_limit()
+    if edit world.modes[rng.below(world.modes.size)].time_limit is some(limit) {
+      limit.time = (1 + rng.below(24)) * 1ms
+    }
+  }
+}
+
 // What has come out of a run on threads.
 data Trace { wires: Map<Text, List<(Duration, Int)>> = Map(), endings: List<Ending> = [] }
 
