@@ -185,7 +185,7 @@ These hold for any declaration that's accepted, and any requests, including thos
   - A mode with no stay is left no later than its declared limit, though its tasks then finish their cycles.
   - A mode with a stay goes on past its limit only until the stay is served. **That it moves on at all is only tested,** since nothing proves that its stay starts.
   - A limit never acts early, or after a stop or a halt. It heads for the mode that it names, and keeps to the lists and stays.
-- **Requests.** After a request, its mode is the last in the queue, or the current mode if the queue is empty. The exception is a redirect to a mode whose time is up: if the limit's change is last in the queue, the redirect changes nothing.
+- **Requests.** After a request, its mode is the last in the queue, or the current mode if the queue is empty.
   - A stop takes over at once. So does a redirect, if no mode has a list or a stay.
   - A transition is only called completed when all of its mode's tasks are running, and no others.
 - **Writes.** Each value that's sent to `write` is the one that the coordinator has for that output. By the time `Coordinator.advance` returns, every output has been sent its latest value. If it fails, no task is running and each output was last sent its safe value.

@@ -38,10 +38,9 @@ pub type Coordinator {
   internal readonly plant: Frozen<Controller>,
   running: Ledger,
   publisher: Publisher,
-  serving: Request = at_rest,  // This is the last request to have begun.
-  last: LastMode? = none,  // This outlasts a stop or a halt.
-  deadline: Duration? = none,  // This is when the current mode's time is up.
-  is_overdue: Bool = false,  // It was up before the stay was served, and the stay still holds.
+  serving: Request = at_rest,                      // This is the last request to have begun.
+  last: LastMode? = none,                          // This outlasts a stop or a halt.
+  deadline: Duration? = none,                      // This is when the current mode's time is up.
   began_at: ProofOnly<Duration> = proof_only(0s),  // This is when `serving` began.
   queue: Deque<Request> = Deque(),
   cycle_ends: Heap<CycleEnd> = Heap(),  // There's one for each running task.
@@ -89,10 +88,6 @@ pub type Coordinator {
   }
   // A mode never goes on past its limit.
   claim if @deadline is some(end) { @now <= end }
-  claim if @is_overdue {
-    @deadline is some(end) and end <= @now and @is_finishing_stay()
-  }
-  claim if @limit_due() is some(due) { @now <= due }
   // With no lists or stays, a redirect never waits.
   claim if @plant.has_no_order() {
     every change in @queue.items() { change.midway is :queue }
@@ -121,16 +116,6 @@ internal spec fn Coordinator.halted_count(self) -> Int {
 }
 
 spec fn Coordinator.stayed(self) -> Duration { @last?.stayed(@now) else 0s }
-
-// Whether the last mode has a stay, and hasn't yet stayed for any longer than that.
-spec fn Coordinator.is_finishing_stay(self) -> Bool {
-  @last is some(last) and last.least_stay > 0s and last.stayed(@now) <= last.least_stay
-}
-
-// Whether the mode's time is up, and the queue ends with a change that its limit asked for.
-spec fn Coordinator.is_moving_on(self) -> Bool {
-  @is_overdue and @latest().limit_of == @serving.target
-}
 
 // Returns a coordinator at time 0, in no mode and with every output at its safe value.
 pub fn Coordinator.new(take plant: Controller) -> Coordinator {
@@ -185,11 +170,7 @@ internal fn Coordinator.take_timeline(edit self) -> Timeline? { @timelines.pop_f
 // transition that enters it. It comes before any release that's due at this very time.
 pub fn Coordinator.request(edit self, mode: Str, midway: Midway = :redirect) -> ignorable Int
     fails UnknownMode {
-  claim if succeeds {
-    @plant.mode_name(@latest().target) == mode
-      or (midway is :redirect and @mode() == mode and @is_moving_on() and identical(self, old self))
-  }
-
+  claim if succeeds { @plant.mode_name(@latest().target) == mode }
   claim if succeeds and midway is :redirect and @plant.has_no_order() { @mode() == mode }
 
   @submit(@plant.mode_id(mode), midway)
@@ -250,7 +231,7 @@ internal fn Coordinator.drive<E>(
     invariant identical(@plant, old @plant) and @halted_count() == (old self).halted_count()
 
     @now = at
-    if @limit_due() == at { @reach_limit() }
+    if @deadline == at { @reach_limit() }
     if @waiting_until() == at { @settle() }
     @tick(edit releases)
     work(releases, edit effects)
@@ -274,7 +255,7 @@ internal spec fn Coordinator.has_nothing_before(self, at: Duration) -> Bool {
   })
     and (every entry in @entries.items() { at <= entry.at })
     and (if @waiting_until() is some(end) { at <= end })
-    and if @limit_due() is some(due) { at <= due }
+    and if @deadline is some(end) { at <= end }
 }
 
 internal fn Coordinator.next_instant(self) -> Duration? {
@@ -283,15 +264,12 @@ internal fn Coordinator.next_instant(self) -> Duration? {
   } else {
     @entries.is_empty()
       and @waiting_until() is none
-      and @limit_due() is none
+      and @deadline is none
       and every slot in @running.runs { slot is none }
   }
 
   proof none_ends_sooner(@cycle_ends.items(), @running.runs)
-  sooner(
-    sooner(@cycle_ends.peek()?.at, @entries.first()?.at),
-    sooner(@waiting_until(), @limit_due()),
-  )
+  sooner(sooner(@cycle_ends.peek()?.at, @entries.first()?.at), sooner(@waiting_until(), @deadline))
 }
 
 fn sooner(a: Duration?, b: Duration?) -> Duration? {
@@ -302,12 +280,6 @@ fn sooner(a: Duration?, b: Duration?) -> Duration? {
 // If only a stay keeps the next change in the queue, returns when that will be served.
 fn Coordinator.waiting_until(self) -> Duration? {
   if @queue.is_empty() { none } else { (try @last).served_at() }
-}
-
-// Returns when the mode's limit will ask for its change. Once it has, it asks again only if the
-// mode is left with no change waiting.
-fn Coordinator.limit_due(self) -> Duration? {
-  if not @is_overdue { @deadline } else if @queue.is_empty() { @now } else { none }
 }
 
 // Whether the last mode's stay keeps a change from beginning now. It never holds a stop.
@@ -341,8 +313,8 @@ fn Coordinator.route_from(self, from: ModeId?, to: ModeId) -> List<ModeId> {
   route
 }
 
-// Moves on from a mode whose time is up. That's a redirect, so it keeps to the lists and waits for
-// a stay, but it's never a repeat.
+// Moves on from a mode whose time is up. That's a redirect, so it keeps to the lists, but it's
+// never a repeat.
 fn Coordinator.reach_limit(edit self) {
   // A limit never acts early, and never on a controller that has stopped or halted.
   proved require @serving.target is some(current)
@@ -352,33 +324,18 @@ fn Coordinator.reach_limit(edit self) {
   claim @now == old @now
 
   mode = @serving.target else panic("only a mode has a limit")
-  then = @plant.limits[mode].then
-  if @is_held(then) { @is_overdue = true }
   @drop_queue()
-  _ = @submit(then, :redirect, limit_of: mode)
+  _ = @submit(@plant.limits[mode].then, :redirect, limit_of: mode)
 }
 
 fn Coordinator.submit(edit self, target: ModeId?, midway: Midway, limit_of: ModeId? = none) -> Int {
   require if target is some(mode) { mode < @plant.modes.size } else { midway is :redirect }
-  claim @latest().target == target
-    or (midway is :redirect
-      and @serving.target == target
-      and @is_moving_on()
-      and identical(self, old self))
-  claim @now == old @now
+  claim @latest().target == target and @now == old @now
 
   // Asking for the mode that it's in or entering doesn't start its time again.
   claim if target == old @serving.target { @deadline == old @deadline }
   claim if midway is :redirect and (target is none or @plant.has_no_order()) {
     @serving.target == target
-  }
-
-  // Otherwise, each poll for a mode whose time is up would drop the limit's change.
-  if @is_overdue
-      and midway is :redirect
-      and target == @serving.target
-      and @latest().limit_of == target {
-    return @serving.number
   }
 
   // A redirect that's repeated leaves the rest of its own route in the queue.
@@ -496,7 +453,6 @@ fn Coordinator.begin(edit self, request: Request) {
   @serving = request
   @began_at = proof_only(@now)
   @deadline = none
-  @is_overdue = false
   if request.target is some(mode) {
     @last = LastMode { id: mode, least_stay: @plant.modes[mode].least_stay }
     if @plant.limits.get(mode) is some(limit) { @deadline = @now + limit.time }
@@ -798,7 +754,6 @@ internal fn Coordinator.halt(edit self, write: fn(Duration, Str, Int)) {
   @publisher = Publisher(@plant.outputs.size)
   @serving = at_rest
   @deadline = none
-  @is_overdue = false
   @cycle_ends.clear()
   @entries.clear()
   as_cleanup(() => @publish(write))

@@ -300,8 +300,6 @@ fn Model.move_on(edit self) {
 
 fn Model.request(edit self, ask: Ask, limit: ReachedLimit? = none) -> ignorable Int {
   if ask.midway is :redirect {
-    is_moving_on = not @queue.is_empty() and @queue.all(one => one.limit?.mode == @target.mode.name)
-    if ask.mode == @target.mode and is_moving_on { return @target.number }
     if @redirect is some(earlier) and earlier.mode == ask.mode { return earlier.number }
     @drop_queue()
   }
@@ -337,10 +335,10 @@ fn Model.request(edit self, ask: Ask, limit: ReachedLimit? = none) -> ignorable 
   number
 }
 
-// A limit asks for its mode when the time is up, and after that whenever no change is waiting.
-fn Model.check_limit(edit self, is_first_round: Bool) {
+// A limit asks for its mode when the time is up.
+fn Model.check_limit(edit self) {
   limit = copy (@target.mode.time_limit else return)
-  if (is_first_round and @lasted == limit.time) or (@lasted >= limit.time and @queue.is_empty()) {
+  if @lasted == limit.time {
     then = @world.modes.first_where(mode => mode.name == limit.then) else panic("it's declared")
     @redirect = none
     @request(
@@ -352,7 +350,7 @@ fn Model.check_limit(edit self, is_first_round: Bool) {
 
 // Plays one millisecond, and adds its releases to `seen`. Returns false if a task failed.
 fn Model.tick(edit self, acts: Map<Text, Act>, edit seen: List<Sighting>) -> Bool {
-  @check_limit(is_first_round: true)
+  @check_limit()
   if not @is_changing and not @queue.is_empty() and @is_served() {
     @queue[0].after_stay = Stay { mode: @target.mode.name, time: @target.mode.least_stay }
     @move_on()
@@ -392,7 +390,6 @@ fn Model.tick(edit self, acts: Map<Text, Act>, edit seen: List<Sighting>) -> Boo
     @move_on()
     asks = @world.task_names().filter(name => round.has(name)).flat_map(name => acts[name].asks)
     for ask in asks.sorted_by(ask => ask.mode == stopped) { @request(ask) }
-    @check_limit(is_first_round: false)
   }
 }
 
