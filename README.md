@@ -182,18 +182,17 @@ These hold for any declaration that's accepted, and any requests, including thos
 - **Order.** Each mode that's entered, after the first, is the last mode or one that may follow it, even after a stop or a halt.
 - **Stays.** No other mode is entered until the last mode has stayed its declared time. Only time spent settled in the mode counts, and it counts from zero each time that the mode is entered. Once a stay has started, it holds no change past its end.
 - **Time limits.** A mode's time counts from when the transition into it began, and asking for that mode again doesn't change when it's up.
-  - A mode with no stay is left no later than its declared limit, though its tasks then finish their cycles.
-  - A mode with a stay goes on past its limit only until the stay is served. **That it moves on at all is only tested,** since nothing proves that its stay starts.
+  - No mode goes on past its declared limit, though its tasks then finish their cycles. Its stay is always served by then, and the limit's change begins at that instant.
   - A limit never acts early, or after a stop or a halt. It heads for the mode that it names, and keeps to the lists and stays.
 - **Requests.** After a request, its mode is the last in the queue, or the current mode if the queue is empty.
   - A stop takes over at once. So does a redirect, if no mode has a list or a stay.
-  - A transition is only called completed when all of its mode's tasks are running, and no others.
+  - A transition is only called completed when all of its mode's tasks are running, and no others. Once its tasks have changed over, it completes and the mode's stay starts before the clock moves on.
 - **Writes.** Each value that's sent to `write` is the one that the coordinator has for that output. By the time `Coordinator.advance` returns, every output has been sent its latest value. If it fails, no task is running and each output was last sent its safe value.
 - **Halts.** A call of `Coordinator.advance` that fails leaves exactly one more halted timeline waiting to be taken, and one that succeeds leaves as many as before. What's in that timeline is only tested.
 
 ### Where the proofs stop
 - They end at the coordinator's list of releases and at `send` (publisher.stet). Calling your `step` for each release, bringing back what it set or asked for, and the two lines that pass a value on to your `write` are only tested.
-- **They don't show that a change gets finished.** It's only tested that a transition completes once its tasks have changed over, that the mode's stay then starts, and that the next change in the queue then begins.
+- **They don't show that the queue keeps moving.** It's only tested that its next change begins once the one before has completed and no stay holds it.
 - Order and stays are proved against the coordinator's own record of the last mode. It's only tested that `stop` leaves that record alone, and that looking a mode up in a list (`Order.allows`) gives the right answer.
 - What happens to a task is proved of one instant, or one request, at a time. No one claim is about a whole run.
 - They don't rule out every panic in the coordinator. Under `threads.run`, one would still leave the outputs safe, which is tested. Nothing can be done about a panic that ends the whole process, as one in a shared value's `edit self` method does.

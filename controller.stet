@@ -138,6 +138,7 @@ pub type Controller {
   claim every id, limit in @limits {
     limit.time > 0s and limit.then < @modes.size and limit.then != id
   }
+  claim fits_stays(@limits, @modes, @versions)
 
 // Whether two versions have a name or an output in common, and so can't run at once.
 pub spec fn clashes(a: Version, b: Version) -> Bool {
@@ -198,6 +199,21 @@ spec fn Controller.keeps_limit(self, limit: read Limit?, mode: Mode) -> Bool {
       and @modes[kept.then].name == declared.then
   } else {
     mode.time_limit is none
+  }
+}
+
+// Whether each limit covers its mode's stay, even after a period of a task that the mode lacks.
+internal spec fn fits_stays(
+  limits: Map<ModeId, Limit>,
+  modes: [Lineup],
+  versions: [Frozen<Version>],
+) -> Bool {
+  every id, lineup in modes {
+    if limits.get(id) is some(limit) and lineup.least_stay > 0s {
+      lineup.least_stay <= limit.time and every version in versions {
+        lineup.members.has(version.id) or lineup.least_stay + version.period <= limit.time
+      }
+    }
   }
 }
 
@@ -337,11 +353,15 @@ fn Controller.number_limits(self, modes: [Mode]) -> Map<ModeId, Limit> fails Inv
 // A limit counts from when the transition into its mode begins, but a stay from when it completes,
 // which may take a whole period of any task that the mode doesn't share.
 fn Controller.check_stays_fit(self, limits: Map<ModeId, Limit>) fails Invalid {
+  claim if succeeds { fits_stays(limits, @modes, @versions) }
+
   if limits.is_empty() { return }
 
   // Each search of these passes only the mode's own tasks. Ties keep their declared order.
   slowest_first = @versions.sorted_by(version => -version.period)
   for id, lineup in @modes {
+    invariant fits_stays(limits, @modes[..id], @versions)
+
     limit = limits.get(id) else continue
     if lineup.least_stay == 0s { continue }
     slowest = slowest_first.first_where(version => not lineup.members.has(version.id))
@@ -432,6 +452,7 @@ fn Controller.check_mode(self, mode: Mode) fails Invalid {
 
 fn Controller.add_mode(edit self, edit known: Known, mode: Mode) {
   proved require @accepts(mode.tasks) and mode.least_stay >= 0s and known.matches(self)
+  proved require @limits.is_empty()
   claim @extends(old self) and known.matches(self)
   claim @modes.size == old @modes.size + 1 and (old @modes).is_prefix_of(@modes)
   claim @lines_up(@modes[old @modes.size], mode)
@@ -459,7 +480,7 @@ fn Controller.add_mode(edit self, edit known: Known, mode: Mode) {
 
 // Returns the version that `declared` describes, and adds it unless an earlier mode has it.
 fn Controller.add_version(edit self, edit known: Known, declared: Task) -> VersionId {
-  proved require @is_well_formed(declared) and known.matches(self)
+  proved require @is_well_formed(declared) and known.matches(self) and @limits.is_empty()
   claim @extends(old self) and known.matches(self) and identical(@modes, old @modes)
   claim @describes(result, declared)
 

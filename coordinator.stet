@@ -55,7 +55,7 @@ pub type Coordinator {
   claim if @serving.target is some(mode) { mode < @plant.modes.size }
   // The clock never passes the end of a cycle or a planned start, so nothing is left out or late.
   claim every slot in @running.runs {
-    if slot is some(run) { @now <= run.cycle_end }
+    if slot is some(run) { @now <= run.cycle_end <= @now + run.version.period }
   }
   claim is_in_order_from(@now, @entries.items())
   // What's left of the plan is right for what's running now, whatever was asked for midway.
@@ -88,6 +88,17 @@ pub type Coordinator {
   }
   // A mode never goes on past its limit.
   claim if @deadline is some(end) { @now <= end }
+  // All that's left of a transition, and then the mode's whole stay, come before its time is up.
+  claim if @deadline is some(end) and @last is some(last) and last.least_stay > 0s {
+    (if last.progress is :since(start) { start + last.least_stay <= end })
+      and (if @transition is not none { @now + last.least_stay <= end })
+      and (every entry in @entries.items() { entry.at + last.least_stay <= end })
+      and every slot in @running.runs {
+        if slot is some(run) and not @plant.lineup(@serving.target).members.has(run.version.id) {
+          run.cycle_end + last.least_stay <= end
+        }
+      }
+  }
   // With no lists or stays, a redirect never waits.
   claim if @plant.has_no_order() {
     every change in @queue.items() { change.midway is :queue }
@@ -99,6 +110,10 @@ pub type Coordinator {
   // Only the clock or a fault starts, moves or ends a cycle. A request never does.
   claim every method except [advance, drive, tick, release, retire, start_next, halt] {
     identical(@running.runs, old @running.runs)
+  }
+  // No caller ever finds a transition that's done but not completed, or a stay that hasn't started.
+  claim every pub method except [drive] {
+    if (old self).is_up_to_date() { @is_up_to_date() }
   }
   // Only a halt gives a halted timeline, and only the caller takes one away.
   claim every method except [
@@ -117,9 +132,19 @@ internal spec fn Coordinator.halted_count(self) -> Int {
 
 spec fn Coordinator.stayed(self) -> Duration { @last?.stayed(@now) else 0s }
 
+// Whether a transition with tasks left to retire or start is under way, or else the mode's stay is.
+internal fn Coordinator.is_up_to_date(self) -> Bool {
+  if @transition is some(current) {
+    current.exits_left > 0 or not @entries.is_empty()
+  } else {
+    @serving.target is none or (@last is some(last) and last.progress is :since(_))
+  }
+}
+
 // Returns a coordinator at time 0, in no mode and with every output at its safe value.
 pub fn Coordinator.new(take plant: Controller) -> Coordinator {
   claim identical(result.plant.value, old plant) and result.now == 0s and result.is_safe()
+  claim result.is_up_to_date()
 
   Coordinator {
     running: Ledger(plant),
@@ -219,15 +244,16 @@ internal fn Coordinator.drive<E>(
   work: fn([Release], edit Effects) fails E,
   write: fn(Duration, Str, Int) fails E,
 ) fails E {
+  require @is_up_to_date()
   claim if succeeds {
-    @has_nothing_before(until) and @publisher.has_sent(@running.outputs)
+    @is_up_to_date() and @has_nothing_before(until) and @publisher.has_sent(@running.outputs)
   }
 
   var releases = List<Release>(), effects = Effects {}
   @publish(write)
   while @next_instant() is some(at) and at < until {
     invariant @publisher.has_sent(@running.outputs) or (@now < until and @next_instant() == @now)
-    invariant @stayed() - (old self).stayed() <= @now - old @now
+    invariant @is_up_to_date() and @stayed() - (old self).stayed() <= @now - old @now
     invariant identical(@plant, old @plant) and @halted_count() == (old self).halted_count()
 
     @now = at
@@ -243,7 +269,7 @@ internal fn Coordinator.drive<E>(
 
 // Moves the clock on to a time that `drive` has worked up to.
 internal fn Coordinator.idle_until(edit self, until: Duration) {
-  require @now <= until
+  require @now <= until, @is_up_to_date()
   proved require @has_nothing_before(until)
 
   @now = until
@@ -320,8 +346,11 @@ fn Coordinator.reach_limit(edit self) {
   proved require @serving.target is some(current)
     and @plant.limits.get(current) is some(limit)
     and @now >= @began_at + limit.time
+
+  // By then the stay is served, so the change begins at this very instant.
+  proved require @is_up_to_date() and @last is some(last) and last.is_served(@now)
+  claim @began_at == @now and @now == old @now and @is_up_to_date()
   claim old @serving.target is some(left) and @latest().target == @plant.limits.get(left)?.then
-  claim @now == old @now
 
   mode = @serving.target else panic("only a mode has a limit")
   @drop_queue()
@@ -331,6 +360,15 @@ fn Coordinator.reach_limit(edit self) {
 fn Coordinator.submit(edit self, target: ModeId?, midway: Midway, limit_of: ModeId? = none) -> Int {
   require if target is some(mode) { mode < @plant.modes.size } else { midway is :redirect }
   claim @latest().target == target and @now == old @now
+  claim if (old self).is_up_to_date() { @is_up_to_date() }
+
+  // Once the stay is served, a new redirect to another mode begins a transition at once.
+  spec is_free = midway is :redirect
+    and old @queue.is_empty()
+    and target != old @serving.target
+    and (old @last) is some(last)
+    and last.is_served(old @now)
+  claim if is_free { @began_at == @now }
 
   // Asking for the mode that it's in or entering doesn't start its time again.
   claim if target == old @serving.target { @deadline == old @deadline }
@@ -357,6 +395,11 @@ fn Coordinator.submit(edit self, target: ModeId?, midway: Midway, limit_of: Mode
       invariant if midway is :redirect and @plant.has_no_order() { @queue.is_empty() }
       invariant if target == old @serving.target {
         @deadline == old @deadline and not @queue.is_empty()
+      }
+
+      invariant if (old self).is_up_to_date() { @is_up_to_date() }
+      invariant if is_free {
+        if step == 0 { @queue.is_empty() and @last == old @last } else { @began_at == @now }
       }
 
       @add_change(mode, midway, limit_of, takes_over: midway is :redirect and step == 0)
@@ -386,8 +429,11 @@ fn Coordinator.add_change(
   proved require midway is :queue or not @plant.has_no_order() or (takes_over and @queue.is_empty())
   claim @latest().target == target and @now == old @now
   claim if takes_over and old @queue.is_empty() and not (old self).is_held(target) {
-    @queue.is_empty()
+    @queue.is_empty() and @began_at == @now
   }
+
+  claim if old @began_at == @now { @began_at == @now }
+  claim if (old self).is_up_to_date() { @is_up_to_date() }
 
   claim if not old @queue.is_empty() { @deadline == old @deadline and not @queue.is_empty() }
 
@@ -406,8 +452,15 @@ fn Coordinator.add_change(
 // a stay holds it.
 fn Coordinator.settle(edit self) {
   claim @latest() == (old self).latest() and @queue.size <= old @queue.size and @now == old @now
+  claim if (old self).is_changing() or (old self).is_up_to_date() { @is_up_to_date() }
+  claim if old @began_at == @now { @began_at == @now }
 
   loop {
+    invariant if (old self).is_changing() or (old self).is_up_to_date() {
+      @is_changing() or @is_up_to_date()
+    }
+
+    invariant if old @began_at == @now { @began_at == @now }
     invariant @latest() == (old self).latest()
       and @queue.size <= old @queue.size
       and @now == old @now
@@ -436,7 +489,7 @@ fn Coordinator.begin(edit self, request: Request) {
   proved require @queue.is_empty() or @queue[0] == request
   claim @serving == request and @last?.id == (request.target else old @last?.id)
   claim request.target is none or @stayed() == 0s
-  claim @began_at == @now
+  claim @began_at == @now and @is_changing()
   claim identical(@queue, old @queue) and @now == old @now
 
   schedule = @schedule(request.target)
@@ -612,7 +665,10 @@ spec fn lists_new_cycles(
 }
 
 spec fn Coordinator.has_clock_and_mode_of(self, before: Coordinator) -> Bool {
-  @now == before.now and @serving == before.serving and identical(@plant, before.plant)
+  @now == before.now
+    and @serving == before.serving
+    and identical(@plant, before.plant)
+    and @is_changing() == before.is_changing()
 }
 
 // Whether the mode that it's in or on its way to has this run's task.
@@ -716,6 +772,8 @@ fn Coordinator.retire(edit self, task: TaskId) {
 // Tasks' requests count in the order that the tasks were first declared. But a stop comes last, so
 // that a task that couldn't have known of it doesn't undo it.
 fn Coordinator.apply(edit self, edit effects: Effects) {
+  claim if (old self).is_up_to_date() { @is_up_to_date() }
+
   for write in effects.writes {
     @running.write(write.task, write.output, write.value)
     @publisher.touch([write.output])
@@ -737,7 +795,7 @@ internal spec fn Coordinator.is_safe(self) -> Bool {
 internal fn Coordinator.halt(edit self, write: fn(Duration, Str, Int)) {
   claim @is_safe() and @publisher.has_sent(@running.outputs)
   claim @halted_count() == (old self).halted_count() + 1
-  claim @last?.id == old @last?.id
+  claim @last?.id == old @last?.id and @is_up_to_date()
 
   if @is_changing() {
     @end_transition(:halted)
