@@ -139,14 +139,15 @@ fn Ask.new(world: World, edit rng: Rng) -> Ask {
   Ask { mode, midway: if mode != stopped and rng.below(2) == 0 { :queue } else { :redirect } }
 }
 
-// What a task does if it's released: it may set its outputs, ask for modes, and then fail.
-data Act { value: Int?, asks: List<Ask>, is_fault: Bool }
+// What a task does if it's released: it makes those of the settings that are for its own outputs,
+// in order, asks for modes, and may then fail.
+data Act { settings: List<(Text, Int)>, asks: List<Ask>, is_fault: Bool }
 
 data Fault {}
 
 fn Act.perform(self, edit cycle: Cycle) {
-  if @value is some(value) {
-    for name in output_names.filter(name => cycle.owns(name)) { cycle.set(name, value) }
+  for (name, value) in @settings {
+    if cycle.owns(name) { cycle.set(name, value) }
   }
 
   for ask in @asks {
@@ -168,7 +169,10 @@ fn draw_scenes(world: World, edit rng: Rng) -> List<Scene> {
       name => (
         copy name,
         Act {
-          value: if rng.below(4) == 0 { none } else { rng.below(9) - 1 },
+          settings: List.filled_by(
+            rng.below(12),
+            _ => (copy output_names[rng.below(output_names.size)], rng.below(10) - 2),
+          ),
           asks: draw_asks(world, tasks_calm, edit rng),
           is_fault: rng.below(reliability) == 0,
         },
@@ -183,7 +187,19 @@ fn draw_asks(world: World, calm: Int, edit rng: Rng) -> List<Ask> {
   asks
 }
 
-data Active { task: Task, released_at: Duration, cycles: Int = 1, value: Int? = none }
+data Active {
+  task: Task,
+  released_at: Duration,
+  cycles: Int = 1,
+  values: Map<Text, Int> = Map(),
+  order: List<Text> = [],  // The outputs that it set in this millisecond, by their last settings.
+}
+
+fn Active.set(edit self, output: Str, value: Int) {
+  @values[output] = value
+  @order.retain(other => other != output)
+  @order.push(output)
+}
 
 fn Active.ends_at(self) -> Duration { @released_at + @task.period }
 
@@ -265,7 +281,7 @@ fn Model.owner(self, output: Str) -> read Active? {
 }
 
 fn Model.values(self) -> List<Int> {
-  output_names.map(name => @owner(name)?.value else safe_value(name))
+  output_names.map(name => @owner(name)?.values.get(name) else safe_value(name))
 }
 
 fn Model.end_change(edit self, outcome: Outcome) {
@@ -358,6 +374,7 @@ fn Model.tick(edit self, acts: Map<Text, Act>, edit seen: List<Sighting>) -> Boo
 
   @active.retain(one => one.ends_at() > @now or @target.mode.tasks.has(one.task))
   for edit one in @active {
+    one.order.clear()
     if one.ends_at() == @now {
       one = Active { ..one, released_at: @now, cycles: one.cycles + 1 }
     }
@@ -377,7 +394,9 @@ fn Model.tick(edit self, acts: Map<Text, Act>, edit seen: List<Sighting>) -> Boo
       if one.released_at < @now or seen.any(sighting => sighting.0 == one.task.name) { continue }
       round.push(one.task.name)
       seen.push((one.task.name, one.task.period, @target.mode.name, one.cycles))
-      one.value = acts[one.task.name].value else one.value
+      for (output, value) in acts[one.task.name].settings {
+        if one.task.outputs.has(output) { one.set(output, value) }
+      }
     }
 
     if round.is_empty() and not is_first_round { return true }
@@ -417,7 +436,8 @@ fn Processor.work_one_ms(edit self, now: Duration) {
   expect @jobs.all(job => job.deadline > now + 1ms)
 }
 
-// Each output that has changed is written once, and those that have no owner come first.
+// Each output that has changed is written once. Those that have no owner come first, and then those
+// that their owner didn't set. Each step's come last, in the order that it set them.
 fn Model.check_writes(self, writes: [(Text, Int)], before: [Int?]) {
   var changed = List<(Text, Int)>()
   for i, value in @values() {
@@ -425,7 +445,14 @@ fn Model.check_writes(self, writes: [(Text, Int)], before: [Int?]) {
   }
 
   expect writes.sorted() == changed
-  expect writes.map(write => @owner(write.0) is not none).is_sorted()
+  outputs = writes.map(write => write.0)
+  expect outputs
+    .map(output => if @owner(output) is some(one) { 1 + Int(one.order.has(output)) } else { 0 })
+    .is_sorted()
+  for one in @active {
+    expect outputs.filter(output => one.order.has(output))
+      == one.order.filter(output => outputs.has(output))
+  }
 }
 
 fn check_world(world: World, edit rng: Rng) {
@@ -612,10 +639,10 @@ test "limits are refused just when they could clash with stays" (seed: u32) {
 }
 
 // What has come out of a run on threads.
-data Trace { wires: Map<Text, List<(Duration, Int)>> = Map(), endings: List<Ending> = [] }
+data Trace { writes: List<(Duration, Text, Int)> = [], endings: List<Ending> = [] }
 
 fn Trace.write(edit self, at: Duration, output: Str, value: Int) {
-  @wires.get_or_insert(output, []).push((at, value))
+  @writes.push((at, output, value))
 }
 
 fn Trace.report(edit self, ending: Ending) { @endings.push(ending) }
@@ -623,27 +650,30 @@ fn Trace.all(self) -> Trace { self }
 
 locked port Traced = Trace { write, report, all }
 
-// Returns what the model makes of a run that's stopped after its last scene, and whether it halted.
-fn expected_trace(world: World, scenes: [Scene]) -> (Trace, Bool) {
-  var model = Model { world }, trace = Trace {}, is_halted = false
-  for name in output_names { trace.write(0s, name, safe_value(name)) }
+// Holds a run that's stopped after its last scene against the model.
+fn check_trace(world: World, scenes: [Scene], trace: Trace, has_failed: Bool) {
+  var model = Model { world }, left = Deque.of(trace.writes), is_halted = false
+  unknown = List<Int?>.filled(output_names.size, none)
+  for name in output_names { expect left.pop_front() == (0s, name, safe_value(name)) }
   for ms in 0..=scenes.size + 12 {
     model.pass_to(ms * 1ms)
     for ask in scenes.get(ms)?.asks else [Ask { mode: stopped, midway: :redirect }] {
       model.request(ask)
     }
 
-    before = model.values()
-    var seen = List<Sighting>()
+    before: List<Int?> = model.values().map(value => some(value))
+    var seen = List<Sighting>(), writes = List<(Text, Int)>()
     is_halted = not model.tick(scenes.get(ms)?.acts else Map(), edit seen)
-    for i, value in model.values() {
-      if is_halted or value != before[i] { trace.write(model.now, output_names[i], value) }
+    while left.first() is some((at, output, value)) and at == model.now {
+      writes.push((output, value))
+      left.pop_front()
     }
 
+    model.check_writes(writes, if is_halted { unknown } else { before })
     if is_halted { break }
   }
 
-  (Trace { ..trace, endings: model.endings }, is_halted)
+  expect left.is_empty() and trace.endings == model.endings and has_failed == is_halted
 }
 
 with Traced = Trace {}
@@ -673,7 +703,7 @@ fn check_on_threads(world: World, edit rng: Rng) {
     is_halted = true
   }
 
-  expect (Traced.all(), is_halted) == expected_trace(world, scenes)
+  check_trace(world, scenes, Traced.all(), is_halted)
 }
 
 test "a run on threads agrees with the model, in whatever order they go" (seed: u32) {
