@@ -19,6 +19,7 @@ None.
 13. Lists, stays and time limits make no difference to a controller that has none.
 14. A mode whose time is up moves on with no request, at that very instant, and no stay is cut short for it. A declaration in which the two could conflict is refused. Asking for that mode again never puts this off.
 15. A time limit never starts a controller that has stopped or halted.
+16. A step's writes reach the driver in the order that it set them, in a handover too.
 
 ## Other rules
 - Limit: an ordinary `write` has no time limit, so a driver that may hang must time itself out and panic.
@@ -44,6 +45,6 @@ None.
 - A cancel cuts short the waits of a `report` that's under way, and that timeline isn't reported again. The others are reported once the outputs are safe.
 - If the coordinator's own thread panics or runs out of memory under `threads.run`, every output is still written safe, but the timelines that weren't yet reported may be lost, the halt's too.
 - Newcomers with equal loads get budget in the order that their mode declares them.
-- Within one instant, outputs that were left without an owner are written before the others.
+- Within one instant, one step's writes all come before the next step's, in the order that their tasks were released.
 - Loads are exact fractions, unless their common denominator exceeds 2^60. Some are then rounded up, by less than 2 parts in 10^18, so a mode that's exactly full may be refused, depending on the modes that are declared before it.
 - The clock ends after about 36,000 years. If a cycle would outlast it, `threads.run` ends by halting, and fails if that leaves an output unconfirmed.

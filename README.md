@@ -143,6 +143,10 @@ A task's *cycle* lasts from a release to the end of that period, and its *load* 
 - **Any other running task retires** when its cycle ends. It keeps its outputs and its load until then.
 - **A newcomer starts** as soon as its outputs are free, no task of its name is running, and its load fits. If budget is scarce, the lightest goes first. So a transition takes at most one period of its slowest retiring task.
 - **An output is safe** from its owner's retirement until a new owner sets it. If both happen at the same instant, `write` sees only the new value. Every output is written safe before any task runs.
+- **Writes have an order within one instant,** with or without threads. An output is only written if its value has changed, and then just once.
+  1. Outputs that were left without an owner.
+  2. Outputs that go safe because their new owner didn't set them.
+  3. Outputs that steps set, each step's in the order that it set them. One that's set twice takes the place of its last setting.
 - **A request that arrives midway** takes over by default (`:redirect`), unless a stay holds it, and drops any that are queued. A retiring task that's wanted again just carries on, and a newcomer that has started finishes its cycle. With `:queue`, a request waits its turn. One for the mode that's already being entered begins no new transition.
   - **The queue has no limit.** Tasks that keep queuing requests faster than transitions end will use up the memory. If the coordinator's own thread runs out of memory or panics under `threads.run`, the outputs are written safe, but timelines that weren't yet reported may be lost, the halt's too.
 - **A fault halts the controller.** If a step fails, every task ends at once, without finishing its cycle, every output is written safe, and you get the failure. Under `threads.run`, so does a cancel, or a panic in any function that you gave it.

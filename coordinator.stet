@@ -256,6 +256,7 @@ internal fn Coordinator.drive<E>(
     invariant @is_up_to_date() and @stayed() - (old self).stayed() <= @now - old @now
     invariant identical(@plant, old @plant) and @halted_count() == (old self).halted_count()
 
+    proof a_transition_leaves_time_to_stay(self, at)
     @now = at
     if @deadline == at { @reach_limit() }
     if @waiting_until() == at { @settle() }
@@ -762,7 +763,7 @@ fn Coordinator.retire(edit self, task: TaskId) {
   claim @running.runs[task] is none
 
   @cycle_ends.pop(is_sooner)
-  @publisher.touch(@running.run(task).version.outputs)
+  @publisher.note_freed(@running.run(task).version.outputs)
   @running.retire(task, @now)
   edit transition = @transition else panic("tasks only retire in a transition")
   transition.exits_left -= 1
@@ -776,7 +777,7 @@ fn Coordinator.apply(edit self, edit effects: Effects) {
 
   for write in effects.writes {
     @running.write(write.task, write.output, write.value)
-    @publisher.touch([write.output])
+    @publisher.note_set(write.output)
   }
 
   effects.requests.sort_by(request => (request.target is none, request.task))

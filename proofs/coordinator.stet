@@ -17,6 +17,14 @@ proof fn none_ends_sooner(ends: [CycleEnd], runs: [Run?]) {
   }
 }
 
+// The clock can't pass what's left of a transition, and all of that leaves time for the stay.
+proof fn a_transition_leaves_time_to_stay(lead: Coordinator, at: Duration) {
+  require lead.is_up_to_date(), lead.has_nothing_before(at)
+  claim if lead.is_changing() and lead.deadline is some(end) and lead.last is some(last) {
+    last.least_stay <= 0s or at + last.least_stay <= end
+  }
+}
+
 spec fn differs_only_at(before: [Run?], after: [Run?], task: TaskId) -> Bool {
   task < before.size
     and after.size == before.size
