@@ -6,7 +6,15 @@ import sim
 import tasks
 import ../threads { Request }
 
-type Trouble = step_fails | step_panics | write_panics | report_panics | deadline
+// A step or a report that hangs won't be interrupted, and a deadline comes in the meantime.
+type Trouble =
+  | step_fails
+  | step_panics
+  | write_panics
+  | report_panics
+  | deadline
+  | step_hangs
+  | report_hangs
 
 // What's wrong with a driver. One that's late won't be interrupted, and does its write in the end.
 type Defect = stuck | panics | late
@@ -14,8 +22,17 @@ type Defect = stuck | panics | late
 data Fault {}
 
 // A call of `write` or `report`. One that isn't whole had no effect.
-data Call { message: Message, is_after_fault: Bool, is_whole: Bool, took: Duration }
+data Call {
+  message: Message,
+  is_after_fault: Bool,
+  is_whole: Bool,
+  began: MonotonicTime,
+  took: Duration,
+}
+
 type Message = write(output: Text, value: Int) | report(Timeline)
+
+fn Call.ended(self) -> MonotonicTime { @began + @took }
 
 type Journal { has_fault: Bool = false, calls: List<Call> = [] }
 
@@ -31,6 +48,8 @@ with Outside = Journal {}
 const safe = -1
 const run_time = 60ms
 const stuck_for = 24h
+
+fn hang() { _ = tasks.uncanceled(forever, () => tasks.sleep(1h)) }
 
 // A deadline is in real time, and may also come while other trouble is being dealt with. That comes
 // once, when the simulated clock has reached `trouble_at`. After either, the `defects` set in.
@@ -67,7 +86,7 @@ fn Scenario.new(edit rng: Rng) -> Scenario {
     }),
     trouble,
     trouble_at: rng.below(40) * 1ms,
-    deadline: if trouble is :deadline or rng.below(4) == 0 {
+    deadline: if trouble is :deadline | :step_hangs | :report_hangs or rng.below(4) == 0 {
       rng.below(60_000) * 1ms
     } else {
       forever
@@ -113,11 +132,12 @@ fn Scenario.deliver(
   at: Duration,
   defect: Defect? = none,
 ) {
-  (is_after_fault, started) = (Outside.is_after_fault(), Clock.monotonic())
+  (is_after_fault, began) = (Outside.is_after_fault(), Clock.monotonic())
+  if message is :report(_) and @strikes(:report_hangs, at) { hang() }
   is_panic = @strikes(trouble, at) or defect == :panics
   is_whole = not is_panic and (delay == 0s or tasks.sleep(delay) is :woke)
   if not is_whole { Outside.note_fault() }
-  Outside.add(Call { message, is_after_fault, is_whole, took: Clock.monotonic() - started })
+  Outside.add(Call { message, is_after_fault, is_whole, began, took: Clock.monotonic() - began })
   if is_panic { panic("a bug in a driver or a log") }
 }
 
@@ -158,6 +178,7 @@ fn Scenario.play(self) -> List<Call> {
 
         if @strikes(:step_fails, cycle.at) { fail Fault {} }
         if @strikes(:step_panics, cycle.at) { panic("a bug in a task") }
+        if @strikes(:step_hangs, cycle.at) { hang() }
       },
       (at, output, value) => @write(at, output, value),
       ended => @deliver(:report(ended), @report_time, :report_panics, ended.ended_at),
@@ -201,6 +222,53 @@ test "however a run ends, each output whose driver answers is left safe" (seed: 
   var rng = random.new(seed)
   scenario = Scenario(edit rng)
   scenario.expect_safe(scenario.play())
+}
+
+test "whatever a step or a report is doing, a cancel starts the safe writes at once" (seed: u32) {
+  var rng = random.new(seed)
+  scenario = Scenario {
+    ..Scenario(edit rng),
+    trouble: each(Trouble.all),
+    deadline: rng.below(60_000) * 1ms,
+  }
+
+  cancel = Clock.monotonic() + scenario.deadline
+  calls = scenario.play()
+  writes = calls.filter(call => call.message is :write(_, _))
+  for i, call in writes {
+    // After the cancel, a write waits for nothing but the one before it.
+    ready = if i == 0 { cancel } else { max(cancel, writes[i - 1].ended()) }
+    expect call.began <= ready + 100ms
+  }
+
+  scenario.expect_safe(calls)
+}
+
+test "no two calls overlap, except that a cancel's safe writes don't wait for a report" (
+  seed: u32,
+) {
+  var rng = random.new(seed)
+  scenario = Scenario {
+    ..Scenario(edit rng),
+    trouble: each(Trouble.all),
+    deadline: rng.below(60_000) * 1ms,
+  }
+
+  cancel = Clock.monotonic() + scenario.deadline
+  calls = scenario.play()
+  for i, later in calls {
+    for earlier in calls[..i].filter(call => call.ended() > later.began) {
+      (write, report) = if earlier.message is :report(_) {
+        (later, earlier)
+      } else {
+        (earlier, later)
+      }
+
+      expect report.message is :report(_)
+        and write.message is :write(_, halting.safe)
+        and write.began >= cancel
+    }
+  }
 }
 
 test "thousands of outputs are all left safe" {
