@@ -81,7 +81,8 @@ fn check_panic(faulty: Hook) {
   }) catch tasks.StopReport(_) {
     for i in 0..3 {
       // A write that panics is the last before the halt, and a report comes after all the writes.
-      is_handed_over = faulty == :report or (faulty == :write and i == 0)
+      // The first write is task 0's, which has taken over output 1.
+      is_handed_over = faulty == :report or (faulty == :write and i == 1)
       expected: List<Int> = if is_handed_over { [-1, i, (i + 2) % 3, -1] } else { [-1, i, -1] }
       if Probe.history("{i}") != expected { panic("an output wasn't left safe") }
     }
