@@ -20,6 +20,7 @@ None.
 14. A mode whose time is up moves on with no request, at that very instant, and no stay is cut short for it. A declaration in which the two could conflict is refused. Asking for that mode again never puts this off.
 15. A time limit never starts a controller that has stopped or halted.
 16. A step's writes reach the driver in the order that it set them, in a handover too.
+17. A stuck report never keeps a cancel from making the outputs safe, unless a driver needs the pipe or the lock that it's stuck on.
 
 ## Other rules
 - Limit: an ordinary `write` has no time limit, so a driver that may hang must time itself out and panic.
@@ -42,7 +43,7 @@ None.
 - Under `threads.run`, no command is written after a `write` that panicked, or that a cancel may have cut short. Halting then tries each output's safe value once, and reports each timeline that's left, even if those calls panic too. The caller gets the first fault.
 - A safe write that uses up its processor time is stopped, and counts as timed out.
 - A safe write that returns after its limit isn't confirmed, even if it took effect, as it may inside `tasks.uncanceled`.
-- A cancel cuts short the waits of a `report` that's under way, and that timeline isn't reported again. The others are reported once the outputs are safe.
+- A cancel cuts short the waits of a `report` that's under way, and that timeline isn't reported again. The others are reported once the outputs are safe and that report has returned. If it panics after the cancel, the caller still gets the cancel.
 - If the coordinator's own thread panics or runs out of memory under `threads.run`, every output is still written safe, but the timelines that weren't yet reported may be lost, the halt's too.
 - Newcomers with equal loads get budget in the order that their mode declares them.
 - Within one instant, one step's writes all come before the next step's, in the order that their tasks were released.

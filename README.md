@@ -157,6 +157,8 @@ A task's *cycle* lasts from a release to the end of that period, and its *load* 
   - **Every halt gives one halted timeline.** If a transition is under way, that's its timeline, and those of any queued requests follow as dropped. If none is, as during a stay, the halt gets its own, after any that it dropped. That one has the next number, goes from the current mode to stopped at the time of the halt, and has an empty plan and no events.
   - **The halted timeline says what wasn't confirmed.** Under `threads.run`, an output is *confirmed* if the halt's own write of its safe value returned, in time and without a panic. So a driver that knows that its write was lost should panic. The other outputs are in the timeline's `unconfirmed`, in the order that they were declared, and its last line reads `halted, not confirmed safe: pump, heater`. If there are none, it reads `halted, with every output safe`.
   - SIGTERM and Ctrl-C end a program at once, with its outputs as they were. Call `threads.run` inside `sockets.until_signal` to make them a cancel, with a `grace` that allows for every stuck output.
+  - **A stuck `report` stalls the run until you cancel it,** with the outputs as they were. A print to a pipe that nobody is reading is one way to get stuck. A cancel still writes the outputs safe at once, but **`threads.run` doesn't return until that report does,** and the timelines that are left wait for it too. That's the only time that `write` and `report` overlap.
+    - **So keep your drivers off the pipe that `report` prints to, and off any lock that it holds meanwhile,** or they get stuck with it. The first example's `write` only prints because it has no real pump.
   - **`Coordinator.advance` confirms nothing.** Its `unconfirmed` is always empty, so there "with every output safe" means only that `write` was called for each. It runs on your own thread, catches no panic and doesn't look for a cancel, so it takes a `write` that was cut short as done. If it halts in a canceled task, all of its writes share 5 s.
 
 The capacity is 100% of one processor, which suits earliest-deadline-first scheduling. For fixed priorities with the shortest period first, pass a `capacity_percent` of 58 or less. The usual 69 is only for tasks that never change, and a task can miss its deadline with it during a transition. Costs are taken as declared, and aren't measured.
@@ -172,7 +174,7 @@ The capacity is 100% of one processor, which suits earliest-deadline-first sched
 
 A `Plan` and a `Timeline` are plain data (plan.stet and timeline.stet).
 
-bench/main.stet times the package. With 10 tasks, a release takes about 40 ns and a whole change 2 µs. With 100,000, they take 210 ns and 100 ms. Handing a release to a real thread adds 5 to 20 µs.
+bench/main.stet times the package. With 10 tasks, a release takes about 40 ns and a whole change 2 µs. With 100,000, they take 210 ns and 100 ms. Handing a release or a report to a real thread adds 5 to 20 µs.
 
 ## What's proved, and what isn't
 ### Proved
@@ -216,4 +218,4 @@ A task sets only its own outputs.
 - That an output doesn't dip to its safe value in a handover, and the order and times of writes.
 - All of `threads`, including that it halts after a failure, a panic or a cancel, reports one halted timeline, names the right outputs as unconfirmed, and keeps to `safe_write_limit`.
 
-Random controllers are compared in each millisecond with a model that has no plans (tests/model.tests). Some have lists, stays and time limits. They get requests from outside, and their tasks make requests, stop and fail. The comparison covers each release, each write and how each transition ended, and the jobs are run on a simulated processor, where none may miss a deadline. The writes and endings of runs on threads are compared too, in varied orders, and test/real_threads.stet tries real ones, with a route and a chain of limits through 100,000 modes. tests/halting.tests ends runs by each kind of fault, with drivers that are slow, stuck, late or panic, and holds each halted timeline against what the drivers did. Drivers that spin or retry are tried on real threads, and test/beside_a_server.stet tries a long halt in a program that also has a server.
+Random controllers are compared in each millisecond with a model that has no plans (tests/model.tests). Some have lists, stays and time limits. They get requests from outside, and their tasks make requests, stop and fail. The comparison covers each release, each write and how each transition ended, and the jobs are run on a simulated processor, where none may miss a deadline. The writes and endings of runs on threads are compared too, in varied orders, and test/real_threads.stet tries real ones, with a route and a chain of limits through 100,000 modes. tests/halting.tests ends runs by each kind of fault, with steps and reports that hang, and drivers that are slow, stuck, late or panic. It holds each halted timeline against what the drivers did. Drivers that spin or retry are tried on real threads, and test/beside_a_server.stet tries a long halt in a program that also has a server. test/unread_log.stet sends SIGTERM while a report is stuck on a full pipe.

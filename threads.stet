@@ -12,6 +12,7 @@ import ./controller { TaskId }
 import ./crew
 import ./cycle { Effects, Release, perform }
 import ./modechange { Controller, Coordinator, Cycle, Midway, Timeline, UnknownMode }
+import ./reporter { Outbox, Reporter, Tray }
 
 // A Duration stops at its largest value, which is about 36,000 years.
 const end_of_time = Duration.from_seconds(Int.max_value())
@@ -42,8 +43,9 @@ pub BadLimit is Shown {
 //
 // A task's thread calls `new_state(task)` before the task's first release, and then `step` for each
 // release. The state lasts for the whole run. The coordinator's thread calls
-// `write(at, output, value)` when an output changes, and `report` when a transition ends or the
-// controller halts.
+// `write(at, output, value)` when an output changes. `report` is called when a transition ends or
+// the controller halts, and the run waits for it. If it's stuck, a cancel still makes the outputs
+// safe, unless `write` needs the same pipe or lock, but this doesn't return until it does.
 //
 // If a step fails, any of those functions panics or the caller is canceled, every output is written
 // safe at once, and this fails with the step's failure, a StopReport or a CancelReason. Those
@@ -70,14 +72,21 @@ pub fn run<S: Owned, E: Copy>(
 
   bells =
     List.filled_by(thread_count(plant), _ => Bells { posted: Notify.new(), finished: Notify.new() })
-  with Mailboxes = bells.map(_ => Mailbox {}), Watchdog = Watch {} {
+  reporter = Reporter()
+  with Mailboxes = bells.map(_ => Mailbox {}), Watchdog = Watch {}, Outbox = Tray {} {
     crew.each(bells.size + 1, core => {
       if core == 0 {
         fail_safe(plant, write, safe_write_limit, () => {
-          conduct(plant, requests, until, bells, write, report, safe_write_limit)
+          conduct(plant, requests, until, bells, reporter, write, report, safe_write_limit)
         })
 
         for thread in 0..bells.size { post(bells, thread, :quit) }
+      } else if core == 1 {
+        // No step runs during a report, so the reports needn't take a thread from the tasks.
+        tasks.cancel_when(
+          () => tasks.isolated(() => serve(plant, 0, bells[0], new_state, step)),
+          () => reporter.serve(report),
+        )
       } else {
         tasks.isolated(() => serve(plant, core - 1, bells[core - 1], new_state, step))
       }
@@ -131,6 +140,7 @@ fn conduct(
   requests: [Request],
   until: Duration,
   bells: [Bells],
+  reporter: Reporter,
   write: concurrent fn(Duration, Str, Int),
   report: concurrent fn(Timeline),
   safe_write_limit: Duration,
@@ -138,21 +148,21 @@ fn conduct(
   var lead = Coordinator(plant)
   {
     for request in requests.sorted_by(request => request.at) {
-      run_until(edit lead, request.at, bells, write, report)
+      run_until(edit lead, request.at, bells, reporter, write)
       lead.request(request.mode, request.midway)
     }
 
-    run_until(edit lead, until, bells, write, report)
+    run_until(edit lead, until, bells, reporter, write)
     lead.stop()
-    run_until(edit lead, end_of_time, bells, write, report)
+    run_until(edit lead, end_of_time, bells, reporter, write)
   } catch fault {
     // The first fault is the one to pass on.
-    _ = halt(edit lead, write, report, safe_write_limit) catch _ {}
+    _ = halt(edit lead, reporter, write, report, safe_write_limit) catch _ {}
     fail fault
   }
 
   // A cycle may outlast the clock itself, and its outputs still have to end up safe.
-  if lead.is_changing() { halt(edit lead, write, report, safe_write_limit) }
+  if lead.is_changing() { halt(edit lead, reporter, write, report, safe_write_limit) }
 }
 
 // Goes one instant at a time, so that each timeline is reported as soon as it's ready, and a fault
@@ -161,8 +171,8 @@ fn run_until(
   edit lead: Coordinator,
   until: Duration,
   bells: [Bells],
+  reporter: Reporter,
   write: concurrent fn(Duration, Str, Int),
-  report: concurrent fn(Timeline),
 ) {
   plant = copy lead.plant
   loop {
@@ -177,13 +187,17 @@ fn run_until(
 
     // After a fault, `halt` reports the timelines that are left, once the outputs are safe.
     fail_if_canceled()
-    while lead.take_timeline() is some(ended) { call_out(() => report(ended)) }
+    while lead.take_timeline() is some(ended) {
+      reporter.hand_over(ended)
+      fail_if_canceled()
+    }
+
     lead.idle_until(next)
     if next == until { return }
   }
 }
 
-// Makes one call of `write` or `report` while running. A panic in it is a fault, and so is a cancel
+// Makes one call of `write` while running. A panic in it is a fault, and so is a cancel
 // that may have cut it short: a valve mustn't open if the write that turns a pump off was lost.
 fn call_out(f: concurrent fn()) fails StopReport | CancelReason {
   tasks.isolated(f)
@@ -197,10 +211,12 @@ fn fail_if_canceled() fails CancelReason {
 // A call that goes wrong doesn't keep the rest from being made. This fails only after the last.
 fn halt(
   edit lead: Coordinator,
+  reporter: Reporter,
   write: concurrent fn(Duration, Str, Int),
   report: concurrent fn(Timeline),
   safe_write_limit: Duration,
 ) fails StopReport | CancelReason {
+  unreported = reporter.withdraw()
   var attempts = List<Attempt>(), unconfirmed = List<Text>()
   lead.halt((at, output, value) => {
     written = attempt_write(safe_write_limit, () => write(at, output, value))
@@ -213,6 +229,8 @@ fn halt(
     if ended.outcome is :halted { ended.unconfirmed = unconfirmed }
   }
 
+  if unreported is some(ended) { timelines.insert(0, ended) }
+  reporter.wait_until_clear()
   for ended in timelines {
     attempts.push(attempt(report_limit, Limits {}, () => report(ended)))
   }

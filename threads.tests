@@ -178,7 +178,7 @@ test "no command is written after a write that panicked" {
 }
 
 test "if the coordinator itself panics, every output that can be written is made safe"
-    with Watchdog = Watch {} {
+    with Watchdog = Watch {}, Outbox = Tray {} {
   sim.allow_panics(2)
   expect fail_safe(
     sample(),
@@ -189,7 +189,7 @@ test "if the coordinator itself panics, every output that can be written is made
     5s,
     () => {
       var lead = Coordinator(abc([], []))
-      run_until(edit lead, 9ms, [], (_, _, _) => {}, _ => {})
+      run_until(edit lead, 9ms, [], Reporter(), (_, _, _) => {})
       panic("a bug in the coordinator")
     },
   ) fails StopReport { .. }
@@ -483,6 +483,48 @@ test "a deadline during one report doesn't lose the next timeline" {
     ),
   ) fails CancelReason.timed_out
   expect Seen.all().timelines.map(ended => ended.number) == [2, 3]
+}
+
+test "a timeline whose report hadn't begun at a deadline is reported once the outputs are safe" {
+  // The reporter finds nothing when it starts, and then misses the first timeline.
+  for _ in 0..2 { Outbox.start.answer_next(none) }
+  expect tasks.limit_waits(
+    500ms,
+    () => run(
+      abc([task("dose", 20ms, 2ms, ["pump"])], []),
+      script[..1],
+      40ms,
+      _ => 0,
+      count_up,
+      (at, output, value) => Seen.write(at, output, value),
+      ended => if Seen.all().writes.last() == "0s pump=-2" { Seen.report(ended) },
+    ),
+  ) fails CancelReason.timed_out
+  expect Seen.all().timelines.map(ended => ended.outcome) == [:completed, :halted]
+}
+
+test "in whatever order the threads hear of a deadline, each timeline is reported once, in order" {
+  // Each report takes a second and won't be interrupted, so the deadline may come between two.
+  deadline = each(1s, 1500ms, 2s)
+  expect simulate(
+    only: [],
+    () => tasks.limit_waits(
+      deadline,
+      () => run(
+        sample(),
+        script,
+        40ms,
+        _ => 0,
+        count_up,
+        (at, output, value) => Seen.write(at, output, value),
+        ended => if tasks.uncanceled(1m, () => tasks.sleep(1s)) is :woke { Seen.report(ended) },
+      ),
+    ),
+  ) fails CancelReason.timed_out
+
+  timelines = Seen.all().timelines
+  expect timelines.map(ended => ended.number) == List.filled_by(timelines.size, i => i + 1)
+  expect timelines.count(ended => ended.outcome is :halted) == 1
 }
 
 test "a run that's canceled isn't taken for a clean one, even if it has nothing to write" {
