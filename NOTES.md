@@ -13,7 +13,9 @@ None.
 7. An overloaded mode is never accepted.
 8. Under `threads.run`, a halted timeline names exactly the outputs that its halt didn't confirm. An output is confirmed if the halt's own write of its safe value returned, in time and without a panic.
 9. Every halt gives exactly one halted timeline, unless the coordinator's own thread has died.
-10. A stuck or panicking driver never keeps another output from being written safe, unless it can't be interrupted.
+10. A stuck or panicking driver never keeps another output from being written safe, unless it can't be interrupted. Two limits come from the runtime, and this package can't prevent either:
+    - A driver that spins in a locked value's `edit self` method or an `atomic` block isn't stopped, and holds up the later safe writes until it returns.
+    - A panic there ends the process, with the outputs as they were and no halted timeline. So rules 1, 6, 8 and 9 end there too.
 11. Each mode that's entered is the last mode or may follow it, whatever requests, stops or halts came between. The last mode is the latest one that a transition has begun to enter.
 12. No other mode is entered until the last mode's stay is served, and no change waits longer than the rules on stays and routes need.
 13. Lists, stays and time limits make no difference to a controller that has none.
@@ -41,7 +43,7 @@ None.
 - A stop isn't final. A later request starts the controller again, even if a task asked for the stop.
 - A queued transition begins the moment that the one before it completes, unless a stay holds it. So a mode in between that has no stay may get only one cycle of each task.
 - Under `threads.run`, no command is written after a `write` that panicked, or that a cancel may have cut short. Halting then tries each output's safe value once, and reports each timeline that's left, even if those calls panic too. The caller gets the first fault.
-- A safe write that uses up its processor time is stopped, and counts as timed out.
+- A safe write that uses up its processor time is stopped, except as rule 10 says, and counts as timed out.
 - A safe write that returns after its limit isn't confirmed, even if it took effect, as it may inside `tasks.uncanceled`.
 - A cancel cuts short the waits of a `report` that's under way, and that timeline isn't reported again. The others are reported once the outputs are safe and that report has returned. If it panics after the cancel, the caller still gets the cancel.
 - If the coordinator's own thread panics or runs out of memory under `threads.run`, every output is still written safe, but the timelines that weren't yet reported may be lost, the halt's too.

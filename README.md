@@ -150,18 +150,42 @@ A task's *cycle* lasts from a release to the end of that period, and its *load* 
 - **A request that arrives midway** takes over by default (`:redirect`), unless a stay holds it, and drops any that are queued. A retiring task that's wanted again just carries on, and a newcomer that has started finishes its cycle. With `:queue`, a request waits its turn. One for the mode that's already being entered begins no new transition.
   - **The queue has no limit.** Tasks that keep queuing requests faster than transitions end will use up the memory. If the coordinator's own thread runs out of memory or panics under `threads.run`, the outputs are written safe, but timelines that weren't yet reported may be lost, the halt's too.
 - **A fault halts the controller.** If a step fails, every task ends at once, without finishing its cycle, every output is written safe, and you get the failure. Under `threads.run`, so does a cancel, or a panic in any function that you gave it.
-  - **Each safe write has a limit.** Under `threads.run` it's `safe_write_limit`, which is 5 s if you leave it out. A limit that isn't above zero fails with `BadLimit`, before anything is written. If one output's driver is slow, stuck or keeps panicking, the others are still made safe. But they're written one at a time, in the order that they were declared, so **each stuck output delays the later ones by this limit.** Each `report` then has 5 s, whatever the limit.
-  - A safe write that spins is stopped once it has used that much processor time, or 50 ms if that's more. So one that waits out its limit and then retries can take twice as long.
-  - **A driver that can't be interrupted holds up the later safe writes** until it returns. That's one that waits inside `tasks.uncanceled` or is blocked in a system call, so use `cores.without_blocking` for a device file that may hang.
-  - **An ordinary write has no limit,** so a driver that may hang must time itself out and panic. Otherwise it stalls the run, with the other outputs as they were, until you cancel it.
+  - **Limit: a panic in a locked value's `edit self` method or an `atomic` block ends the process,** with the outputs as they were and no halted timeline. This package can't prevent that, so [keep a driver's work outside its lock](#drivers-that-share-state).
+  - **Each safe write has a limit.** Under `threads.run` it's `safe_write_limit`, which is 5 s if you leave it out. A limit that isn't above zero fails with `BadLimit`, before anything is written. If one output's driver is slow, stuck or keeps panicking outside a lock, the others are still made safe. But they're written one at a time, in the order that they were declared, so **each stuck output delays the later ones by this limit.** Each `report` then has 5 s, whatever the limit.
+  - A safe write that spins is stopped once it has used that much processor time, or 50 ms if that's more. So one that waits out its limit and then retries can take twice as long. **Limit: one that spins in a locked value's `edit self` method or an `atomic` block can't be stopped,** and holds up the later safe writes until it returns.
+  - **A driver that can't be interrupted holds up the later safe writes** until it returns. That's one that spins inside such a lock, waits inside `tasks.uncanceled` or is blocked in a system call, so use `cores.without_blocking` for a device file that may hang.
+  - **An ordinary write has no limit,** so a driver that may hang must time itself out and panic, outside any lock. Otherwise it stalls the run, with the other outputs as they were, until you cancel it.
   - **Every halt gives one halted timeline.** If a transition is under way, that's its timeline, and those of any queued requests follow as dropped. If none is, as during a stay, the halt gets its own, after any that it dropped. That one has the next number, goes from the current mode to stopped at the time of the halt, and has an empty plan and no events.
-  - **The halted timeline says what wasn't confirmed.** Under `threads.run`, an output is *confirmed* if the halt's own write of its safe value returned, in time and without a panic. So a driver that knows that its write was lost should panic. The other outputs are in the timeline's `unconfirmed`, in the order that they were declared, and its last line reads `halted, not confirmed safe: pump, heater`. If there are none, it reads `halted, with every output safe`.
+  - **The halted timeline says what wasn't confirmed.** Under `threads.run`, an output is *confirmed* if the halt's own write of its safe value returned, in time and without a panic. So a driver that knows that its write was lost should panic, but never inside a lock, where that ends the process. The other outputs are in the timeline's `unconfirmed`, in the order that they were declared, and its last line reads `halted, not confirmed safe: pump, heater`. If there are none, it reads `halted, with every output safe`.
   - SIGTERM and Ctrl-C end a program at once, with its outputs as they were. Call `threads.run` inside `sockets.until_signal` to make them a cancel, with a `grace` that allows for every stuck output.
   - **A stuck `report` stalls the run until you cancel it,** with the outputs as they were. A print to a pipe that nobody is reading is one way to get stuck. A cancel still writes the outputs safe at once, but **`threads.run` doesn't return until that report does,** and the timelines that are left wait for it too. That's the only time that `write` and `report` overlap.
     - **So keep your drivers off the pipe that `report` prints to, and off any lock that it holds meanwhile,** or they get stuck with it. The first example's `write` only prints because it has no real pump.
   - **`Coordinator.advance` confirms nothing.** Its `unconfirmed` is always empty, so there "with every output safe" means only that `write` was called for each. It runs on your own thread, catches no panic and doesn't look for a cancel, so it takes a `write` that was cut short as done. If it halts in a canceled task, all of its writes share 5 s.
 
 The capacity is 100% of one processor, which suits earliest-deadline-first scheduling. For fixed priorities with the shortest period first, pass a `capacity_percent` of 58 or less. The usual 69 is only for tasks that never change, and a task can miss its deadline with it during a transition. Costs are taken as declared, and aren't measured.
+
+## Drivers that share state
+`write` can only share state through a locked port, and the runtime can't stop or recover from a method that edits one. So let the port only load and store the state, and have each driver work on a copy:
+```stet
+type Card { sent: Int = 0 }
+
+// This runs outside the lock, so it may poll the card, and panic if the write is lost.
+fn Card.send(edit self, output: Str, value: Int) { … }
+
+fn Card.load(self) -> Card { self }
+fn Card.store(edit self, take card: Card) { self = card }
+
+locked port Bus = Card { load, store }  // Don't list `send` here.
+
+fn drive(output: Str, value: Int) {
+  var card = Bus.load()
+  card.send(output, value)
+  Bus.store(card)
+}
+```
+Call `threads.run` inside `with Bus = Card {} { … }`, with `write: (_, output, value) => drive(output, value)`. Calls of `write` are made one at a time, so no change is overwritten, as long as only `write` stores the state. A driver that's stopped or panics stores nothing, so the next one finds the state as it was before that call.
+
+test/shared_drivers.stet runs this with a dead card and a `safe_write_limit` of 300ms. If the valve's driver polls without end, the pump is safe after about 0.3 s. If it panics, the pump is safe at once. Either way, the halted timeline names the valve.
 
 ## The interface
 | Call | What it does |
@@ -201,7 +225,7 @@ These hold for any declaration that's accepted, and any requests, including thos
 - **They don't show that the queue keeps moving.** It's only tested that its next change begins once the one before has completed and no stay holds it.
 - Order and stays are proved against the coordinator's own record of the last mode. It's only tested that `stop` leaves that record alone, and that looking a mode up in a list (`Order.allows`) gives the right answer.
 - What happens to a task is proved of one instant, or one request, at a time. No one claim is about a whole run.
-- They don't rule out every panic in the coordinator. Under `threads.run`, one would still leave the outputs safe, which is tested. Nothing can be done about a panic that ends the whole process, as one in a shared value's `edit self` method does.
+- They don't rule out every panic in the coordinator. Under `threads.run`, one would still leave the outputs safe, which is tested. Nothing can be done about a panic that ends the whole process.
 - The claims on `advance` and on writes are proved for the functions that this package passes, and `advance`'s also for any that have no effects.
 
 ### Checked on every call

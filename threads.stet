@@ -52,6 +52,9 @@ pub BadLimit is Shown {
 // writes are made one at a time, and each has `safe_write_limit`, which must be above zero. The
 // halted timeline lists each output whose write panicked or was late as `unconfirmed`. Each call of
 // `report` then has 5s to wait. A call that mustn't be interrupted can use `tasks.uncanceled`.
+//
+// Careful: in a locked value's `edit self` method or an `atomic` block, a driver that spins isn't
+// stopped, and a panic ends the process with no safe writes. README.md shows how to share state.
 pub fn run<S: Owned, E: Copy>(
   plant: Controller,
   requests: [Request],
