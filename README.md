@@ -83,7 +83,7 @@ transition 4: rinse -> production
 - **Routes.** Every request, a task's too, takes the route with the fewest changes that the lists allow. In a tie, each step goes to the mode that was declared first. Each change is a transition of its own, numbered when the request is made, and the request returns the last number.
   - A queued request is routed from where the queue ends.
   - A redirect drops the queue, and is routed from the last mode. Its first change takes over at once, unless a stay holds it in the queue.
-  - Repeating a redirect changes nothing and returns the same number, if nothing was queued, stopped or halted since, and no time limit was reached. So a task can poll a switch.
+  - Repeating a redirect changes nothing and returns the same number, if nothing was queued, stopped or halted since, and no time limit was reached.
 - **Stops, halts and the end of a run never wait for a stay,** and they drop the queue. But the next request is still routed from the last mode, and one for the last mode itself enters it directly. If its stay wasn't served by the time of the stop or halt, the route begins by entering it again, for a whole stay.
 - **`preview` and `worst_case` plan one direct change, and ignore lists and stays.** So they don't say how long a request will take if it has a route or a stay to get through. `Coordinator.route(mode)` says which modes a redirect would now go through.
 
@@ -134,7 +134,26 @@ transition 4: rinse -> production
   - The refusal is `:limit_too_short(mode, task, least)`. It names the first such mode, that task (the first declared, in a tie, or none if every task is shared), and the least limit that would do. Giving production a task `log` with a period of 60s gets `mode cleaning needs a time limit of at least 60.1s, to wait for log to retire and then stay`.
   - **There are two remedies: make the limit longer, or share the task.** To share it, declare it in this mode too, with the same name, period, cost and outputs. It then carries on, and nothing waits for it.
 - **A limit keeps to the lists.** If the mode that it names may not follow, it takes the shortest route there. **The modes on that route run their tasks, and drive their outputs,** even though nobody named them. If cleaning's only way to idle were through production, fill would run the pump straight after the caustic.
-- **A later request can enter the mode again, with a whole new limit.** So a task that polls a switch should ask when the switch moves. If it asks for cleaning at every release, it sends the line back there each time that the limit has moved it on.
+- **A later request can enter the mode again, with a whole new limit.** The latest request wins.
+
+## Following a switch
+**Ask for a mode only when the switch moves.** A task that asked for cleaning at every release would send the line back there each time that the limit had moved it on, and with no stay for rinse, water would never start. So keep the last position in the state of a task that every mode has:
+```stet
+threads.run(
+  line,
+  [Request { at: 0ms, mode: "production" }],
+  until: 900ms,
+  new_state: _ => read_switch(0ms),
+  step: (edit last_seen, edit cycle) => if cycle.task == "watch" {
+    position = read_switch(cycle.at)  // Your own function, which returns a mode's name.
+    if position != last_seen { cycle.request(position) }
+    last_seen = position
+  },
+  write: (_, output, value) => drive(output, value),
+  report: timeline => Console.print("{timeline}"),
+)
+```
+If the switch moves to cleaning at 45ms and is left there, the line above goes to cleaning at 50ms, to rinse at 250ms and to production at 350ms, where it stays. To clean again, move the switch away and back. tests/switch.tests runs this.
 
 ## The protocol
 A task's *cycle* lasts from a release to the end of that period, and its *load* is `cost / period`. Its step runs at the release, and the clock stands still until the step returns.
@@ -193,7 +212,7 @@ test/shared_drivers.stet runs this with a dead card and a `safe_write_limit` of 
 | `Controller(outputs, modes, capacity_percent)` | Checks a declaration. It refuses a mode that's overloaded, assigns an output twice, lists an unknown mode, has a negative stay, or can't be reached from another. It refuses a time limit that isn't above zero, that names an unknown mode or its own, or that could be up before its mode's stay is served. Where loads have to be rounded, it may also refuse one that's exactly full. |
 | `worst_case(controller, from, to)` | Plans one direct change from a settled mode ahead of time, with an upper bound on each wait. |
 | `threads.run(…)` | Runs each task on its own thread, stops at `until`, and lets the last cycles finish. Past 255 tasks, some share a thread. Call it from main's own task. |
-| `cycle.set`, `owns`, `request`, `stop` | What a step can do. It can also read `task`, `mode`, `at`, `period` and `number`. To take requests from a live source, have a task poll it. |
+| `cycle.set`, `owns`, `request`, `stop` | What a step can do. It can also read `task`, `mode`, `at`, `period` and `number`. For requests from a live source, see [Following a switch](#following-a-switch). |
 | `Coordinator(controller)` | The same protocol on your own thread. Drive it with `request`, `stop` and `advance`, and look at it with `route`, `preview`, `mode`, `is_changing`, `owner`, `value` and `take_timelines`. While a change waits for a stay, `mode` is the one that's staying, and `is_changing` is false. |
 
 A `Plan` and a `Timeline` are plain data (plan.stet and timeline.stet).
