@@ -285,6 +285,8 @@ pub fn Controller.new(
 
   for done, mode in modes {
     invariant known.matches(controller) and controller.modes.size == done
+
+    // The modes that were added earlier stay as they were declared.
     invariant every id in 0..done { controller.lines_up(controller.modes[id], modes[id]) }
 
     controller.check_mode(mode)

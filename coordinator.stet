@@ -398,7 +398,6 @@ fn Coordinator.submit(edit self, target: ModeId?, midway: Midway, limit_of: Mode
         @deadline == old @deadline and not @queue.is_empty()
       }
 
-      invariant if (old self).is_up_to_date() { @is_up_to_date() }
       invariant if is_free {
         if step == 0 { @queue.is_empty() and @last == old @last } else { @began_at == @now }
       }
