@@ -141,7 +141,9 @@ fn Scenario.deliver(
   if is_panic { panic("a bug in a driver or a log") }
 }
 
-fn Scenario.write(self, at: Duration, output: Str, value: Int) {
+fn Scenario.write(self, started: MonotonicTime, at: Duration, output: Str, value: Int) {
+  // A safe write may begin before the report that the deadline cut short has noted it.
+  if Clock.monotonic() >= started + @deadline { Outside.note_fault() }
   defect: Defect? = if Outside.is_after_fault() { @defects.get(output) } else { none }
   delay = match defect {
     some(:stuck) => stuck_for
@@ -180,7 +182,7 @@ fn Scenario.play(self) -> List<Call> {
         if @strikes(:step_panics, cycle.at) { panic("a bug in a task") }
         if @strikes(:step_hangs, cycle.at) { hang() }
       },
-      (at, output, value) => @write(at, output, value),
+      (at, output, value) => @write(started, at, output, value),
       ended => @deliver(:report(ended), @report_time, :report_panics, ended.ended_at),
       safe_write_limit: @limit,
     ),
@@ -220,6 +222,12 @@ fn Scenario.expect_safe(self, calls: [Call]) {
 
 test "however a run ends, each output whose driver answers is left safe" (seed: u32) {
   var rng = random.new(seed)
+  scenario = Scenario(edit rng)
+  scenario.expect_safe(scenario.play())
+}
+
+test "that holds if the first safe write begins before a report has heard of the deadline" {
+  var rng = random.new(173_055)
   scenario = Scenario(edit rng)
   scenario.expect_safe(scenario.play())
 }
