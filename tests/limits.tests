@@ -1,55 +1,25 @@
 // A line that must not go on cleaning all night.
-import modechange {
-  Controller, Coordinator, Midway, Mode, Outcome, Output, ReachedLimit, Task, TimeLimit, Timeline,
-}
+import modechange { Midway, Mode, ReachedLimit, Task, TimeLimit, Timeline }
+import ../rig { texts }
 import ../threads { Request }
-
-const watch = Task { name: "watch", period: 10ms, cost: 2ms }
-
-fn pumping(name: Str, period: Duration, cost: Duration) -> List<Task> {
-  [watch, Task { name, period, cost, outputs: ["pump"] }]
+import ./pump_line {
+  Fault, cleaning, cleaning_line, declare, limited, production, refusal, rinse, spans, stopped_line,
+  timed_cleaning, timed_rinse,
 }
 
-const production = Mode {
-  name: "production",
-  tasks: pumping("fill", 20ms, 4ms),
-  followed_by: ["cleaning"],
-}
-
-const cleaning = Mode {
-  name: "cleaning",
-  tasks: pumping("flush", 25ms, 10ms),
-  followed_by: ["rinse"],
-  least_stay: 100ms,
-  time_limit: TimeLimit { time: 200ms, then: "rinse" },
-}
-
-const rinse = Mode {
-  name: "rinse",
-  tasks: pumping("water", 30ms, 3ms),
-  least_stay: 50ms,
-  time_limit: TimeLimit { time: 100ms, then: "production" },
-}
-
-fn declare(modes: [Mode]) -> Controller { Controller([Output { name: "pump", safe: 0 }], modes) }
+const with_limits: List<Mode> = [production, timed_cleaning, timed_rinse]
 
 // The three modes, with another limit on cleaning.
 fn cleaning_for(time: Duration, then: Str = "rinse") -> List<Mode> {
-  [production, Mode { ..cleaning, time_limit: TimeLimit { time, then } }, rinse]
+  [production, limited(cleaning, time, then), timed_rinse]
 }
 
 // The three modes, with other limits on both cleaning and rinse.
 fn limited_to(cleaning_time: Duration, rinse_time: Duration) -> List<Mode> {
-  cleaning_for(cleaning_time)[..2]
-    + [Mode { ..rinse, time_limit: TimeLimit { time: rinse_time, then: "production" } }]
+  [production, limited(cleaning, cleaning_time, "rinse"), limited(rinse, rinse_time, "production")]
 }
 
 fn without_stays(modes: [Mode]) -> List<Mode> { modes.map(mode => Mode { ..mode, least_stay: 0s }) }
-
-fn refusal(modes: [Mode]) -> Text {
-  _ = declare(modes) catch invalid { return "{invalid}" }
-  "accepted"
-}
 
 test "a limit has to be above zero" {
   modes = cleaning_for(each(0ms, -1ms))
@@ -71,8 +41,8 @@ test "a limit can't name its own mode" {
 }
 
 test "a limit doesn't make a mode reachable" {
-  trap = Mode { ..rinse, followed_by: ["cleaning"] }
-  expect declare([production, cleaning, trap]) fails :unreachable("production", "cleaning")
+  trap = Mode { ..timed_rinse, followed_by: ["cleaning"] }
+  expect declare([production, timed_cleaning, trap]) fails :unreachable("production", "cleaning")
 }
 
 const log = Task { name: "log", period: 60s, cost: 1ms }
@@ -80,12 +50,12 @@ const log = Task { name: "log", period: 60s, cost: 1ms }
 fn logging(mode: Mode) -> Mode { Mode { ..mode, tasks: mode.tasks + [log] } }
 
 test "a limit is refused if another mode's slow task could keep its stay from ending in time" {
-  expect refusal([logging(production), cleaning, rinse])
+  expect refusal([logging(production), timed_cleaning, timed_rinse])
     == "mode cleaning needs a time limit of at least 60.1s, to wait for log to retire and then stay"
 }
 
 test "the refusal names the first such mode, the slowest task and the least limit that would do" {
-  expect declare([logging(production), cleaning, rinse]) fails :limit_too_short(
+  expect declare([logging(production), timed_cleaning, timed_rinse]) fails :limit_too_short(
     "cleaning",
     "log",
     60.1s,
@@ -144,56 +114,9 @@ test "only a limit that's never reached allows for a task that outlasts the cloc
 
 test "a later mode's other faults are refused before a limit that's too short" {
   early = cleaning_for(1ms)[..2]
-  expect declare(
-    early + [Mode { ..rinse, time_limit: TimeLimit { time: 1s, then: "rinse" } }]
-  ) fails :limit_to_itself("rinse")
-  expect declare(early + [Mode { ..rinse, followed_by: [] }]) fails :unreachable(_, _)
+  expect declare(early + [limited(rinse, 1s, "rinse")]) fails :limit_to_itself("rinse")
+  expect declare(early + [Mode { ..timed_rinse, followed_by: [] }]) fails :unreachable(_, _)
 }
-
-// A coordinator, and all that has come out of it.
-type Line { lead: Coordinator, releases: List<(Text, Int)> = [], timelines: List<Timeline> = [] }
-
-// Production is requested at 0ms and cleaning at 45ms, so transition 2 completes at 60ms.
-fn Line.new(modes: [Mode] = [production, cleaning, rinse]) -> Line {
-  var line = Line { lead: Coordinator(declare(modes)) }
-  line.request_at(0ms, "production")
-  line.request_at(45ms, "cleaning")
-  line
-}
-
-fn Line.run_until(edit self, until: Duration) {
-  @lead.advance(
-    until - @lead.now,
-    (edit cycle) => @releases.push((cycle.task, cycle.at.ms())),
-    (_, _, _) => {},
-  )
-
-  @timelines.append(@lead.take_timelines())
-}
-
-fn Line.request_at(
-  edit self,
-  at: Duration,
-  mode: Str,
-  midway: Midway = :redirect,
-) -> ignorable Int {
-  @run_until(at)
-  @lead.request(mode, midway)
-}
-
-fn Line.times(self, task: Str) -> List<Int> {
-  @releases.filter(release => release.0 == task).map(release => release.1)
-}
-
-// Where each transition after the first two to end was going, how it ended, and when it began and
-// ended.
-fn spans(timelines: [Timeline]) -> List<(Int, Text, Outcome, Int, Int)> {
-  timelines[2..].map(
-    one => (one.number, one.to else "", one.outcome, one.plan.begins_at.ms(), one.ended_at.ms())
-  )
-}
-
-fn texts(timelines: [Timeline]) -> Text { timelines.map(one => "{one}").join("\n") }
 
 const by_itself = """
   transition 3: cleaning -> rinse
@@ -213,12 +136,12 @@ const by_itself = """
   """
 
 test "the line gets back to production with no request" {
-  var line = Line()
+  var line = cleaning_line(with_limits)
   line.run_until(901ms)
-  expect texts(line.timelines[2..]) == by_itself
+  expect texts(line.timelines()[2..]) == by_itself
   expect line.times("watch") == List.filled_by(91, i => 10 * i)
   expect line.lead.mode() == "production" and line.times("fill").last() == 890
-  expect line.timelines.map(one => one.reached_limit) == [
+  expect line.timelines().map(one => one.reached_limit) == [
     none,
     none,
     ReachedLimit { mode: "cleaning", time: 200ms },
@@ -228,47 +151,46 @@ test "the line gets back to production with no request" {
 
 test "asking for the mode again doesn't start its time again" {
   midway = each(Midway.all)
-  var line = Line()
+  var line = cleaning_line(with_limits)
   for at in [50ms, 200ms, 245ms] { expect line.request_at(at, "cleaning", midway) == 2 }
   line.run_until(900ms)
-  expect texts(line.timelines[2..]) == by_itself
+  expect texts(line.timelines()[2..]) == by_itself
 }
 
 test "a limit no longer applies once its mode has been left" {
-  var line = Line()
+  var line = cleaning_line(with_limits)
   line.request_at(180ms, "rinse")
   line.run_until(900ms)
-  expect spans(line.timelines)
+  expect spans(line.timelines())
     == [(3, "rinse", :completed, 180, 185), (4, "production", :completed, 280, 305)]
-  expect "{line.timelines[2]}".contains("180ms  requested\n")
-  expect line.timelines[3].reached_limit == ReachedLimit { mode: "rinse", time: 100ms }
+  expect "{line.timelines()[2]}".contains("180ms  requested\n")
+  expect line.timelines()[3].reached_limit == ReachedLimit { mode: "rinse", time: 100ms }
   expect line.times("fill").first_where(ms => ms > 45) == 305
 }
 
 test "an outside request comes before a limit at the same instant" {
-  var line = Line()
+  var line = cleaning_line(with_limits)
   expect line.request_at(245ms, "rinse", each(Midway.all)) == 3
   line.run_until(900ms)
-  expect texts(line.timelines[2..])
+  expect texts(line.timelines()[2..])
     == by_itself.replace(", as cleaning reached its limit of 200ms", "")
 }
 
 test "a limit comes before the releases at the same instant" {
-  var line = Line(cleaning_for(190ms))
+  var line = cleaning_line(cleaning_for(190ms))
   line.run_until(236ms)
-  expect spans(line.timelines) == [(3, "rinse", :completed, 235, 235)]
+  expect spans(line.timelines()) == [(3, "rinse", :completed, 235, 235)]
   expect line.times("flush").last() == 210 and line.times("water") == [235]
 }
 
 test "a limit doesn't undo a stop, and starts afresh when its mode is entered again" {
-  var line = Line()
-  line.run_until(200ms)
-  line.lead.stop()
+  var line = cleaning_line(with_limits)
+  line.stop_at(200ms)
   expect line.request_at(500ms, "cleaning") == 4
   expect line.releases.all(release => release.1 < 200)
 
   line.run_until(900ms)
-  expect spans(line.timelines) == [
+  expect spans(line.timelines()) == [
     (3, "", :completed, 200, 210),
     (4, "cleaning", :completed, 500, 500),
     (5, "rinse", :completed, 700, 700),
@@ -278,23 +200,19 @@ test "a limit doesn't undo a stop, and starts afresh when its mode is entered ag
   expect line.times("fill").first_where(ms => ms > 45) == 820
 }
 
-data Fault {}
-
 test "a limit doesn't undo a halt" {
-  var line = Line()
-  expect line.lead.advance(
-    1s,
-    (edit cycle) => if cycle.task == "watch" and cycle.at == 200ms { fail Fault {} },
-    (_, _, _) => {},
-  ) fails Fault {}
+  var line = cleaning_line(with_limits)
+  expect line.advance(1s, (edit cycle) => if cycle.task == "watch" and cycle.at == 200ms {
+    fail Fault {}
+  }) fails Fault {}
 
   line.releases.clear()
   line.run_until(900ms)
-  expect line.releases.is_empty() and spans(line.timelines) == [(3, "", :halted, 200, 200)]
+  expect line.releases.is_empty() and spans(line.timelines()) == [(3, "", :halted, 200, 200)]
 }
 
 test "a limit supersedes the transition into its mode, and drops the queue" {
-  var line = Line([
+  var line = cleaning_line([
     Mode { name: "production", tasks: production.tasks },
     Mode {
       name: "cleaning",
@@ -306,70 +224,67 @@ test "a limit supersedes the transition into its mode, and drops the queue" {
 
   expect line.request_at(50ms, "rinse", :queue) == 3
   line.run_until(100ms)
-  expect line.timelines[1..].map(one => (one.number, one.outcome, one.ended_at.ms()))
+  expect line.timelines()[1..].map(one => (one.number, one.outcome, one.ended_at.ms()))
     == [(3, :dropped, 55), (2, :superseded(4), 55), (4, :completed, 55)]
-  expect "{line.timelines[3]}".starts_with("transition 4: cleaning -> production\n")
+  expect "{line.timelines()[3]}".starts_with("transition 4: cleaning -> production\n")
   expect line.times("flush").is_empty() and line.times("fill") == [0, 20, 40, 60, 80]
 }
 
 test "modes with no tasks move on too, and a limit that outlasts the clock is never reached" {
   longest = Duration.from_seconds(Int.max_value())
-  var line = Line {
-    lead: Coordinator(declare([
-      Mode { name: "soak", tasks: [], time_limit: TimeLimit { time: 1us, then: "drain" } },
-      Mode { name: "drain", tasks: [], time_limit: TimeLimit { time: longest, then: "soak" } },
-    ])),
-  }
+  var line = stopped_line([
+    Mode { name: "soak", tasks: [], time_limit: TimeLimit { time: 1us, then: "drain" } },
+    Mode { name: "drain", tasks: [], time_limit: TimeLimit { time: longest, then: "soak" } },
+  ])
 
   line.request_at(0ms, "soak")
   line.run_until(longest)
-  expect line.timelines.map(one => one.ended_at) == [0s, 1us] and line.lead.mode() == "drain"
+  expect line.timelines().map(one => one.ended_at) == [0s, 1us] and line.lead.mode() == "drain"
 }
 
 test "a limit is no way around the rinse" {
-  var line = Line(cleaning_for(200ms, "production"))
+  var line = cleaning_line(cleaning_for(200ms, "production"))
   line.run_until(900ms)
-  expect spans(line.timelines)
+  expect spans(line.timelines())
     == [(3, "rinse", :completed, 245, 260), (4, "production", :completed, 310, 320)]
-  expect line.timelines[2..].all(
-    one => one.reached_limit == ReachedLimit { mode: "cleaning", time: 200ms }
-  )
+  expect line.timelines()[2..]
+    .all(one => one.reached_limit == ReachedLimit { mode: "cleaning", time: 200ms })
 }
 
 test "a slow task that every mode shares doesn't hold up a limit" {
-  var line = Line([production, cleaning, rinse].map(logging))
+  var line = cleaning_line(with_limits.map(logging))
   line.run_until(300ms)
-  expect spans(line.timelines) == [(3, "rinse", :completed, 245, 260)]
-  expect "{line.timelines[2]}".contains("260ms  flush retires\n")
+  expect spans(line.timelines()) == [(3, "rinse", :completed, 245, 260)]
+  expect "{line.timelines()[2]}".contains("260ms  flush retires\n")
 }
 
 test "nor does one that isn't shared, if there are no stays" {
-  var line = Line(without_stays([logging(production), cleaning, rinse]))
+  var line = cleaning_line(without_stays([logging(production), timed_cleaning, timed_rinse]))
   line.run_until(300ms)
-  expect line.timelines[1].outcome == :superseded(3) and line.timelines[1].ended_at == 245ms
+  expect line.timelines()[1].outcome == :superseded(3) and line.timelines()[1].ended_at == 245ms
   expect line.times("flush").last() == 235 and line.times("water").first() == 260
 }
 
 test "the shortest limits that are accepted are kept to the instant" {
-  var line = Line(limited_to(130ms, 75ms))
+  var line = cleaning_line(limited_to(130ms, 75ms))
   line.run_until(900ms)
-  expect spans(line.timelines)
+  expect spans(line.timelines())
     == [(3, "rinse", :completed, 175, 185), (4, "production", :completed, 250, 275)]
   expect line.times("water").first() == 185 and line.times("fill").first_where(ms => ms > 45) == 275
 }
 
 test "a limit that's up just as a stay ends drops the change that was waiting" {
   // Cleaning is requested just after water's release at 60ms, so it waits for a whole period.
-  var line = Line { lead: Coordinator(declare(cleaning_for(130ms))) }
+  var line = stopped_line(cleaning_for(130ms))
   line.request_at(0ms, "rinse")
   line.run_until(60ms)
-  line.lead.advance(1ms, (edit cycle) => cycle.request("cleaning"), (_, _, _) => {})
+  line.advance(1ms, (edit cycle) => cycle.request("cleaning"))
   line.request_at(70ms, "rinse")
   line.run_until(220ms)
-  expect line.timelines[1].plan.begins_at == 60ms and line.timelines[1].ended_at == 90ms
-  expect spans(line.timelines)
+  expect line.timelines()[1].plan.begins_at == 60ms and line.timelines()[1].ended_at == 90ms
+  expect spans(line.timelines())
     == [(3, "rinse", :dropped, 190, 190), (4, "rinse", :completed, 190, 190)]
-  expect line.timelines[3].after_stay is none
+  expect line.timelines()[3].after_stay is none
 }
 
 data Reports { timelines: List<Timeline> = [] }
@@ -385,7 +300,7 @@ fn run_on_threads(until: Duration) {
   simulate(
     only: [],
     () => threads.run(
-      declare([production, cleaning, rinse]),
+      declare(with_limits),
       [Request { at: 0ms, mode: "production" }, Request { at: 45ms, mode: "cleaning" }],
       until,
       _ => 0,

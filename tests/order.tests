@@ -1,34 +1,10 @@
 // A line that must never go from cleaning to production without a full rinse.
-import modechange { Controller, Coordinator, Mode, Outcome, Output, Stay, Task, Timeline }
+import modechange { Coordinator, Mode, Stay, Timeline }
+import ../rig { texts }
 import ../threads { Request }
+import ./pump_line { Fault, cleaning, cleaning_line, declare, production, refusal, rinse, spans }
 
-const watch = Task { name: "watch", period: 10ms, cost: 2ms }
-
-fn pumping(name: Str, period: Duration, cost: Duration) -> List<Task> {
-  [watch, Task { name, period, cost, outputs: ["pump"] }]
-}
-
-const production = Mode {
-  name: "production",
-  tasks: pumping("fill", 20ms, 4ms),
-  followed_by: ["cleaning"],
-}
-
-const cleaning = Mode {
-  name: "cleaning",
-  tasks: pumping("flush", 25ms, 10ms),
-  followed_by: ["rinse"],
-  least_stay: 100ms,
-}
-
-const rinse = Mode { name: "rinse", tasks: pumping("water", 30ms, 3ms), least_stay: 50ms }
-
-fn declare(modes: [Mode]) -> Controller { Controller([Output { name: "pump", safe: 0 }], modes) }
-
-fn refusal(modes: [Mode]) -> Text {
-  _ = declare(modes) catch invalid { return "{invalid}" }
-  "accepted"
-}
+const in_order: List<Mode> = [production, cleaning, rinse]
 
 test "a list can't name an unknown mode" {
   modes = [production, Mode { ..cleaning, followed_by: ["rince"] }, rinse]
@@ -37,7 +13,7 @@ test "a list can't name an unknown mode" {
 }
 
 test "every mode has to be reachable from every other, whichever is declared first" {
-  expect declare([production, cleaning, rinse]) succeeds
+  expect declare(in_order) succeeds
 
   trap = Mode { ..rinse, followed_by: ["cleaning"] }
   modes = each([production, cleaning, trap], [cleaning, trap, production])
@@ -65,43 +41,6 @@ test "a stay can't be negative" {
   expect refusal(modes) == "mode rinse has a negative least stay"
 }
 
-// A coordinator, and all that has come out of it.
-type Line { lead: Coordinator, releases: List<(Text, Int)> = [], timelines: List<Timeline> = [] }
-
-// Production is requested at 0ms and cleaning at 45ms, so transition 2 completes at 60ms.
-fn Line.new() -> Line {
-  var line = Line { lead: Coordinator(declare([production, cleaning, rinse])) }
-  line.request_at(0ms, "production")
-  line.request_at(45ms, "cleaning")
-  line
-}
-
-fn Line.run_until(edit self, until: Duration) {
-  @lead.advance(
-    until - @lead.now,
-    (edit cycle) => @releases.push((cycle.task, cycle.at.ms())),
-    (_, _, _) => {},
-  )
-
-  @timelines.append(@lead.take_timelines())
-}
-
-fn Line.request_at(edit self, at: Duration, mode: Str) -> ignorable Int {
-  @run_until(at)
-  @lead.request(mode)
-}
-
-fn Line.times(self, task: Str) -> List<Int> {
-  @releases.filter(release => release.0 == task).map(release => release.1)
-}
-
-// How each transition after the second ended, with when it began and ended.
-fn Line.spans(self) -> List<(Int, Outcome, Int, Int)> {
-  @timelines[2..].map(one => (one.number, one.outcome, one.plan.begins_at.ms(), one.ended_at.ms()))
-}
-
-fn texts(timelines: [Timeline]) -> Text { timelines.map(one => "{one}").join("\n") }
-
 const through_a_rinse = """
   transition 3: cleaning -> rinse
         70ms  requested
@@ -122,7 +61,7 @@ const through_a_rinse = """
   """
 
 test "production comes after a full cleaning and a full rinse" {
-  var line = Line()
+  var line = cleaning_line(in_order)
   line.run_until(70ms)
   expect line.lead.route("production") == ["rinse", "production"]
   expect line.lead.route("cleaning").is_empty()
@@ -130,87 +69,85 @@ test "production comes after a full cleaning and a full rinse" {
   expect line.lead.mode() == "cleaning" and not line.lead.is_changing()
 
   line.run_until(300ms)
-  expect texts(line.timelines[2..]) == through_a_rinse
+  expect texts(line.timelines()[2..]) == through_a_rinse
   expect line.times("watch") == List.filled_by(30, i => 10 * i)
   expect line.times("flush").last() == 135
-  expect line.timelines.map(one => one.after_stay)
+  expect line.timelines().map(one => one.after_stay)
     == [none, none, Stay { mode: "cleaning", time: 100ms }, Stay { mode: "rinse", time: 50ms }]
 }
 
 test "a mode that has a stay can't be left midway" {
-  var line = Line()
+  var line = cleaning_line(in_order)
   line.request_at(50ms, "production")
   line.run_until(300ms)
-  expect line.timelines[1].outcome is :completed and line.timelines[1].ended_at == 60ms
-  expect texts(line.timelines[2..]) == through_a_rinse.replace(" 70ms  req", " 50ms  req")
+  expect line.timelines()[1].outcome is :completed and line.timelines()[1].ended_at == 60ms
+  expect texts(line.timelines()[2..]) == through_a_rinse.replace(" 70ms  req", " 50ms  req")
 }
 
 test "repeating a redirect during a stay changes nothing" {
-  var line = Line()
+  var line = cleaning_line(in_order)
   for at in [70ms, 80ms, 160ms, 170ms] { expect line.request_at(at, "production") == 4 }
   line.run_until(300ms)
-  expect texts(line.timelines[2..]) == through_a_rinse
+  expect texts(line.timelines()[2..]) == through_a_rinse
 }
 
 test "turning back drops the route, and doesn't start the stay again" {
-  var line = Line()
+  var line = cleaning_line(in_order)
   line.request_at(70ms, "production")
   expect line.request_at(80ms, "cleaning") == 2
   expect line.request_at(90ms, "rinse") == 5
   line.run_until(300ms)
-  expect line.spans() == [(3, :dropped, 80, 80), (4, :dropped, 80, 80), (5, :completed, 160, 160)]
+  expect spans(line.timelines()) == [
+    (3, "rinse", :dropped, 80, 80),
+    (4, "production", :dropped, 80, 80),
+    (5, "rinse", :completed, 160, 160),
+  ]
 }
 
 test "a rinse that's queued after production goes through a full cleaning" {
-  var line = Line()
+  var line = cleaning_line(in_order)
   line.request_at(70ms, "production")
   line.run_until(80ms)
   expect line.lead.request("rinse", :queue) == 6
   line.run_until(400ms)
-  expect line.spans()[2..] == [(5, :completed, 220, 240), (6, :completed, 340, 340)]
-  expect line.timelines[4..].map(one => one.to else "") == ["cleaning", "rinse"]
-  expect line.timelines[4].after_stay is none
+  expect spans(line.timelines())[2..]
+    == [(5, "cleaning", :completed, 220, 240), (6, "rinse", :completed, 340, 340)]
+  expect line.timelines()[4].after_stay is none
 }
 
 test "every outside request at the end of a stay comes before the waiting change" {
-  var line = Line()
+  var line = cleaning_line(in_order)
   line.request_at(70ms, "rinse")
   line.run_until(160ms)
   expect line.lead.request("production", :queue) == 4
   expect line.lead.request("cleaning") == 2
   line.run_until(300ms)
-  expect line.spans() == [(3, :dropped, 160, 160), (4, :dropped, 160, 160)]
+  expect spans(line.timelines())
+    == [(3, "rinse", :dropped, 160, 160), (4, "production", :dropped, 160, 160)]
 }
 
 test "a preview and a worst case are of one direct change" {
-  var line = Line()
+  var line = cleaning_line(in_order)
   line.run_until(70ms)
   expect line.lead.preview("production").newcomers.map(new => (new.task, new.starts_at))
     == [("fill", 85ms)]
-  expect modechange.worst_case(declare([production, cleaning, rinse]), "cleaning", "production")
-      .ends_at()
-    == 25ms
-}
-
-fn Line.stop_at(edit self, at: Duration) {
-  @run_until(at)
-  @lead.stop()
+  expect modechange.worst_case(declare(in_order), "cleaning", "production").ends_at() == 25ms
 }
 
 test "a stop doesn't wait for a stay, and the rinse that it cut short is done again" {
-  var line = Line()
+  var line = cleaning_line(in_order)
   line.request_at(70ms, "production")
   line.stop_at(180ms)
   expect line.request_at(300ms, "production") == 7
   line.run_until(400ms)
-  expect line.spans()[1..] == [
-    (4, :dropped, 180, 180),
-    (5, :completed, 180, 190),
-    (6, :completed, 300, 300),
-    (7, :completed, 350, 360),
+  expect spans(line.timelines())[1..] == [
+    (4, "production", :dropped, 180, 180),
+    (5, "", :completed, 180, 190),
+    (6, "rinse", :completed, 300, 300),
+    (7, "production", :completed, 350, 360),
   ]
 
-  expect line.timelines[4..].map(one => "{"{one}".lines()[0]}") == [
+  expect line.timelines()[4..].map(one => "{"{one}".lines()[0]}") == [
     "transition 5: rinse -> (stopped)",
     "transition 6: (stopped) -> rinse",
     "transition 7: rinse -> production",
@@ -225,42 +162,43 @@ test "a stay counts if it was served by the very time of the stop" {
     (159ms, "cleaning rinse production", "300 400 450", 460),
   )
 
-  var line = Line()
+  var line = cleaning_line(in_order)
   line.stop_at(stop)
   line.run_until(300ms)
   expect line.lead.route("production").join(" ") == route
   line.lead.request("production")
   line.run_until(500ms)
-  expect line.spans()[1..].map(span => "{span.2}").join(" ") == begins
+  expect spans(line.timelines())[1..].map(span => "{span.3}").join(" ") == begins
   expect line.times("fill").first_where(ms => ms >= 300) == fills
 }
 
 test "entering the last mode again starts a whole new stay" {
-  var line = Line()
+  var line = cleaning_line(in_order)
   line.stop_at(200ms)
   expect line.request_at(300ms, "cleaning") == 4
   line.request_at(310ms, "rinse")
   line.run_until(500ms)
-  expect line.spans()[1..] == [(4, :completed, 300, 300), (5, :completed, 400, 400)]
+  expect spans(line.timelines())[1..]
+    == [(4, "cleaning", :completed, 300, 300), (5, "rinse", :completed, 400, 400)]
 }
 
-data Fault {}
-
 test "a halt in a stay gets its own timeline, after the dropped ones" {
-  var line = Line()
+  var line = cleaning_line(in_order)
   line.request_at(70ms, "production")
-  expect line.lead.advance(
-    1s,
-    (edit cycle) => if cycle.task == "watch" and cycle.at == 100ms { fail Fault {} },
-    (_, _, _) => {},
-  ) fails Fault {}
+  expect line.advance(1s, (edit cycle) => if cycle.task == "watch" and cycle.at == 100ms {
+    fail Fault {}
+  }) fails Fault {}
 
   expect line.request_at(300ms, "production") == 8
-  expect line.spans() == [(3, :dropped, 100, 100), (4, :dropped, 100, 100), (5, :halted, 100, 100)]
-  expect "{line.timelines[4]}".starts_with("transition 5: cleaning -> (stopped)\n")
+  expect spans(line.timelines()) == [
+    (3, "rinse", :dropped, 100, 100),
+    (4, "production", :dropped, 100, 100),
+    (5, "", :halted, 100, 100),
+  ]
+  expect "{line.timelines()[4]}".starts_with("transition 5: cleaning -> (stopped)\n")
 
   line.run_until(500ms)
-  expect line.timelines[5..].map(one => one.to else "") == ["cleaning", "rinse", "production"]
+  expect line.timelines()[5..].map(one => one.to else "") == ["cleaning", "rinse", "production"]
   expect line.times("fill").first_where(ms => ms >= 300) == 460
 }
 
@@ -299,7 +237,7 @@ fn run_on_threads(until: Duration, is_polled: Bool) {
   simulate(
     only: [],
     () => threads.run(
-      declare([production, cleaning, rinse]),
+      declare(in_order),
       requests,
       until,
       _ => 0,

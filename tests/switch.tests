@@ -1,33 +1,10 @@
 // An operator's switch, polled in the way that README.md shows.
-import modechange { Controller, Cycle, Mode, Output, Task, TimeLimit }
+import modechange { Controller, Cycle, Mode }
 import ../threads { Request }
-
-const watch = Task { name: "watch", period: 10ms, cost: 2ms }
-
-fn pumping(name: Str, period: Duration, cost: Duration) -> List<Task> {
-  [watch, Task { name, period, cost, outputs: ["pump"] }]
-}
+import ./pump_line { declare, production, timed_cleaning, timed_rinse }
 
 fn line(rinse_stay: Duration) -> Controller {
-  Controller(
-    [Output { name: "pump", safe: 0 }],
-    [
-      Mode { name: "production", tasks: pumping("fill", 20ms, 4ms), followed_by: ["cleaning"] },
-      Mode {
-        name: "cleaning",
-        tasks: pumping("flush", 25ms, 10ms),
-        followed_by: ["rinse"],
-        least_stay: 100ms,
-        time_limit: TimeLimit { time: 200ms, then: "rinse" },
-      },
-      Mode {
-        name: "rinse",
-        tasks: pumping("water", 30ms, 3ms),
-        least_stay: rinse_stay,
-        time_limit: TimeLimit { time: 100ms, then: "production" },
-      },
-    ],
-  )
+  declare([production, timed_cleaning, Mode { ..timed_rinse, least_stay: rinse_stay }])
 }
 
 // The times at which the switch moves. It begins on production, and the first move is to cleaning.
