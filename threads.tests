@@ -1,34 +1,33 @@
 import sim
 import ./cycle { NotOwner, Write }
+import ./record { Record, Seen, note_report, note_write }
 import ./samples { abc, task, three_outputs }
-
-data Record { writes: List<Text> = [], timelines: List<Timeline> = [] }
-
-fn Record.write(edit self, at: Duration, output: Str, value: Int) {
-  @writes.push("{at} {output}={value}")
-}
-
-fn Record.report(edit self, ended: Timeline) { @timelines.push(ended) }
-fn Record.all(self) -> Record { self }
-
-locked port Seen = Record { write, report, all }
 
 with Seen = Record {}
 
+const watch = task("watch", 7ms, 1ms, ["heater"])
+const rinse = task("rinse", 10ms, 2ms, ["valve"])
+
 fn sample() -> Controller {
-  watch = task("watch", 7ms, 1ms, ["heater"])
   abc(
     [watch, task("dose", 20ms, 2ms, ["valve", "pump"])],
-    [watch, task("rinse", 10ms, 2ms, ["valve"])],
+    [watch, rinse],
     [task("drain", 5ms, 4ms, ["pump"])],
   )
 }
+
+fn one_pump() -> Controller { abc([task("dose", 20ms, 2ms, ["pump"])], []) }
+fn pump_then_valve() -> Controller { abc([task("dose", 20ms, 2ms, ["pump"])], [rinse]) }
+fn endless_cycle() -> Controller { abc([task("slow", end_of_time, 1ms, ["pump"])], []) }
 
 const script: List<Request> = [
   Request { at: 0ms, mode: "a" },
   Request { at: 3ms, mode: "b" },
   Request { at: 4ms, mode: "c", midway: :queue },
 ]
+
+const just_a = [Request { at: 0ms, mode: "a" }]
+const a_then_b = [Request { at: 0ms, mode: "a" }, Request { at: 20ms, mode: "b" }]
 
 // Sets the task's outputs to how many cycles it has had in the whole run.
 fn count_up(edit count: Int, edit current: Cycle) {
@@ -40,20 +39,27 @@ fn count_up(edit count: Int, edit current: Cycle) {
   if current.task == "drain" { current.request("a") }
 }
 
+// A test names just the arguments that it's about.
 fn run_seen<E: Copy>(
   plant: Controller,
-  requests: [Request],
-  step: concurrent fn(edit Int, edit Cycle) fails E,
+  requests: [Request] = script,
+  until: Duration = 40ms,
+  step: concurrent fn(edit Int, edit Cycle) fails E = count_up,
+  write: concurrent fn(Duration, Str, Int) = note_write,
+  report: concurrent fn(Timeline) = note_report,
+  safe_write_limit: Duration = 5s,
 ) fails E | UnknownMode | OutsideRun | BadLimit | StopReport | CancelReason {
-  run(
-    plant,
-    requests,
-    40ms,
-    _ => 0,
-    step,
-    (at, output, value) => Seen.write(at, output, value),
-    ended => Seen.report(ended),
-  )
+  run(plant, requests, until, _ => 0, step, write, report, safe_write_limit)
+}
+
+// A driver that takes a second, and writes nothing if that's cut short.
+fn write_slowly(at: Duration, output: Str, value: Int) {
+  if tasks.sleep(1s) is :woke { Seen.write(at, output, value) }
+}
+
+// A log that takes a second, and keeps nothing if that's cut short.
+fn report_slowly(ended: Timeline) {
+  if tasks.sleep(1s) is :woke { Seen.report(ended) }
 }
 
 fn without_threads() -> Record {
@@ -75,18 +81,18 @@ fn without_threads() -> Record {
 }
 
 test "in whatever order the threads run, the results are those of one thread" {
-  simulate(only: [], () => run_seen(sample(), script.reversed(), count_up))
+  simulate(only: [], () => run_seen(sample(), script.reversed()))
   expect Seen.all() == without_threads()
-  expect Seen.all().timelines.size == 5
+  expect Seen.reported().size == 5
 }
 
 fn expect_halt_at(at: Duration) {
-  expect Seen.all().writes.last_items(3) == ["{at} heater=0", "{at} valve=-1", "{at} pump=-2"]
-  expect Seen.all().timelines.map(ended => ended.outcome) == [:completed, :halted, :dropped]
+  expect Seen.written().last_items(3) == ["{at} heater=0", "{at} valve=-1", "{at} pump=-2"]
+  expect Seen.reported().map(ended => ended.outcome) == [:completed, :halted, :dropped]
 }
 
 test "a task that fails midway leaves every output safe" {
-  expect simulate(only: [], () => run_seen(sample(), script, (edit count, edit current) => {
+  expect simulate(only: [], () => run_seen(sample(), step: (edit count, edit current) => {
     count_up(edit count, edit current)
     if count == 2 { current.set("valve", 99) }
   })) fails NotOwner { task: "watch", output: "valve" }
@@ -96,7 +102,7 @@ test "a task that fails midway leaves every output safe" {
 
 test "a task that panics midway leaves every output safe" {
   sim.allow_panics(1)
-  expect run_seen(sample(), script, (edit count, edit current) => {
+  expect run_seen(sample(), step: (edit count, edit current) => {
     count_up(edit count, edit current)
     if count == 2 { panic("a bug in a task") }
   }) fails StopReport { .. }
@@ -104,77 +110,60 @@ test "a task that panics midway leaves every output safe" {
   expect_halt_at(7ms)
 }
 
-// Returns what was written and reported by a run in which some of those calls panic.
+// A run in which some calls of `write` or `report` panic.
 fn run_with_panics(
   is_bad_write: concurrent fn(Duration, Str) -> Bool,
   is_bad_report: concurrent fn(Timeline) -> Bool,
-) -> Record {
-  expect run(
+) {
+  expect run_seen(
     sample(),
-    script,
-    40ms,
-    _ => 0,
-    count_up,
-    (at, output, value) => {
+    write: (at, output, value) => {
       if is_bad_write(at, output) { panic("a bug in a driver") }
       Seen.write(at, output, value)
     },
-    ended => {
+    report: ended => {
       Seen.report(ended)
       if is_bad_report(ended) { panic("a bug in the log") }
     },
   ) fails StopReport { .. }
-
-  Seen.all()
 }
 
 test "a panic in report doesn't leave a pump running" {
   sim.allow_panics(2)
-  expect run(
-    abc([task("dose", 20ms, 2ms, ["pump"])], []),
-    script[..1],
-    40ms,
-    _ => 0,
-    (edit _count, edit current) => current.set("pump", 60),
-    (at, output, value) => Seen.write(at, output, value),
-    _ => panic("a bug in the log"),
+  expect run_seen(
+    one_pump(),
+    just_a,
+    step: (edit _count, edit current) => current.set("pump", 60),
+    report: _ => panic("a bug in the log"),
   ) fails StopReport { .. }
 
-  expect Seen.all().writes[3..] == ["0s pump=60", "0s heater=0", "0s valve=-1", "0s pump=-2"]
+  expect Seen.written()[3..] == ["0s pump=60", "0s heater=0", "0s valve=-1", "0s pump=-2"]
 }
 
 test "a report that keeps panicking is still given every timeline" {
   sim.allow_panics(2)
-  seen = run_with_panics((_, _) => false, ended => ended.number > 1)
-  expect seen.writes.last_items(3) == ["20ms heater=0", "20ms valve=-1", "20ms pump=-2"]
-  expect seen.timelines.map(ended => (ended.number, ended.outcome))
+  run_with_panics((_, _) => false, ended => ended.number > 1)
+  expect Seen.written().last_items(3) == ["20ms heater=0", "20ms valve=-1", "20ms pump=-2"]
+  expect Seen.reported().map(ended => (ended.number, ended.outcome))
     == [(1, :completed), (2, :completed), (3, :halted)]
 }
 
 test "a write that keeps panicking for one output doesn't keep the others from being made safe" {
   sim.allow_panics(2)
-  seen = run_with_panics((at, output) => at >= 7ms and output == "heater", _ => false)
-  expect seen.writes[6..] == ["7ms valve=-1", "7ms pump=-2"]
-  expect seen.timelines.map(ended => ended.outcome) == [:completed, :halted, :dropped]
+  run_with_panics((at, output) => at >= 7ms and output == "heater", _ => false)
+  expect Seen.written()[6..] == ["7ms valve=-1", "7ms pump=-2"]
+  expect Seen.reported().map(ended => ended.outcome) == [:completed, :halted, :dropped]
 }
 
 test "no command is written after a write that panicked" {
   // At 20ms the pump should go off, before the valve is given its new value.
   sim.allow_panics(2)
-  expect run(
-    abc([task("dose", 20ms, 2ms, ["pump"])], [task("rinse", 10ms, 2ms, ["valve"])]),
-    [Request { at: 0ms, mode: "a" }, Request { at: 20ms, mode: "b" }],
-    40ms,
-    _ => 0,
-    count_up,
-    (at, output, value) => {
-      if at == 20ms and output == "pump" { panic("a bug in a driver") }
-      Seen.write(at, output, value)
-    },
-    _ => {},
-  ) fails StopReport { .. }
+  expect run_seen(pump_then_valve(), a_then_b, write: (at, output, value) => {
+    if at == 20ms and output == "pump" { panic("a bug in a driver") }
+    Seen.write(at, output, value)
+  }) fails StopReport { .. }
 
-  expect Seen.all().writes[3..] == ["0s pump=1", "20ms heater=0", "20ms valve=-1"]
+  expect Seen.written()[3..] == ["0s pump=1", "20ms heater=0", "20ms valve=-1"]
 }
 
 test "if the coordinator itself panics, every output that can be written is made safe"
@@ -194,11 +183,11 @@ test "if the coordinator itself panics, every output that can be written is made
     },
   ) fails StopReport { .. }
 
-  expect Seen.all().writes == ["9ms valve=-1", "9ms pump=-2"]
+  expect Seen.written() == ["9ms valve=-1", "9ms pump=-2"]
 }
 
 test "a deadline ends a run whose task is stuck, and leaves every output safe" {
-  expect tasks.limit_waits(1m, () => run_seen(sample(), script, (edit count, edit current) => {
+  expect tasks.limit_waits(1m, () => run_seen(sample(), step: (edit count, edit current) => {
     count_up(edit count, edit current)
     if count == 2 { _ = tasks.uncanceled(2m, () => tasks.sleep(61s)) }
   })) fails CancelReason.timed_out
@@ -207,93 +196,62 @@ test "a deadline ends a run whose task is stuck, and leaves every output safe" {
 }
 
 test "a bad request is refused before anything runs" {
-  expect run_seen(sample(), script + [Request { at: 9ms, mode: "z" }], count_up) fails UnknownMode {
+  expect run_seen(sample(), script + [Request { at: 9ms, mode: "z" }]) fails UnknownMode {
     name: "z",
   }
 
-  expect run_seen(
-    sample(),
-    [Request { at: each(-1us, 40ms), mode: "a" }],
-    count_up,
-  ) fails OutsideRun { .. }
+  expect run_seen(sample(), [Request { at: each(-1us, 40ms), mode: "a" }]) fails OutsideRun { .. }
   expect Seen.all() == Record {}
 }
 
 test "a controller with no tasks just holds its outputs safe" {
-  run_seen(abc([], []), script, count_up)
-  expect Seen.all().writes == ["0s heater=0", "0s valve=-1", "0s pump=-2"]
-  expect Seen.all().timelines.size == 4
+  run_seen(abc([], []))
+  expect Seen.written() == ["0s heater=0", "0s valve=-1", "0s pump=-2"]
+  expect Seen.reported().size == 4
 }
 
 test "an output ends up safe even if its owner's cycle outlasts the clock" {
-  run_seen(abc([task("slow", end_of_time, 1ms, ["pump"])], []), script[..1], count_up)
-  expect Seen.all().writes.last() == "{end_of_time} pump=-2"
+  run_seen(endless_cycle(), just_a)
+  expect Seen.written().last() == "{end_of_time} pump=-2"
 }
 
 test "a safe value is written again if a deadline cut its write short" {
   // Each write takes a second, and the fifth is the one that turns the pump off.
   expect tasks.limit_waits(
     4500ms,
-    () => run(
-      abc([task("dose", 20ms, 2ms, ["pump"])], []),
-      script[..1],
-      1ms,
-      _ => 0,
-      count_up,
-      (at, output, value) => if tasks.sleep(1s) is :woke { Seen.write(at, output, value) },
-      _ => {},
-    ),
+    () => run_seen(one_pump(), just_a, until: 1ms, write: write_slowly),
   ) fails CancelReason.timed_out
-  expect Seen.all().writes[3..] == ["0s pump=1", "20ms heater=0", "20ms valve=-1", "20ms pump=-2"]
+  expect Seen.written()[3..] == ["0s pump=1", "20ms heater=0", "20ms valve=-1", "20ms pump=-2"]
 }
 
 test "a deadline that cuts the last report short isn't taken for a clean end" {
   expect tasks.limit_waits(
     1500ms,
-    () => run(
-      abc([task("dose", 20ms, 2ms, ["pump"])], []),
-      script[..1],
-      1ms,
-      _ => 0,
-      count_up,
-      (at, output, value) => Seen.write(at, output, value),
-      ended => if tasks.sleep(1s) is :woke { Seen.report(ended) },
-    ),
+    () => run_seen(one_pump(), just_a, until: 1ms, report: report_slowly),
   ) fails CancelReason.timed_out
-  expect Seen.all().writes.last() == "20ms pump=-2"
+  expect Seen.written().last() == "20ms pump=-2"
 }
 
 test "a deadline during a report halts the controller at that instant" {
-  expect tasks.limit_waits(
-    500ms,
-    () => run(
-      abc([task("dose", 20ms, 2ms, ["pump"])], []),
-      script[..1],
-      40ms,
-      _ => 0,
-      count_up,
-      (at, output, value) => Seen.write(at, output, value),
-      _ => { _ = tasks.sleep(1s) },
-    ),
-  ) fails CancelReason.timed_out
-  expect Seen.all().writes[3..] == ["0s pump=1", "0s heater=0", "0s valve=-1", "0s pump=-2"]
+  expect tasks.limit_waits(500ms, () => run_seen(one_pump(), just_a, report: _ => {
+    _ = tasks.sleep(1s)
+  })) fails CancelReason.timed_out
+
+  expect Seen.written()[3..] == ["0s pump=1", "0s heater=0", "0s valve=-1", "0s pump=-2"]
 }
 
 test "a timeline is still reported if a deadline came just before it was ready" {
   // The fourth write is the first command, and the deadline comes in the middle of it.
   expect tasks.limit_waits(
     3500ms,
-    () => run(
-      abc([task("dose", 20ms, 2ms, ["pump"])], []),
-      script[..1],
-      40ms,
-      _ => 0,
-      count_up,
-      (_, _, _) => { _ = tasks.sleep(1s) },
-      ended => if tasks.sleep(1s) is :woke { Seen.report(ended) },
+    () => run_seen(
+      one_pump(),
+      just_a,
+      write: (_, _, _) => { _ = tasks.sleep(1s) },
+      report: report_slowly,
     ),
   ) fails CancelReason.timed_out
-  expect Seen.all().timelines.map(ended => ended.outcome) == [:completed, :halted]
+  expect Seen.reported().map(ended => ended.outcome) == [:completed, :halted]
 }
 
 test "a deadline doesn't cut short the writes that follow a panic of the coordinator"
@@ -301,55 +259,42 @@ test "a deadline doesn't cut short the writes that follow a panic of the coordin
   sim.allow_panics(1)
   expect tasks.limit_waits(
     500ms,
-    () => fail_safe(
-      sample(),
-      (at, output, value) => if tasks.sleep(1s) is :woke { Seen.write(at, output, value) },
-      5s,
-      () => panic("a bug in the coordinator"),
-    ),
+    () => fail_safe(sample(), write_slowly, 5s, () => panic("a bug in the coordinator")),
   ) fails StopReport { .. }
-  expect Seen.all().writes == ["0s heater=0", "0s valve=-1", "0s pump=-2"]
+  expect Seen.written() == ["0s heater=0", "0s valve=-1", "0s pump=-2"]
 }
 
 test "a panic while halting isn't hidden, and doesn't hide the fault that came first" {
   sim.allow_panics(3)
-  slow = abc([task("slow", end_of_time, 1ms, ["pump"])], [])
-  expect run(
-    slow,
-    script[..1],
-    40ms,
-    _ => 0,
-    count_up,
-    (at, output, _) => if at > 0s and output == "pump" { panic("a bug in a driver") },
-    _ => {},
+  expect run_seen(
+    endless_cycle(),
+    just_a,
+    write: (at, output, _) => if at > 0s and output == "pump" { panic("a bug in a driver") },
   ) fails StopReport { .. }
 
   expect tasks.limit_waits(
     500ms,
-    () => run(
-      slow,
-      script[..1],
-      40ms,
-      _ => 0,
-      count_up,
-      (_, _, _) => { _ = tasks.sleep(150ms) },
-      _ => panic("a bug in the log"),
+    () => run_seen(
+      endless_cycle(),
+      just_a,
+      write: (_, _, _) => { _ = tasks.sleep(150ms) },
+      report: _ => panic("a bug in the log"),
     ),
   ) fails CancelReason.timed_out
 }
 
 test "a task keeps its state when another mode changes its period" {
   plant = abc([task("dose", 10ms, 1ms, ["pump"])], [task("dose", 20ms, 1ms, ["pump"])])
-  run_seen(plant, [script[0], Request { at: 15ms, mode: "b" }], count_up)
-  expect Seen.all().writes[3..] == ["0s pump=1", "10ms pump=2", "20ms pump=3", "40ms pump=-2"]
+  run_seen(plant, [script[0], Request { at: 15ms, mode: "b" }])
+  expect Seen.written()[3..] == ["0s pump=1", "10ms pump=2", "20ms pump=3", "40ms pump=-2"]
 }
 
 test "a run whose coordinator panics leaves every output safe" {
   // Only a bug could hand the coordinator a write to an output that its task doesn't own.
   sim.allow_panics(1)
   Mailboxes.take_effects.answer_next(Effects { writes: [Write { task: 0, output: 2, value: 60 }] })
-  expect run_seen(sample(), script, count_up) fails StopReport { .. }
-  expect Seen.all().writes[3..] == ["0s heater=0", "0s valve=-1", "0s pump=-2"]
+  expect run_seen(sample()) fails StopReport { .. }
+  expect Seen.written()[3..] == ["0s heater=0", "0s valve=-1", "0s pump=-2"]
 }
 
 test "the limit on a safe write also applies after the coordinator has panicked" {
@@ -357,132 +302,103 @@ test "the limit on a safe write also applies after the coordinator has panicked"
   sim.allow_panics(1)
   Mailboxes.take_effects.answer_next(Effects { writes: [Write { task: 0, output: 2, value: 60 }] })
   started = Clock.monotonic()
-  expect run(
+  expect run_seen(
     sample(),
-    script,
-    40ms,
-    _ => 0,
-    count_up,
-    (at, output, value) => {
-      is_stuck = output == "heater" and Seen.all().writes.size == 3
+    write: (at, output, value) => {
+      is_stuck = output == "heater" and Seen.written().size == 3
       if not is_stuck or tasks.sleep(forever) is :woke { Seen.write(at, output, value) }
     },
-    _ => {},
     safe_write_limit: 100ms,
   ) fails StopReport { .. }
 
-  expect Seen.all().writes[3..] == ["0s valve=-1", "0s pump=-2"]
+  expect Seen.written()[3..] == ["0s valve=-1", "0s pump=-2"]
   expect Clock.monotonic() - started == 100ms
 }
 
 test "slow drivers don't keep outputs from being made safe after a step fails" {
-  expect run(
-    abc([task("dose", 20ms, 2ms, ["pump"])], []),
-    script[..1],
-    40ms,
-    _ => 0,
-    (edit _count, edit current) => current.set(
+  expect run_seen(
+    one_pump(),
+    just_a,
+    step: (edit _count, edit current) => current.set(
       if current.number == 1 { "pump" } else { "fan" },
       60,
     ),
-    (at, output, value) => if tasks.sleep(2s) is :woke { Seen.write(at, output, value) },
-    _ => {},
+    write: (at, output, value) => if tasks.sleep(2s) is :woke { Seen.write(at, output, value) },
   ) fails NotOwner { .. }
-  expect Seen.all().writes[3..] == ["0s pump=60", "20ms heater=0", "20ms valve=-1", "20ms pump=-2"]
+  expect Seen.written()[3..] == ["0s pump=60", "20ms heater=0", "20ms valve=-1", "20ms pump=-2"]
 }
 
 test "a write that runs out of time while halting isn't taken for a clean end" {
-  expect run(
-    abc([task("slow", end_of_time, 1ms, ["pump"])], []),
-    script[..1],
-    40ms,
-    _ => 0,
-    count_up,
-    (at, _, _) => if at > 0s { _ = tasks.sleep(6s) },
-    _ => {},
-  ) fails CancelReason.timed_out
+  expect run_seen(endless_cycle(), just_a, write: (at, _, _) => if at > 0s {
+    _ = tasks.sleep(6s)
+  }) fails CancelReason.timed_out
 }
 
 test "nor is one that can't be interrupted, and returns late" {
-  expect run(
-    abc([task("slow", end_of_time, 1ms, ["pump"])], []),
-    script[..1],
-    40ms,
-    _ => 0,
-    count_up,
-    (at, output, _) => if at > 0s and output == "pump" {
+  expect run_seen(
+    endless_cycle(),
+    just_a,
+    write: (at, output, _) => if at > 0s and output == "pump" {
       _ = tasks.uncanceled(1m, () => tasks.sleep(6s))
     },
-    ended => Seen.report(ended),
   ) fails CancelReason.timed_out
-  expect Seen.all().timelines[1].unconfirmed == ["pump"]
+  expect Seen.reported()[1].unconfirmed == ["pump"]
 }
 
 test "a driver that needs longer while halting can take it" {
-  expect run(
+  expect run_seen(
     abc([task("dose", 20ms, 2ms)], []),
-    script[..1],
-    40ms,
-    _ => 0,
-    (edit _count, edit current) => current.set("fan", 60),
-    (at, output, value) => if tasks.uncanceled(1m, () => tasks.sleep(30s)) is :woke {
+    just_a,
+    step: (edit _count, edit current) => current.set("fan", 60),
+    write: (at, output, value) => if tasks.uncanceled(1m, () => tasks.sleep(30s)) is :woke {
       Seen.write(at, output, value)
     },
-    _ => {},
   ) fails NotOwner { .. }
-  expect Seen.all().writes[3..] == ["0s heater=0", "0s valve=-1", "0s pump=-2"]
+  expect Seen.written()[3..] == ["0s heater=0", "0s valve=-1", "0s pump=-2"]
 }
 
 test "a driver that retries forever doesn't keep the others from being made safe" {
-  expect run(
-    abc([task("dose", 20ms, 2ms, ["pump"])], []),
-    script[..1],
-    40ms,
-    _ => 0,
-    (edit _count, edit current) => current.set(if current.number == 1 { "pump" } else { "fan" }, 1),
-    (at, output, value) => {
+  expect run_seen(
+    one_pump(),
+    just_a,
+    step: (edit _count, edit current) => current.set(
+      if current.number == 1 { "pump" } else { "fan" },
+      1,
+    ),
+    write: (at, output, value) => {
       while at > 0s and output == "heater" { _ = tasks.sleep(1s) }
       Seen.write(at, output, value)
     },
-    _ => {},
   ) fails NotOwner { .. }
-  expect Seen.all().writes[3..] == ["0s pump=1", "20ms valve=-1", "20ms pump=-2"]
+  expect Seen.written()[3..] == ["0s pump=1", "20ms valve=-1", "20ms pump=-2"]
 }
 
 test "no command is written after a write that a deadline cut short" {
   // At 20ms the pump should go off before the valve opens, but only the valve's driver is quick.
   expect tasks.limit_waits(
     2500ms,
-    () => run(
-      abc([task("dose", 20ms, 2ms, ["pump"])], [task("rinse", 10ms, 2ms, ["valve"])]),
-      [Request { at: 0ms, mode: "a" }, Request { at: 20ms, mode: "b" }],
-      40ms,
-      _ => 0,
-      count_up,
-      (at, output, value) => if output != "pump" or tasks.sleep(1s) is :woke {
+    () => run_seen(
+      pump_then_valve(),
+      a_then_b,
+      write: (at, output, value) => if output != "pump" or tasks.sleep(1s) is :woke {
         Seen.write(at, output, value)
       },
-      _ => {},
     ),
   ) fails CancelReason.timed_out
-  expect Seen.all().writes[3..] == ["0s pump=1", "20ms heater=0", "20ms valve=-1", "20ms pump=-2"]
+  expect Seen.written()[3..] == ["0s pump=1", "20ms heater=0", "20ms valve=-1", "20ms pump=-2"]
 }
 
 test "a deadline during one report doesn't lose the next timeline" {
   // Both transitions end at 0ms, and the deadline comes while the first is being reported.
   expect tasks.limit_waits(
     500ms,
-    () => run(
+    () => run_seen(
       abc([task("dose", 20ms, 2ms)], [task("dose", 20ms, 2ms)]),
       [Request { at: 0ms, mode: "a" }, Request { at: 0ms, mode: "b", midway: :queue }],
-      40ms,
-      _ => 0,
-      count_up,
-      (_, _, _) => {},
-      ended => if tasks.sleep(1s) is :woke { Seen.report(ended) },
+      report: report_slowly,
     ),
   ) fails CancelReason.timed_out
-  expect Seen.all().timelines.map(ended => ended.number) == [2, 3]
+  expect Seen.reported().map(ended => ended.number) == [2, 3]
 }
 
 test "a timeline whose report hadn't begun at a deadline is reported once the outputs are safe" {
@@ -490,17 +406,11 @@ test "a timeline whose report hadn't begun at a deadline is reported once the ou
   for _ in 0..2 { Outbox.start.answer_next(none) }
   expect tasks.limit_waits(
     500ms,
-    () => run(
-      abc([task("dose", 20ms, 2ms, ["pump"])], []),
-      script[..1],
-      40ms,
-      _ => 0,
-      count_up,
-      (at, output, value) => Seen.write(at, output, value),
-      ended => if Seen.all().writes.last() == "0s pump=-2" { Seen.report(ended) },
-    ),
+    () => run_seen(one_pump(), just_a, report: ended => if Seen.written().last() == "0s pump=-2" {
+      Seen.report(ended)
+    }),
   ) fails CancelReason.timed_out
-  expect Seen.all().timelines.map(ended => ended.outcome) == [:completed, :halted]
+  expect Seen.reported().map(ended => ended.outcome) == [:completed, :halted]
 }
 
 test "in whatever order the threads hear of a deadline, each timeline is reported once, in order" {
@@ -510,38 +420,32 @@ test "in whatever order the threads hear of a deadline, each timeline is reporte
     only: [],
     () => tasks.limit_waits(
       deadline,
-      () => run(
+      () => run_seen(
         sample(),
-        script,
-        40ms,
-        _ => 0,
-        count_up,
-        (at, output, value) => Seen.write(at, output, value),
-        ended => if tasks.uncanceled(1m, () => tasks.sleep(1s)) is :woke { Seen.report(ended) },
+        report: ended => if tasks.uncanceled(1m, () => tasks.sleep(1s)) is :woke {
+          Seen.report(ended)
+        },
       ),
     ),
   ) fails CancelReason.timed_out
 
-  timelines = Seen.all().timelines
+  timelines = Seen.reported()
   expect timelines.map(ended => ended.number) == List.filled_by(timelines.size, i => i + 1)
   expect timelines.count(ended => ended.outcome is :halted) == 1
 }
 
 test "a run that's canceled isn't taken for a clean one, even if it has nothing to write" {
-  expect tasks.limit_waits(
-    0s,
-    () => run_seen(Controller([], []), [], count_up),
-  ) fails CancelReason.timed_out
+  expect tasks.limit_waits(0s, () => run_seen(Controller([], []), [])) fails CancelReason.timed_out
 }
 
 test "a step's failure ends the other steps' waits at once, and is the one that the caller gets" {
   first = each("watch", "dose")
   started = Clock.monotonic()
-  expect simulate(only: [], () => run_seen(sample(), script, (edit _count, edit current) => {
+  expect simulate(only: [], () => run_seen(sample(), step: (edit _count, edit current) => {
     _ = tasks.sleep(if current.task == first { 1m } else { forever })
     current.set("fan", 1)
   })) fails NotOwner { task: first, output: "fan" }
 
   expect Clock.monotonic() - started < 2m
-  expect Seen.all().timelines.map(ended => ended.outcome) == [:halted]
+  expect Seen.reported().map(ended => ended.outcome) == [:halted]
 }

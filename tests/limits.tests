@@ -1,10 +1,10 @@
 // A line that must not go on cleaning all night.
-import modechange { Midway, Mode, ReachedLimit, Task, TimeLimit, Timeline }
+import modechange { Midway, Mode, ReachedLimit, Task, TimeLimit }
+import ../record { Record, Seen }
 import ../rig { texts }
-import ../threads { Request }
 import ./pump_line {
-  Fault, cleaning, cleaning_line, declare, limited, production, refusal, rinse, spans, stopped_line,
-  timed_cleaning, timed_rinse,
+  Fault, cleaning, cleaning_line, declare, limited, production, refusal, rinse, run_on_threads,
+  spans, stopped_line, timed_cleaning, timed_rinse,
 }
 
 const with_limits: List<Mode> = [production, timed_cleaning, timed_rinse]
@@ -287,39 +287,17 @@ test "a limit that's up just as a stay ends drops the change that was waiting" {
   expect line.timelines()[3].after_stay is none
 }
 
-data Reports { timelines: List<Timeline> = [] }
-
-fn Reports.add(edit self, ended: Timeline) { @timelines.push(ended) }
-fn Reports.all(self) -> List<Timeline> { @timelines }
-
-locked port Reported = Reports { add, all }
-
-with Reported = Reports {}
-
-fn run_on_threads(until: Duration) {
-  simulate(
-    only: [],
-    () => threads.run(
-      declare(with_limits),
-      [Request { at: 0ms, mode: "production" }, Request { at: 45ms, mode: "cleaning" }],
-      until,
-      _ => 0,
-      (edit _state, edit _cycle) => {},
-      (_, _, _) => {},
-      ended => Reported.add(ended),
-    ),
-  )
-}
+with Seen = Record {}
 
 test "the timelines are the same on threads" {
-  run_on_threads(900ms)
-  expect Reported.all().size == 5 and texts(Reported.all()[2..4]) == by_itself
-  expect "{Reported.all()[4]}".starts_with("transition 5: production -> (stopped)\n")
+  simulate(only: [], () => run_on_threads(declare(with_limits), until: 900ms))
+  expect Seen.reported().size == 5 and texts(Seen.reported()[2..4]) == by_itself
+  expect "{Seen.reported()[4]}".starts_with("transition 5: production -> (stopped)\n")
 }
 
 test "the end of a run comes before a limit at the same instant" {
-  run_on_threads(245ms)
-  expect spans(Reported.all()) == [(3, "", :completed, 245, 260)]
-  expect Reported.all()[2].from == "cleaning"
-  expect Reported.all().all(one => not "{one}".contains("water"))
+  simulate(only: [], () => run_on_threads(declare(with_limits), until: 245ms))
+  expect spans(Seen.reported()) == [(3, "", :completed, 245, 260)]
+  expect Seen.reported()[2].from == "cleaning"
+  expect Seen.reported().all(one => not "{one}".contains("water"))
 }

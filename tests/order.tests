@@ -1,8 +1,12 @@
 // A line that must never go from cleaning to production without a full rinse.
-import modechange { Coordinator, Mode, Stay, Timeline }
+import modechange { Coordinator, Mode, Stay }
+import ../record { Record, Seen }
 import ../rig { texts }
 import ../threads { Request }
-import ./pump_line { Fault, cleaning, cleaning_line, declare, production, refusal, rinse, spans }
+import ./pump_line {
+  Fault, cleaning, cleaning_line, declare, into_cleaning, production, refusal, rinse,
+  run_on_threads, spans,
+}
 
 const in_order: List<Mode> = [production, cleaning, rinse]
 
@@ -218,46 +222,25 @@ test "a stay that outlasts the clock is never served" {
   expect lead.mode() == "soak"
 }
 
-data Reports { timelines: List<Timeline> = [] }
-
-fn Reports.add(edit self, ended: Timeline) { @timelines.push(ended) }
-fn Reports.all(self) -> List<Timeline> { @timelines }
-
-locked port Reported = Reports { add, all }
-
-with Reported = Reports {}
+with Seen = Record {}
 
 // Production is asked for at 70ms, either from outside or by a task that polls a switch.
-fn run_on_threads(until: Duration, is_polled: Bool) {
-  var requests: List<Request> = [
-    Request { at: 0ms, mode: "production" },
-    Request { at: 45ms, mode: "cleaning" },
-  ]
+fn run_to_production(until: Duration, is_polled: Bool) {
+  var requests = into_cleaning
   if not is_polled { requests.push(Request { at: 70ms, mode: "production" }) }
-  simulate(
-    only: [],
-    () => threads.run(
-      declare(in_order),
-      requests,
-      until,
-      _ => 0,
-      (edit _state, edit cycle) => if is_polled and cycle.at >= 70ms {
-        cycle.request("production")
-      },
-      (_, _, _) => {},
-      ended => Reported.add(ended),
-    ),
-  )
+  simulate(only: [], () => run_on_threads(declare(in_order), requests, until, (edit cycle) => {
+    if is_polled and cycle.at >= 70ms { cycle.request("production") }
+  }))
 }
 
 test "the timelines are the same on threads, even if the tasks poll a switch" {
-  run_on_threads(300ms, each(false, true))
-  expect Reported.all().size == 5 and texts(Reported.all()[2..4]) == through_a_rinse
+  run_to_production(300ms, each(false, true))
+  expect Seen.reported().size == 5 and texts(Seen.reported()[2..4]) == through_a_rinse
 }
 
 test "the end of a run doesn't wait for a stay, even one that ends just then" {
   (until, ends) = each((100ms, 110), (160ms, 160))
-  run_on_threads(until, false)
-  expect Reported.all()[2..].map(one => (one.number, one.outcome, one.ended_at.ms()))
+  run_to_production(until, false)
+  expect Seen.reported()[2..].map(one => (one.number, one.outcome, one.ended_at.ms()))
     == [(3, :dropped, until.ms()), (4, :dropped, until.ms()), (5, :completed, ends)]
 }

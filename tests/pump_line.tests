@@ -1,6 +1,11 @@
 // The line in README.md, which fills, is cleaned and is rinsed with one pump.
-import modechange { Controller, Cycle, Mode, NotOwner, Outcome, Output, Task, TimeLimit, Timeline }
+import modechange {
+  Controller, Cycle, Mode, NotOwner, Outcome, Output, Task, TimeLimit, Timeline, UnknownMode,
+}
+import tasks { CancelReason, StopReport }
+import ../record { Seen, note_write }
 import ../rig { Rig }
+import ../threads { BadLimit, OutsideRun, Request }
 
 pub const watch = Task { name: "watch", period: 10ms, cost: 2ms }
 pub const fill = Task { name: "fill", period: 20ms, cost: 4ms, outputs: ["pump"] }
@@ -45,12 +50,37 @@ pub fn drive_pump(edit cycle: Cycle) fails NotOwner {
 
 pub fn stopped_line(modes: [Mode]) -> Rig { Rig(declare(modes), drive_pump) }
 
-// Production is requested at 0ms and cleaning at 45ms, so transition 2 completes at 60ms.
+// With these, transition 2 completes at 60ms.
+pub const into_cleaning: List<Request> = [
+  Request { at: 0ms, mode: "production" },
+  Request { at: 45ms, mode: "cleaning" },
+]
+
 pub fn cleaning_line(modes: [Mode]) -> Rig {
   var line = stopped_line(modes)
-  line.request_at(0ms, "production")
-  line.request_at(45ms, "cleaning")
+  for request in into_cleaning { line.request_at(request.at, request.mode) }
   line
+}
+
+// Runs tasks that keep no state. Unless `write` is given, all that comes out goes to `Seen`.
+pub fn run_on_threads<E: Copy>(
+  plant: Controller,
+  requests: [Request] = into_cleaning,
+  until: Duration = 100ms,
+  step: concurrent fn(edit Cycle) fails E = drive_pump,
+  write: concurrent fn(Duration, Str, Int) = note_write,
+  safe_write_limit: Duration = 5s,
+) fails E | UnknownMode | OutsideRun | BadLimit | StopReport | CancelReason {
+  threads.run(
+    plant,
+    requests,
+    until,
+    new_state: _ => 0,
+    step: (edit _state, edit cycle) => step(edit cycle),
+    write: write,
+    report: Seen.report,
+    safe_write_limit: safe_write_limit,
+  )
 }
 
 // Where each transition after the first two to end was going, how it ended, and when it began and

@@ -1,6 +1,8 @@
 // A line whose pump must not start before its valve has opened.
 import modechange { Controller, Coordinator, Cycle, Mode, Output, Task }
+import ../record { Record, Seen }
 import ../threads { Request }
+import ./pump_line { into_cleaning, run_on_threads }
 
 // What flush sets at each release, in order.
 type Settings = [(Str, Int)]
@@ -26,44 +28,35 @@ fn step(settings: Settings, edit cycle: Cycle) {
   }
 }
 
-type Handover { writes: List<Text> = [] }
+with Seen = Record {}
 
-fn Handover.write(edit self, at: Duration, output: Str, value: Int) {
-  if at == 50ms { @writes.push("{output} {value}") }
-}
-
-fn Handover.all(self) -> List<Text> { @writes }
-
-locked port Driver = Handover { write, all }
-
-with Driver = Handover {}
-
-// Cleaning is requested at 45ms. This returns the writes at 50ms, both with and without threads.
-fn handover(plant: Controller, settings: Settings) -> List<Text> {
-  requests = [Request { at: 0ms, mode: "production" }, Request { at: 45ms, mode: "cleaning" }]
+// Runs until 90ms, both with and without threads.
+fn run_both_ways<E: Copy>(
+  plant: Controller,
+  requests: [Request],
+  each_step: concurrent fn(edit Cycle) fails E,
+) {
   if each(false, true) {
-    threads.run(
-      plant,
-      requests,
-      90ms,
-      _ => 0,
-      (edit _state, edit cycle) => step(settings, edit cycle),
-      (at, output, value) => Driver.write(at, output, value),
-      _ => {},
-    )
+    run_on_threads(plant, requests, 90ms, each_step)
   } else {
     var lead = Coordinator(plant)
     for request in requests {
+      lead.advance(request.at - lead.now, each_step, Seen.write)
       lead.request(request.mode)
-      lead.advance(
-        45ms,
-        (edit cycle) => step(settings, edit cycle),
-        (at, output, value) => Driver.write(at, output, value),
-      )
     }
-  }
 
-  Driver.all()
+    lead.advance(90ms - lead.now, each_step, Seen.write)
+  }
+}
+
+fn writes_at(at: Duration) -> List<Text> {
+  Seen.all().writes.filter(write => write.0 == at).map(((_, output, value)) => "{output} {value}")
+}
+
+// Cleaning is requested at 45ms, and this returns the writes at 50ms.
+fn handover(plant: Controller, settings: Settings) -> List<Text> {
+  run_both_ways(plant, into_cleaning, (edit cycle) => step(settings, edit cycle))
+  writes_at(50ms)
 }
 
 fn two_outputs() -> Controller { declare(["valve", "pump"], ["pump"], ["valve", "pump"]) }
