@@ -251,6 +251,35 @@ test "a limit is no way around the rinse" {
     .all(one => one.reached_limit == ReachedLimit { mode: "cleaning", time: 200ms })
 }
 
+test "asking for the current mode drops the rest of a limit's route" {
+  var line = cleaning_line([production, limited(cleaning, 200ms, "production"), rinse])
+  expect line.request_at(270ms, "rinse") == 3
+  line.run_until(900ms)
+  expect line.lead.mode() == "rinse"
+  expect texts(line.timelines().last_items(1)) == """
+    transition 4: rinse -> production
+         245ms  requested, as cleaning reached its limit of 200ms
+         270ms  dropped from the queue
+    """
+}
+
+test "a mode on a limit's route drives its outputs, even though nobody named it" {
+  var line = cleaning_line([
+    Mode { ..production, followed_by: none },
+    limited(Mode { ..cleaning, followed_by: ["production"] }, 200ms, "idle"),
+    Mode { name: "idle", tasks: [] },
+  ])
+
+  line.run_until(900ms)
+  expect line.writes == ["0s pump=0", "0s pump=60", "60ms pump=90", "260ms pump=60", "280ms pump=0"]
+  expect spans(line.timelines())[1..] == [(4, "idle", :completed, 260, 280)]
+  expect "{line.timelines()[3]}".lines()[..3] == [
+    "transition 4: production -> idle",
+    "     245ms  requested, as cleaning reached its limit of 200ms",
+    "     260ms  leaves the queue",
+  ]
+}
+
 test "a slow task that every mode shares doesn't hold up a limit" {
   var line = cleaning_line(with_limits.map(logging))
   line.run_until(300ms)

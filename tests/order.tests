@@ -108,6 +108,20 @@ test "turning back drops the route, and doesn't start the stay again" {
   ]
 }
 
+test "a dropped change goes from the current mode, and not from the one before it on its route" {
+  var line = cleaning_line(in_order)
+  line.request_at(70ms, "production")
+  line.request_at(80ms, "cleaning")
+  expect texts(line.timelines()[2..]) == """
+    transition 3: cleaning -> rinse
+          70ms  requested
+          80ms  dropped from the queue
+    transition 4: cleaning -> production
+          70ms  requested
+          80ms  dropped from the queue
+    """
+}
+
 test "a rinse that's queued after production goes through a full cleaning" {
   var line = cleaning_line(in_order)
   line.request_at(70ms, "production")

@@ -34,8 +34,8 @@ pub const pump = Output { name: "pump", safe: 0 }
 
 pub fn declare(modes: [Mode]) -> Controller { Controller([pump], modes) }
 
-pub fn refusal(modes: [Mode]) -> Text {
-  _ = declare(modes) catch invalid { return "{invalid}" }
+pub fn refusal(modes: [Mode], outputs: [Output] = [pump]) -> Text {
+  _ = Controller(outputs, modes) catch invalid { return "{invalid}" }
   "accepted"
 }
 

@@ -87,3 +87,23 @@ test "outputs with no owner come first, and then those that their new owner didn
 
   expect handover(plant, valve_then_pump) == ["drain 0", "heater 0", "valve 1", "pump 90"]
 }
+
+test "steps are written in the order of their releases, and retired tasks' outputs as declared" {
+  dose = Task { name: "dose", period: 10ms, cost: 2ms, outputs: ["heater", "valve"] }
+  stir = Task { name: "stir", period: 10ms, cost: 1ms, outputs: ["pump", "drain"] }
+  plant = Controller(["heater", "pump", "valve", "drain"].map(name => Output { name, safe: 0 }), [
+    Mode { name: "production", tasks: [dose, stir] },
+    Mode { name: "idle", tasks: [] },
+  ])
+
+  requests = [Request { at: 0ms, mode: "production" }, Request { at: 15ms, mode: "idle" }]
+  run_both_ways(plant, requests, (edit cycle) => {
+    outputs = if cycle.task == "dose" { ["valve", "heater"] } else { ["drain", "pump"] }
+    for output in outputs { cycle.set(output, cycle.number) }
+  })
+
+  expect writes_at(0ms)[4..] == ["drain 1", "pump 1", "valve 1", "heater 1"]
+  expect writes_at(10ms) == ["valve 2", "heater 2", "drain 2", "pump 2"]
+  expect writes_at(20ms) == ["heater 0", "valve 0", "pump 0", "drain 0"]
+  expect Seen.written().size == 16
+}
