@@ -227,9 +227,25 @@ test "however a run ends, each output whose driver answers is left safe" (seed: 
 }
 
 test "that holds if the first safe write begins before a report has heard of the deadline" {
-  var rng = random.new(173_055)
-  scenario = Scenario(edit rng)
-  scenario.expect_safe(scenario.play())
+  // Setting o3 twice takes 2s, so the first report is under way at the deadline.
+  scenario = Scenario {
+    write_times: Map.of_pairs([("o0", 0s), ("o3", 1s)]),
+    report_time: 4s,
+    limit: 5s,
+    requests: [Request { at: 0ms, mode: "m0" }],
+    trouble: :deadline,
+    trouble_at: 0ms,
+    deadline: 3s,
+    defects: Map(),
+  }
+
+  calls = scenario.play()
+  scenario.expect_safe(calls)
+
+  // Calls are listed as they end, and o0 was safe before the report that was cut short had ended.
+  cut_short = calls.find_where(call => not call.is_whole) else panic("the deadline cuts one short")
+  expect calls[cut_short].message is :report(_)
+  expect calls[cut_short - 1].message == :write("o0", safe) and calls[cut_short - 1].is_after_fault
 }
 
 test "whatever a step or a report is doing, a cancel starts the safe writes at once" (seed: u32) {
