@@ -218,7 +218,7 @@ internal spec fn fits_stays(
 }
 
 // Whether no mode has a list or a stay.
-internal spec fn Controller.has_no_order(self) -> Bool {
+internal spec fn Controller.has_no_lists_or_stays(self) -> Bool {
   @order.lists.is_empty() and every lineup in @modes { lineup.least_stay == 0s }
 }
 

@@ -14,8 +14,9 @@ type CycleEnd { at: Duration, task: TaskId }
 
 fn is_sooner(a: CycleEnd, b: CycleEnd) -> Bool { (a.at, a.task) < (b.at, b.task) }
 
-// One change. A caller's request makes one of these for each mode on its route.
-type Request {
+// One step of a route. A request makes a change for each mode on its way, and a change that has
+// begun is a transition.
+type Change {
   number: Int,
   target: ModeId?,
   at: Duration,
@@ -23,7 +24,7 @@ type Request {
   limit_of: ModeId? = none,  // This is the mode whose time limit asked for it, if one did.
 }
 
-const at_rest = Request { number: 0, target: none, at: 0s }
+const at_rest = Change { number: 0, target: none, at: 0s }
 
 type Transition {
   from: ModeId?,
@@ -38,11 +39,11 @@ pub type Coordinator {
   internal readonly plant: Frozen<Controller>,
   running: Ledger,
   publisher: Publisher,
-  serving: Request = at_rest,                      // This is the last request to have begun.
+  serving: Change = at_rest,                       // This is the last change to have begun.
   last: LastMode? = none,                          // This outlasts a stop or a halt.
-  deadline: Duration? = none,                      // This is when the current mode's time is up.
+  time_up_at: Duration? = none,                    // This is when the current mode's time is up.
   began_at: ProofOnly<Duration> = proof_only(0s),  // This is when `serving` began.
-  queue: Deque<Request> = Deque(),
+  queue: Deque<Change> = Deque(),
   cycle_ends: Heap<CycleEnd> = Heap(),  // There's one for each running task.
   entries: Deque<Entry> = Deque(),      // These are the newcomers that have yet to start, in order.
   transition: Transition? = none,
@@ -82,14 +83,14 @@ pub type Coordinator {
   claim @now >= 0s and if @waiting_until() is some(end) { @now <= end }
   // Time counts from when the transition into a mode began. Without a mode and a limit, none does.
   claim if @serving.target is some(mode) and @plant.limits.get(mode) is some(limit) {
-    @deadline == @began_at + limit.time
+    @time_up_at == @began_at + limit.time
   } else {
-    @deadline is none
+    @time_up_at is none
   }
   // A mode never goes on past its limit.
-  claim if @deadline is some(end) { @now <= end }
+  claim if @time_up_at is some(end) { @now <= end }
   // All that's left of a transition, and then the mode's whole stay, come before its time is up.
-  claim if @deadline is some(end) and @last is some(last) and last.least_stay > 0s {
+  claim if @time_up_at is some(end) and @last is some(last) and last.least_stay > 0s {
     (if last.progress is :since(start) { start + last.least_stay <= end })
       and (if @transition is not none { @now + last.least_stay <= end })
       and (every entry in @entries.items() { entry.at + last.least_stay <= end })
@@ -100,7 +101,7 @@ pub type Coordinator {
       }
   }
   // With no lists or stays, a redirect never waits.
-  claim if @plant.has_no_order() {
+  claim if @plant.has_no_lists_or_stays() {
     every change in @queue.items() { change.midway is :queue }
   }
   // A stay never grows by more than the time that passes.
@@ -113,7 +114,7 @@ pub type Coordinator {
   }
   // No caller ever finds a transition that's done but not completed, or a stay that hasn't started.
   claim every pub method except [drive] {
-    if (old self).is_up_to_date() { @is_up_to_date() }
+    if (old self).has_no_completion_due() { @has_no_completion_due() }
   }
   // Only a halt gives a halted timeline, and only the caller takes one away.
   claim every method except [
@@ -132,8 +133,9 @@ internal spec fn Coordinator.halted_count(self) -> Int {
 
 spec fn Coordinator.stayed(self) -> Duration { @last?.stayed(@now) else 0s }
 
-// Whether a transition with tasks left to retire or start is under way, or else the mode's stay is.
-internal fn Coordinator.is_up_to_date(self) -> Bool {
+// A completion is due from when a transition's last task has retired or started, until the
+// transition has been completed and its mode's stay has started.
+internal fn Coordinator.has_no_completion_due(self) -> Bool {
   if @transition is some(current) {
     current.exits_left > 0 or not @entries.is_empty()
   } else {
@@ -144,7 +146,7 @@ internal fn Coordinator.is_up_to_date(self) -> Bool {
 // Returns a coordinator at time 0, in no mode and with every output at its safe value.
 pub fn Coordinator.new(take plant: Controller) -> Coordinator {
   claim identical(result.plant.value, old plant) and result.now == 0s and result.is_safe()
-  claim result.is_up_to_date()
+  claim result.has_no_completion_due()
 
   Coordinator {
     running: Ledger(plant),
@@ -196,7 +198,7 @@ internal fn Coordinator.take_timeline(edit self) -> Timeline? { @timelines.pop_f
 pub fn Coordinator.request(edit self, mode: Str, midway: Midway = :redirect) -> ignorable Int
     fails UnknownMode {
   claim if succeeds { @plant.mode_name(@latest().target) == mode }
-  claim if succeeds and midway is :redirect and @plant.has_no_order() { @mode() == mode }
+  claim if succeeds and midway is :redirect and @plant.has_no_lists_or_stays() { @mode() == mode }
 
   @submit(@plant.mode_id(mode), midway)
 }
@@ -244,21 +246,23 @@ internal fn Coordinator.drive<E>(
   work: fn([Release], edit Effects) fails E,
   write: fn(Duration, Str, Int) fails E,
 ) fails E {
-  require @is_up_to_date()
+  require @has_no_completion_due()
   claim if succeeds {
-    @is_up_to_date() and @has_nothing_before(until) and @publisher.has_sent(@running.outputs)
+    @has_no_completion_due()
+      and @has_nothing_before(until)
+      and @publisher.has_sent(@running.outputs)
   }
 
   var releases = List<Release>(), effects = Effects {}
   @publish(write)
   while @next_instant() is some(at) and at < until {
     invariant @publisher.has_sent(@running.outputs) or (@now < until and @next_instant() == @now)
-    invariant @is_up_to_date() and @stayed() - (old self).stayed() <= @now - old @now
+    invariant @has_no_completion_due() and @stayed() - (old self).stayed() <= @now - old @now
     invariant identical(@plant, old @plant) and @halted_count() == (old self).halted_count()
 
     proof a_transition_leaves_time_to_stay(self, at)
     @now = at
-    if @deadline == at { @reach_limit() }
+    if @time_up_at == at { @reach_limit() }
     if @waiting_until() == at { @settle() }
     @tick(edit releases)
     work(releases, edit effects)
@@ -270,7 +274,7 @@ internal fn Coordinator.drive<E>(
 
 // Moves the clock on to a time that `drive` has worked up to.
 internal fn Coordinator.idle_until(edit self, until: Duration) {
-  require @now <= until, @is_up_to_date()
+  require @now <= until, @has_no_completion_due()
   proved require @has_nothing_before(until)
 
   @now = until
@@ -282,7 +286,7 @@ internal spec fn Coordinator.has_nothing_before(self, at: Duration) -> Bool {
   })
     and (every entry in @entries.items() { at <= entry.at })
     and (if @waiting_until() is some(end) { at <= end })
-    and if @deadline is some(end) { at <= end }
+    and if @time_up_at is some(end) { at <= end }
 }
 
 internal fn Coordinator.next_instant(self) -> Duration? {
@@ -291,12 +295,15 @@ internal fn Coordinator.next_instant(self) -> Duration? {
   } else {
     @entries.is_empty()
       and @waiting_until() is none
-      and @deadline is none
+      and @time_up_at is none
       and every slot in @running.runs { slot is none }
   }
 
   proof none_ends_sooner(@cycle_ends.items(), @running.runs)
-  sooner(sooner(@cycle_ends.peek()?.at, @entries.first()?.at), sooner(@waiting_until(), @deadline))
+  sooner(
+    sooner(@cycle_ends.peek()?.at, @entries.first()?.at),
+    sooner(@waiting_until(), @time_up_at),
+  )
 }
 
 fn sooner(a: Duration?, b: Duration?) -> Duration? {
@@ -318,8 +325,8 @@ fn Coordinator.schedule(self, target: ModeId?) -> Schedule {
   Schedule(@plant.value, @running, @plant.lineup(target), @now)
 }
 
-// The request that the queue ends with, or else the last to have begun.
-fn Coordinator.latest(self) -> Request { @queue.last() else @serving }
+// The change that the queue ends with, or else the last to have begun.
+fn Coordinator.latest(self) -> Change { @queue.last() else @serving }
 
 // A `from` of none means stopped, which is no way around the order or a stay.
 fn Coordinator.route_from(self, from: ModeId?, to: ModeId) -> List<ModeId> {
@@ -331,7 +338,7 @@ fn Coordinator.route_from(self, from: ModeId?, to: ModeId) -> List<ModeId> {
   }
 
   claim if from != to { result.last() == to }
-  claim if @plant.has_no_order() { result.size <= 1 }
+  claim if @plant.has_no_lists_or_stays() { result.size <= 1 }
 
   if from is some(mode) { return @plant.order.route(mode, to) }
   last = @last else return [to]
@@ -349,8 +356,8 @@ fn Coordinator.reach_limit(edit self) {
     and @now >= @began_at + limit.time
 
   // By then the stay is served, so the change begins at this very instant.
-  proved require @is_up_to_date() and @last is some(last) and last.is_served(@now)
-  claim @began_at == @now and @now == old @now and @is_up_to_date()
+  proved require @has_no_completion_due() and @last is some(last) and last.is_served(@now)
+  claim @began_at == @now and @now == old @now and @has_no_completion_due()
   claim old @serving.target is some(left) and @latest().target == @plant.limits.get(left)?.then
 
   mode = @serving.target else panic("only a mode has a limit")
@@ -361,7 +368,7 @@ fn Coordinator.reach_limit(edit self) {
 fn Coordinator.submit(edit self, target: ModeId?, midway: Midway, limit_of: ModeId? = none) -> Int {
   require if target is some(mode) { mode < @plant.modes.size } else { midway is :redirect }
   claim @latest().target == target and @now == old @now
-  claim if (old self).is_up_to_date() { @is_up_to_date() }
+  claim if (old self).has_no_completion_due() { @has_no_completion_due() }
 
   // Once the stay is served, a new redirect to another mode begins a transition at once.
   spec is_free = midway is :redirect
@@ -372,20 +379,20 @@ fn Coordinator.submit(edit self, target: ModeId?, midway: Midway, limit_of: Mode
   claim if is_free { @began_at == @now }
 
   // Asking for the mode that it's in or entering doesn't start its time again.
-  claim if target == old @serving.target { @deadline == old @deadline }
-  claim if midway is :redirect and (target is none or @plant.has_no_order()) {
+  claim if target == old @serving.target { @time_up_at == old @time_up_at }
+  claim if midway is :redirect and (target is none or @plant.has_no_lists_or_stays()) {
     @serving.target == target
   }
 
   // A redirect that's repeated leaves the rest of its own route in the queue.
   is_repeat = @latest().midway is :redirect and @latest().target == target
   if midway is :redirect and not is_repeat { @drop_queue() }
-  previous = @latest()
-  if target == previous.target { return previous.number }
+  latest = @latest()
+  if target == latest.target { return latest.number }
 
   if target is some(to) {
     spec line_end = @last_in_line()
-    route = @route_from(previous.target, to)
+    route = @route_from(latest.target, to)
     for step, mode in route {
       invariant if step == 0 {
         @last_in_line() == line_end
@@ -393,9 +400,9 @@ fn Coordinator.submit(edit self, target: ModeId?, midway: Midway, limit_of: Mode
         @latest().target == route[step - 1]
       }
 
-      invariant if midway is :redirect and @plant.has_no_order() { @queue.is_empty() }
+      invariant if midway is :redirect and @plant.has_no_lists_or_stays() { @queue.is_empty() }
       invariant if target == old @serving.target {
-        @deadline == old @deadline and not @queue.is_empty()
+        @time_up_at == old @time_up_at and not @queue.is_empty()
       }
 
       invariant if is_free {
@@ -426,19 +433,21 @@ fn Coordinator.add_change(
     takes_over and @queue.is_empty()
   }
 
-  proved require midway is :queue or not @plant.has_no_order() or (takes_over and @queue.is_empty())
+  proved require midway is :queue
+    or not @plant.has_no_lists_or_stays()
+    or (takes_over and @queue.is_empty())
   claim @latest().target == target and @now == old @now
   claim if takes_over and old @queue.is_empty() and not (old self).is_held(target) {
     @queue.is_empty() and @began_at == @now
   }
 
   claim if old @began_at == @now { @began_at == @now }
-  claim if (old self).is_up_to_date() { @is_up_to_date() }
+  claim if (old self).has_no_completion_due() { @has_no_completion_due() }
 
-  claim if not old @queue.is_empty() { @deadline == old @deadline and not @queue.is_empty() }
+  claim if not old @queue.is_empty() { @time_up_at == old @time_up_at and not @queue.is_empty() }
 
   @last_number += 1
-  change = Request { number: @last_number, target, at: @now, midway, limit_of }
+  change = Change { number: @last_number, target, at: @now, midway, limit_of }
   if @queue.is_empty() and not @is_held(target) and (takes_over or not @is_changing()) {
     @end_transition(:superseded(change.number))
     @begin(change)
@@ -452,12 +461,15 @@ fn Coordinator.add_change(
 // a stay holds it.
 fn Coordinator.settle(edit self) {
   claim @latest() == (old self).latest() and @queue.size <= old @queue.size and @now == old @now
-  claim if (old self).is_changing() or (old self).is_up_to_date() { @is_up_to_date() }
+  claim if (old self).is_changing() or (old self).has_no_completion_due() {
+    @has_no_completion_due()
+  }
+
   claim if old @began_at == @now { @began_at == @now }
 
   loop {
-    invariant if (old self).is_changing() or (old self).is_up_to_date() {
-      @is_changing() or @is_up_to_date()
+    invariant if (old self).is_changing() or (old self).has_no_completion_due() {
+      @is_changing() or @has_no_completion_due()
     }
 
     invariant if old @began_at == @now { @began_at == @now }
@@ -473,27 +485,27 @@ fn Coordinator.settle(edit self) {
       if @serving.target is not none and edit @last is some(last) { last.progress = :since(@now) }
     }
 
-    next = copy (@queue.first() else return)
-    if @is_held(next.target) { return }
-    @begin(next)
+    change = copy (@queue.first() else return)
+    if @is_held(change.target) { return }
+    @begin(change)
     @queue.pop_front()
   }
 }
 
-fn Coordinator.begin(edit self, request: Request) {
+fn Coordinator.begin(edit self, change: Change) {
   // No other mode is entered unless it may follow the last, and that one has stayed long enough.
-  proved require if request.target is some(mode) and @last is some(last) and mode != last.id {
+  proved require if change.target is some(mode) and @last is some(last) and mode != last.id {
     @plant.order.allows(last.id, mode) and @stayed() >= @plant.modes[last.id].least_stay
   }
 
-  proved require @queue.is_empty() or @queue[0] == request
-  claim @serving == request and @last?.id == (request.target else old @last?.id)
-  claim request.target is none or @stayed() == 0s
+  proved require @queue.is_empty() or @queue[0] == change
+  claim @serving == change and @last?.id == (change.target else old @last?.id)
+  claim change.target is none or @stayed() == 0s
   claim @began_at == @now and @is_changing()
   claim identical(@queue, old @queue) and @now == old @now
 
-  schedule = @schedule(request.target)
-  after_stay = if request.at < @now { @current_stay() } else { none }
+  schedule = @schedule(change.target)
+  after_stay = if change.at < @now { @current_stay() } else { none }
   @end_stay()
   @transition = Transition {
     from: @serving.target,
@@ -503,12 +515,12 @@ fn Coordinator.begin(edit self, request: Request) {
   }
 
   @entries = Deque.of(take schedule.entries)
-  @serving = request
+  @serving = change
   @began_at = proof_only(@now)
-  @deadline = none
-  if request.target is some(mode) {
+  @time_up_at = none
+  if change.target is some(mode) {
     @last = LastMode { id: mode, least_stay: @plant.modes[mode].least_stay }
-    if @plant.limits.get(mode) is some(limit) { @deadline = @now + limit.time }
+    if @plant.limits.get(mode) is some(limit) { @time_up_at = @now + limit.time }
   }
 }
 
@@ -540,12 +552,12 @@ fn Coordinator.end_transition(edit self, outcome: Outcome) {
   @add_timeline(@serving, ended, outcome)
 }
 
-// A request that never began still gets a timeline.
+// A change that never began still gets a timeline.
 fn Coordinator.drop_queue(edit self) {
   claim @queue.is_empty()
 
-  for request in replace(edit @queue, Deque()) {
-    @add_timeline(request, @empty_transition(), :dropped)
+  for change in replace(edit @queue, Deque()) {
+    @add_timeline(change, @empty_transition(), :dropped)
   }
 }
 
@@ -555,18 +567,18 @@ fn Coordinator.empty_transition(self) -> Transition {
   Transition { from: @serving.target, plan: empty, exits_left: 0 }
 }
 
-fn Coordinator.add_timeline(edit self, request: Request, take ended: Transition, outcome: Outcome) {
+fn Coordinator.add_timeline(edit self, change: Change, take ended: Transition, outcome: Outcome) {
   @timelines.push_back(Timeline {
-    number: request.number,
+    number: change.number,
     from: @plant.mode_name(ended.from),
-    to: @plant.mode_name(request.target),
-    requested_at: request.at,
+    to: @plant.mode_name(change.target),
+    requested_at: change.at,
     ended_at: @now,
     outcome,
     plan: take ended.plan,
     events: take ended.events,
     after_stay: take ended.after_stay,
-    reached_limit: request.limit_of.map(mode => ReachedLimit {
+    reached_limit: change.limit_of.map(mode => ReachedLimit {
       mode: @plant.modes[mode].name,
       time: @plant.limits[mode].time,
     }),
@@ -581,7 +593,7 @@ fn Coordinator.record(edit self, take event: Event) {
 // Does all that's due now. Cycles end first, since newcomers may be waiting for what they free.
 fn Coordinator.tick(edit self, edit releases: List<Release>) {
   proved require @now < @now + 1us
-  claim @has_clock_and_mode_of(old self)
+  claim @has_clock_plant_and_change_of(old self)
   claim every task, slot in old @running.runs {
     if slot is some(run) { is_fair_to(run, @running.runs[task], @wants(run), @now) }
   }
@@ -591,7 +603,7 @@ fn Coordinator.tick(edit self, edit releases: List<Release>) {
   var freed = List<OutputId>()
   releases.clear()
   while @cycle_ends.peek() is some(due) and due.at == @now {
-    invariant @has_clock_and_mode_of(old self)
+    invariant @has_clock_plant_and_change_of(old self)
     invariant every task, slot in old @running.runs {
       identical(@running.runs[task], slot)
         or (slot is some(run) and is_fair_to(run, @running.runs[task], @wants(run), @now))
@@ -610,7 +622,7 @@ fn Coordinator.tick(edit self, edit releases: List<Release>) {
 
   proof none_ends_sooner(@cycle_ends.items(), @running.runs)
   while @entries.first() is some(entry) and entry.at == @now {
-    invariant @is_between_cycle_ends() and @has_clock_and_mode_of(old self)
+    invariant @is_between_cycle_ends() and @has_clock_plant_and_change_of(old self)
     invariant every task, slot in old @running.runs {
       if slot is some(run) { is_fair_to(run, @running.runs[task], @wants(run), @now) }
     }
@@ -664,7 +676,7 @@ spec fn lists_new_cycles(
     }
 }
 
-spec fn Coordinator.has_clock_and_mode_of(self, before: Coordinator) -> Bool {
+spec fn Coordinator.has_clock_plant_and_change_of(self, before: Coordinator) -> Bool {
   @now == before.now
     and @serving == before.serving
     and identical(@plant, before.plant)
@@ -688,7 +700,8 @@ spec fn Coordinator.is_between_cycle_ends(self) -> Bool {
 
 fn Coordinator.release(edit self, task: TaskId) -> Release {
   proved require @is_next_due(task) and @running.runs[task] is some(run) and @wants(run)
-  claim @has_clock_and_mode_of(old self) and differs_only_at(old @running.runs, @running.runs, task)
+  claim @has_clock_plant_and_change_of(old self)
+    and differs_only_at(old @running.runs, @running.runs, task)
   claim (old @running.runs)[task] is some(run) and is_fair_to(run, @running.runs[task], true, @now)
   claim is_release_of(result, @running.runs[task], @now)
 
@@ -710,7 +723,7 @@ fn Coordinator.start_next(edit self) -> Release {
     and next.at == @now
     and @is_between_cycle_ends()
   claim Ledger.start never returned false
-  claim @is_between_cycle_ends() and @has_clock_and_mode_of(old self)
+  claim @is_between_cycle_ends() and @has_clock_plant_and_change_of(old self)
   claim @plant.versions.get(result.version) is some(started)
     and differs_only_at(old @running.runs, @running.runs, started.task)
     and (old @running.runs)[started.task] is none
@@ -758,7 +771,8 @@ fn Coordinator.release_of(self, task: TaskId) -> Release {
 
 fn Coordinator.retire(edit self, task: TaskId) {
   proved require @is_next_due(task) and @running.runs[task] is some(run) and not @wants(run)
-  claim @has_clock_and_mode_of(old self) and differs_only_at(old @running.runs, @running.runs, task)
+  claim @has_clock_plant_and_change_of(old self)
+    and differs_only_at(old @running.runs, @running.runs, task)
   claim @running.runs[task] is none
 
   @cycle_ends.pop(is_sooner)
@@ -772,7 +786,7 @@ fn Coordinator.retire(edit self, task: TaskId) {
 // Tasks' requests count in the order that the tasks were first declared. But a stop comes last, so
 // that a task that couldn't have known of it doesn't undo it.
 fn Coordinator.apply(edit self, edit effects: Effects) {
-  claim if (old self).is_up_to_date() { @is_up_to_date() }
+  claim if (old self).has_no_completion_due() { @has_no_completion_due() }
 
   for write in effects.writes {
     @running.write(write.task, write.output, write.value)
@@ -795,7 +809,7 @@ internal spec fn Coordinator.is_safe(self) -> Bool {
 internal fn Coordinator.halt(edit self, write: fn(Duration, Str, Int)) {
   claim @is_safe() and @publisher.has_sent(@running.outputs)
   claim @halted_count() == (old self).halted_count() + 1
-  claim @last?.id == old @last?.id and @is_up_to_date()
+  claim @last?.id == old @last?.id and @has_no_completion_due()
 
   if @is_changing() {
     @end_transition(:halted)
@@ -803,15 +817,15 @@ internal fn Coordinator.halt(edit self, write: fn(Duration, Str, Int)) {
   } else {
     @drop_queue()
     @last_number += 1
-    own = Request { number: @last_number, target: none, at: @now }
-    @add_timeline(own, @empty_transition(), :halted)
+    change = Change { number: @last_number, target: none, at: @now }
+    @add_timeline(change, @empty_transition(), :halted)
   }
 
   @end_stay()
   @running = Ledger(@plant.value)
   @publisher = Publisher(@plant.outputs.size)
   @serving = at_rest
-  @deadline = none
+  @time_up_at = none
   @cycle_ends.clear()
   @entries.clear()
   as_cleanup(() => @publish(write))

@@ -299,7 +299,7 @@ fn serve<S: Owned, E>(
   step: fn(edit S, edit Cycle) fails E,
 ) fails E {
   var states = Map<TaskId, S>()
-  while bells.posted.wait_for_item(() => Mailboxes.take_order(thread)) is :ok(:run(release)) {
+  while bells.posted.wait_for_item(() => Mailboxes.take_message(thread)) is :ok(:run(release)) {
     task = plant.versions[release.version].task
     edit state = states.get_or_insert_by(task, () => new_state(plant.task_names[task]))
     var effects = Effects {}
@@ -309,22 +309,22 @@ fn serve<S: Owned, E>(
   }
 }
 
-fn post(bells: [Bells], thread: Size, order: Order) {
-  Mailboxes.put_order(thread, order)
+fn post(bells: [Bells], thread: Size, message: Message) {
+  Mailboxes.put_message(thread, message)
   bells[thread].posted.wake_all()
 }
 
-type Order = run(Release) | quit
+type Message = run(Release) | quit
 
 // These are rung outside the mailbox's lock, so that a woken thread doesn't find it held.
 type Bells { posted: Notify, finished: Notify }
 
 // Each thread has its own mailbox and lock, which an operation's first argument picks.
-locked port Mailboxes = Mailbox { put_order, take_order, put_effects, take_effects }
+locked port Mailboxes = Mailbox { put_message, take_message, put_effects, take_effects }
 
-type Mailbox { orders: Deque<Order> = Deque(), done: Deque<Effects> = Deque() }
+type Mailbox { messages: Deque<Message> = Deque(), done: Deque<Effects> = Deque() }
 
-fn Mailbox.put_order(edit self, _thread: Int, order: Order) { @orders.push_back(order) }
-fn Mailbox.take_order(edit self, _thread: Int) -> Order? { @orders.pop_front() }
+fn Mailbox.put_message(edit self, _thread: Int, message: Message) { @messages.push_back(message) }
+fn Mailbox.take_message(edit self, _thread: Int) -> Message? { @messages.pop_front() }
 fn Mailbox.put_effects(edit self, _thread: Int, take effects: Effects) { @done.push_back(effects) }
 fn Mailbox.take_effects(edit self, _thread: Int) -> Effects? { @done.pop_front() }

@@ -19,8 +19,8 @@ proof fn none_ends_sooner(ends: [CycleEnd], runs: [Run?]) {
 
 // The clock can't pass what's left of a transition, and all of that leaves time for the stay.
 proof fn a_transition_leaves_time_to_stay(lead: Coordinator, at: Duration) {
-  require lead.is_up_to_date(), lead.has_nothing_before(at)
-  claim if lead.is_changing() and lead.deadline is some(end) and lead.last is some(last) {
+  require lead.has_no_completion_due(), lead.has_nothing_before(at)
+  claim if lead.is_changing() and lead.time_up_at is some(end) and lead.last is some(last) {
     last.least_stay <= 0s or at + last.least_stay <= end
   }
 }
@@ -106,7 +106,7 @@ spec fn may_enter(plant: Controller, before: ModeId?, mode: ModeId) -> Bool {
 }
 
 // Whether each change enters a mode, and may come after the one before it.
-spec fn is_in_order(plant: Controller, last: ModeId?, queue: [Request]) -> Bool {
+spec fn is_in_order(plant: Controller, last: ModeId?, queue: [Change]) -> Bool {
   every i, change in queue {
     change.target is some(mode)
       and may_enter(plant, if i == 0 { last } else { queue[i - 1].target }, mode)
