@@ -1,13 +1,6 @@
-// Terms and lemmas for the proofs of coordinator.stet.
+// Lemmas for the coordinator's proofs. The terms that they use are in coordinator/terms.stet.
 
 part of coordinator
-
-// Whether `ends` has the end of each running task's cycle, just once, and nothing else.
-spec fn lists_each_run(ends: [CycleEnd], runs: [Run?]) -> Bool {
-  (every end in ends {
-    runs.get(end.task) is some(slot) and slot is some(run) and run.cycle_end == end.at
-  }) and every task, slot in runs { ends.count(end => end.task == task) == Int(slot is not none) }
-}
 
 // The top of the heap is the first cycle to end.
 proof fn none_ends_sooner(ends: [CycleEnd], runs: [Run?]) {
@@ -23,12 +16,6 @@ proof fn a_transition_leaves_time_to_stay(lead: Coordinator, at: Duration) {
   claim if lead.is_changing() and lead.time_up_at is some(end) and lead.last is some(last) {
     last.least_stay <= 0s or at + last.least_stay <= end
   }
-}
-
-spec fn differs_only_at(before: [Run?], after: [Run?], task: TaskId) -> Bool {
-  task < before.size
-    and after.size == before.size
-    and every other, slot in before { other == task or identical(after[other], slot) }
 }
 
 proof fn releasing_keeps_the_plan(
@@ -90,28 +77,3 @@ proof fn first_entry_is_free(entries: [Entry], plant: Controller, running: Ledge
   claim running.load + version.load <= running.capacity
   claim every id in version.outputs { running.outputs[id].owner is none }
 }
-
-spec fn is_release_of(release: Release, slot: Run?, now: Duration) -> Bool {
-  slot is some(run)
-    and release.version == run.version.id
-    and release.number == run.cycles
-    and release.at == now
-    and run.cycle_end == now + run.version.period
-}
-
-// Whether `mode` is the one before it, or may follow that one. The first of all may be any.
-spec fn may_enter(plant: Controller, before: ModeId?, mode: ModeId) -> Bool {
-  mode < plant.modes.size
-    and if before is some(from) { from == mode or plant.order.allows(from, mode) }
-}
-
-// Whether each change enters a mode, and may come after the one before it.
-spec fn is_in_order(plant: Controller, last: ModeId?, queue: [Change]) -> Bool {
-  every i, change in queue {
-    change.target is some(mode)
-      and may_enter(plant, if i == 0 { last } else { queue[i - 1].target }, mode)
-  }
-}
-
-// The mode that will be the last once the queue is empty.
-spec fn Coordinator.last_in_line(self) -> ModeId? { @latest().target else @last?.id }
