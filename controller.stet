@@ -1,10 +1,10 @@
 // Checks a controller's declaration, and numbers its parts so that nothing else compares names.
 
-part proofs/controller
+part rules, proofs/controller
 
 import bitset { BitSet }
 import ./load { Load, Scale, Share }
-import ./order { Order }
+import ./order
 
 // `safe` is the value that the output is held at while no task owns it.
 pub data Output { name: Text, safe: Int }
@@ -95,12 +95,9 @@ pub data Version {
 }
 
 // A mode's versions in the order that they were declared, and again as a set.
-pub data Lineup { name: Text, versions: List<VersionId>, members: BitSet, least_stay: Duration }
+pub data Lineup { name: Text, versions: List<VersionId>, members: BitSet }
 
-const no_tasks = Lineup { name: "", versions: [], members: BitSet(), least_stay: 0s }
-
-// A time limit, with the id of the mode to go to.
-pub data Limit { time: Duration, then: ModeId }
+const no_tasks = Lineup { name: "", versions: [], members: BitSet() }
 
 // A declaration that has been checked: each mode fits, gives no output to two tasks, and can be
 // reached from every other.
@@ -113,8 +110,7 @@ pub type Controller {
   internal readonly task_names: List<Text> = [],
   internal readonly versions: List<Frozen<Version>> = [],
   internal readonly modes: List<Lineup> = [],
-  internal readonly order: Order = Order {},
-  internal readonly limits: Map<ModeId, Limit> = Map(),
+  internal readonly rules: List<Rules> = [],  // There's one for each mode.
   mode_ids: Map<Text, ModeId> = Map(),
 }
   // The capacity is exactly the declared percentage.
@@ -134,11 +130,8 @@ pub type Controller {
   claim every name, id in @mode_ids { id < @modes.size and @modes[id].name == name }
   claim is_numbered_once(@task_names, @versions)
   claim every lineup in @modes { is_feasible(lineup, @versions, @capacity) }
-  claim @order.is_within(@modes.size) and every lineup in @modes { lineup.least_stay >= 0s }
-  claim every id, limit in @limits {
-    limit.time > 0s and limit.then < @modes.size and limit.then != id
-  }
-  claim fits_stays(@limits, @modes, @versions)
+  claim @rules.size == @modes.size and every id, rules in @rules { rules.is_valid(id, @modes.size) }
+  claim fits_stays(@rules, @modes, @versions)
 
 // Whether two versions have a name or an output in common, and so can't run at once.
 pub spec fn clashes(a: Version, b: Version) -> Bool {
@@ -172,54 +165,11 @@ internal spec fn Controller.describes(self, id: VersionId, declared: Task) -> Bo
     }
 }
 
-// Whether the lineup has the mode's name, its stay and just its tasks.
+// Whether the lineup has the mode's name and just its tasks.
 internal spec fn Controller.lines_up(self, lineup: Lineup, mode: Mode) -> Bool {
   lineup.name == mode.name
-    and lineup.least_stay == mode.least_stay
     and lineup.versions.size == mode.tasks.size
     and every i, task in mode.tasks { @describes(lineup.versions[i], task) }
-}
-
-// Whether `list` has only modes that this one lists, and is none only if it has no list.
-spec fn Controller.keeps_list(self, list: read List<ModeId>?, mode: Mode) -> Bool {
-  if list is some(ids) {
-    mode.followed_by is some(names)
-      and every id in ids { id < @modes.size and names.has(@modes[id].name) }
-  } else {
-    mode.followed_by is none
-  }
-}
-
-// Whether `limit` is the one that this mode declares, and is none only if it declares none.
-spec fn Controller.keeps_limit(self, limit: read Limit?, mode: Mode) -> Bool {
-  if limit is some(kept) {
-    mode.time_limit is some(declared)
-      and kept.time == declared.time
-      and kept.then < @modes.size
-      and @modes[kept.then].name == declared.then
-  } else {
-    mode.time_limit is none
-  }
-}
-
-// Whether each limit covers its mode's stay, even after a period of a task that the mode lacks.
-internal spec fn fits_stays(
-  limits: Map<ModeId, Limit>,
-  modes: [Lineup],
-  versions: [Frozen<Version>],
-) -> Bool {
-  every id, lineup in modes {
-    if limits.get(id) is some(limit) and lineup.least_stay > 0s {
-      lineup.least_stay <= limit.time and every version in versions {
-        lineup.members.has(version.id) or lineup.least_stay + version.period <= limit.time
-      }
-    }
-  }
-}
-
-// Whether no mode has a list or a stay.
-internal spec fn Controller.has_no_lists_or_stays(self) -> Bool {
-  @order.lists.is_empty() and every lineup in @modes { lineup.least_stay == 0s }
 }
 
 // However two modes write a task, they share it if it has the same name, timing and outputs.
@@ -257,11 +207,7 @@ pub fn Controller.new(
   }
 
   claim if succeeds {
-    every id, mode in modes { result.keeps_list(result.order.lists.get(id), mode) }
-  }
-
-  claim if succeeds {
-    every id, mode in modes { result.keeps_limit(result.limits.get(id), mode) }
+    every id, mode in modes { result.keeps_rules(result.rules[id], mode) }
   }
 
   capacity = Share { part: capacity_percent, whole: 100 }
@@ -293,85 +239,8 @@ pub fn Controller.new(
     controller.add_mode(edit known, mode)
   }
 
-  controller.order = controller.number_lists(modes)
-  if controller.order.find_gap(modes.size) is some((from, to)) {
-    fail :unreachable(modes[to].name, modes[from].name)
-  }
-
-  limits = controller.number_limits(modes)
-  controller.check_stays_fit(limits)
-  controller.limits = limits
+  controller.rules = controller.number_rules(modes)
   controller
-}
-
-// A list may name a mode that's declared later, so this comes once they all have their ids.
-fn Controller.number_lists(self, modes: [Mode]) -> Order fails Invalid {
-  claim if succeeds {
-    result.is_within(@modes.size)
-      and every id, mode in modes { @keeps_list(result.lists.get(id), mode) }
-  }
-
-  var numbered = Order {}
-  for id, mode in modes {
-    invariant numbered.is_within(@modes.size) and every listed, _ in numbered.lists { listed < id }
-
-    names = mode.followed_by else continue
-    var followers = List<ModeId>()
-    for name in names {
-      invariant every one in followers { one < @modes.size and names.has(@modes[one].name) }
-
-      followers.push(@mode_ids.get(name) else fail :unknown_follower(mode.name, name))
-    }
-
-    followers.sort()
-    numbered.lists[id] = followers
-  }
-
-  numbered
-}
-
-// So may a time limit.
-fn Controller.number_limits(self, modes: [Mode]) -> Map<ModeId, Limit> fails Invalid {
-  claim if succeeds {
-    (every id, limit in result {
-      limit.time > 0s and limit.then < @modes.size and limit.then != id
-    }) and every id, mode in modes { @keeps_limit(result.get(id), mode) }
-  }
-
-  var numbered = Map<ModeId, Limit>()
-  for id, mode in modes {
-    invariant every limited, _ in numbered { limited < id }
-
-    limit = mode.time_limit else continue
-    if limit.time <= 0s { fail :bad_time_limit(mode.name) }
-    then = @mode_ids.get(limit.then) else fail :limit_to_unknown(mode.name, limit.then)
-    if then == id { fail :limit_to_itself(mode.name) }
-    numbered[id] = Limit { time: limit.time, then }
-  }
-
-  numbered
-}
-
-// A limit counts from when the transition into its mode begins, but a stay from when it completes,
-// which may take a whole period of any task that the mode doesn't share.
-fn Controller.check_stays_fit(self, limits: Map<ModeId, Limit>) fails Invalid {
-  claim if succeeds { fits_stays(limits, @modes, @versions) }
-
-  if limits.is_empty() { return }
-
-  // Each search of these passes only the mode's own tasks. Ties keep their declared order.
-  slowest_first = @versions.sorted_by(version => -version.period)
-  for id, lineup in @modes {
-    invariant fits_stays(limits, @modes[..id], @versions)
-
-    limit = limits.get(id) else continue
-    if lineup.least_stay == 0s { continue }
-    slowest = slowest_first.first_where(version => not lineup.members.has(version.id))
-    least = lineup.least_stay + (slowest?.period else 0s)
-    if limit.time < least {
-      fail :limit_too_short(lineup.name, slowest.map(version => @task_names[version.task]), least)
-    }
-  }
 }
 
 fn number_outputs(outputs: [Output]) -> Map<Text, OutputId> fails Invalid {
@@ -453,8 +322,8 @@ fn Controller.check_mode(self, mode: Mode) fails Invalid {
 }
 
 fn Controller.add_mode(edit self, edit known: Known, mode: Mode) {
-  proved require @accepts(mode.tasks) and mode.least_stay >= 0s and known.matches(self)
-  proved require @limits.is_empty()
+  proved require @accepts(mode.tasks) and known.matches(self)
+  proved require @has_no_limits()
   claim @extends(old self) and known.matches(self)
   claim @modes.size == old @modes.size + 1 and (old @modes).is_prefix_of(@modes)
   claim @lines_up(@modes[old @modes.size], mode)
@@ -472,17 +341,13 @@ fn Controller.add_mode(edit self, edit known: Known, mode: Mode) {
 
   prove ids.sum(id => load_at(@versions, id)) == mode.tasks.sum(task => (old self).load_for(task))
   @mode_ids[mode.name] = @modes.size
-  @modes.push(Lineup {
-    name: mode.name,
-    members: BitSet.of(ids),
-    versions: ids,
-    least_stay: mode.least_stay,
-  })
+  @modes.push(Lineup { name: mode.name, members: BitSet.of(ids), versions: ids })
+  @rules.push(Rules {})  // Its own take this place once every mode has been added.
 }
 
 // Returns the version that `declared` describes, and adds it unless an earlier mode has it.
 fn Controller.add_version(edit self, edit known: Known, declared: Task) -> VersionId {
-  proved require @is_well_formed(declared) and known.matches(self) and @limits.is_empty()
+  proved require @is_well_formed(declared) and known.matches(self) and @has_no_limits()
   claim @extends(old self) and known.matches(self) and identical(@modes, old @modes)
   claim @describes(result, declared)
 

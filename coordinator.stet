@@ -7,10 +7,13 @@
 part coordinator/requests, coordinator/transitions, coordinator/instants, coordinator/cycles
 part coordinator/halt, coordinator/timelines, coordinator/terms, proofs/coordinator
 
-import ./controller { Controller, Lineup, ModeId, OutputId, TaskId, UnknownMode, is_feasible }
+import ./controller {
+  Controller, Limit, Lineup, ModeId, OutputId, TaskId, UnknownMode, is_feasible,
+}
 import ./cycle { Cycle, Effects, Midway, Release, perform }
 import ./last_mode { LastMode }
 import ./ledger { Ledger, Run }
+import ./order
 import ./plan { Entry, Plan, Schedule, is_in_order_from, is_leaving, is_workable }
 import ./publisher { Publisher }
 import ./timeline { Event, Outcome, ReachedLimit, Stay, TimedEvent, Timeline }
@@ -68,9 +71,9 @@ pub type Coordinator {
     current.exits_left
       == @running.runs.count(slot => is_leaving(slot, @plant.lineup(@serving.target)))
   }
-  // The last mode is the one that it's in or entering, and has the stay that was declared.
+  // The last mode is the one that it's in or entering.
   claim if @serving.target is some(mode) { @last?.id == mode }
-  claim if @last is some(last) { @plant.modes.get(last.id)?.least_stay == last.least_stay }
+  claim if @last is some(last) { last.id < @plant.modes.size }
   // A stay only runs while the controller is settled in its mode.
   claim if @last is some(last) {
     last.stayed(@now) >= 0s
@@ -83,7 +86,7 @@ pub type Coordinator {
   // The clock never passes the end of a stay that a change is waiting for.
   claim @now >= 0s and if @waiting_until() is some(end) { @now <= end }
   // Time counts from when the transition into a mode began. Without a mode and a limit, none does.
-  claim if @serving.target is some(mode) and @plant.limits.get(mode) is some(limit) {
+  claim if @serving.target is some(mode) and @plant.rules[mode].limit is some(limit) {
     @time_up_at == @began_at + limit.time
   } else {
     @time_up_at is none
@@ -91,13 +94,13 @@ pub type Coordinator {
   // A mode never goes on past its limit.
   claim if @time_up_at is some(end) { @now <= end }
   // All that's left of a transition, and then the mode's whole stay, come before its time is up.
-  claim if @time_up_at is some(end) and @last is some(last) and last.least_stay > 0s {
-    (if last.progress is :since(start) { start + last.least_stay <= end })
-      and (if @transition is not none { @now + last.least_stay <= end })
-      and (every entry in @entries.items() { entry.at + last.least_stay <= end })
+  claim if @time_up_at is some(end) and @last is some(last) and @least_stay() > 0s {
+    (if last.progress is :since(start) { start + @least_stay() <= end })
+      and (if @transition is not none { @now + @least_stay() <= end })
+      and (every entry in @entries.items() { entry.at + @least_stay() <= end })
       and every slot in @running.runs {
         if slot is some(run) and not @plant.lineup(@serving.target).members.has(run.version.id) {
-          run.cycle_end + last.least_stay <= end
+          run.cycle_end + @least_stay() <= end
         }
       }
   }

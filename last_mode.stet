@@ -6,7 +6,7 @@ pub type Progress =
   | since(Duration)        // The transition into it completed at this time.
   | ended_after(Duration)  // It had stayed this long when a stop or a halt came.
 
-pub data LastMode { id: ModeId, least_stay: Duration, progress: Progress = :entering }
+pub data LastMode { id: ModeId, progress: Progress = :entering }
 
 pub fn LastMode.stayed(self, now: Duration) -> Duration {
   match @progress {
@@ -14,11 +14,4 @@ pub fn LastMode.stayed(self, now: Duration) -> Duration {
     :since(start) => now - start
     :ended_after(time) => time
   }
-}
-
-pub fn LastMode.is_served(self, now: Duration) -> Bool { @stayed(now) >= @least_stay }
-
-// Returns none unless the stay has started, and nothing has ended it.
-pub fn LastMode.served_at(self) -> Duration? {
-  if @progress is :since(start) { start + @least_stay } else { none }
 }

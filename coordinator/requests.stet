@@ -35,8 +35,7 @@ fn Coordinator.submit(edit self, target: ModeId?, midway: Midway, limit_of: Mode
   spec is_free = midway is :redirect
     and old @queue.is_empty()
     and target != old @serving.target
-    and (old @last) is some(last)
-    and last.is_served(old @now)
+    and (old self).is_stay_served()
   claim if is_free { @began_at == @now }
 
   // Asking for the mode that it's in or entering doesn't start its time again.
@@ -79,22 +78,26 @@ fn Coordinator.submit(edit self, target: ModeId?, midway: Midway, limit_of: Mode
   @last_number
 }
 
+fn Coordinator.limit_of(self, mode: ModeId) -> Limit {
+  @plant.rules[mode].limit else panic("only a mode that has a limit reaches one")
+}
+
 // Moves on from a mode whose time is up. That's a redirect, so it keeps to the lists, but it's
 // never a repeat.
 fn Coordinator.reach_limit(edit self) {
   // A limit never acts early, and never on a controller that has stopped or halted.
   proved require @serving.target is some(current)
-    and @plant.limits.get(current) is some(limit)
+    and @plant.rules[current].limit is some(limit)
     and @now >= @began_at + limit.time
 
   // By then the stay is served, so the change begins at this very instant.
-  proved require @has_no_completion_due() and @last is some(last) and last.is_served(@now)
+  proved require @has_no_completion_due() and @is_stay_served()
   claim @began_at == @now and @now == old @now and @has_no_completion_due()
-  claim old @serving.target is some(left) and @latest().target == @plant.limits.get(left)?.then
+  claim old @serving.target is some(left) and @latest().target == @plant.rules[left].limit?.then
 
   mode = @serving.target else panic("only a mode has a limit")
   @drop_queue()
-  _ = @submit(@plant.limits[mode].then, :redirect, limit_of: mode)
+  _ = @submit(@limit_of(mode).then, :redirect, limit_of: mode)
 }
 
 // A `from` of none means stopped, which is no way around the order or a stay.
@@ -109,10 +112,10 @@ fn Coordinator.route_from(self, from: ModeId?, to: ModeId) -> List<ModeId> {
   claim if from != to { result.last() == to }
   claim if @plant.has_no_lists_or_stays() { result.size <= 1 }
 
-  if from is some(mode) { return @plant.order.route(mode, to) }
+  if from is some(mode) { return order.route(@plant.rules, mode, to) }
   last = @last else return [to]
-  var route = @plant.order.route(last.id, to)
-  if last.id == to or not last.is_served(@now) { route.insert(0, last.id) }
+  var route = order.route(@plant.rules, last.id, to)
+  if last.id == to or not @is_stay_served() { route.insert(0, last.id) }
   route
 }
 

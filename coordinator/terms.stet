@@ -5,7 +5,7 @@ part of coordinator
 // Whether `mode` is the one before it, or may follow that one. The first of all may be any.
 spec fn may_enter(plant: Controller, before: ModeId?, mode: ModeId) -> Bool {
   mode < plant.modes.size
-    and if before is some(from) { from == mode or plant.order.allows(from, mode) }
+    and if before is some(from) { from == mode or order.allows(plant.rules, from, mode) }
 }
 
 // Whether each change enters a mode, and may come after the one before it.

@@ -28,7 +28,7 @@ fn Coordinator.add_timeline(edit self, change: Change, take ended: Transition, o
     after_stay: take ended.after_stay,
     reached_limit: change.limit_of.map(mode => ReachedLimit {
       mode: @plant.modes[mode].name,
-      time: @plant.limits[mode].time,
+      time: @limit_of(mode).time,
     }),
   })
 }

@@ -50,7 +50,7 @@ internal fn Coordinator.has_no_completion_due(self) -> Bool {
 fn Coordinator.begin(edit self, change: Change) {
   // No other mode is entered unless it may follow the last, and that one has stayed long enough.
   proved require if change.target is some(mode) and @last is some(last) and mode != last.id {
-    @plant.order.allows(last.id, mode) and @stayed() >= @plant.modes[last.id].least_stay
+    order.allows(@plant.rules, last.id, mode) and @stayed() >= @plant.rules[last.id].least_stay
   }
 
   proved require @queue.is_empty() or @queue[0] == change
@@ -74,8 +74,8 @@ fn Coordinator.begin(edit self, change: Change) {
   @began_at = proof_only(@now)
   @time_up_at = none
   if change.target is some(mode) {
-    @last = LastMode { id: mode, least_stay: @plant.modes[mode].least_stay }
-    if @plant.limits.get(mode) is some(limit) { @time_up_at = @now + limit.time }
+    @last = LastMode { id: mode }
+    if @plant.rules[mode].limit is some(limit) { @time_up_at = @now + limit.time }
   }
 }
 
@@ -93,17 +93,29 @@ fn Coordinator.end_transition(edit self, outcome: Outcome) {
 
 // Whether the last mode's stay keeps a change from beginning now. It never holds a stop.
 fn Coordinator.is_held(self, target: ModeId?) -> Bool {
-  @last is some(last) and target is some(mode) and mode != last.id and not last.is_served(@now)
+  @last is some(last) and target is some(mode) and mode != last.id and not @is_stay_served()
 }
 
 // If only a stay keeps the next change in the queue, returns when that will be served.
 fn Coordinator.waiting_until(self) -> Duration? {
-  if @queue.is_empty() { none } else { (try @last).served_at() }
+  if @queue.is_empty() { return none }
+  :since(start) = (try @last).progress else return none
+  start + @least_stay()
+}
+
+// The stay that the last mode declares.
+fn Coordinator.least_stay(self) -> Duration {
+  if @last is some(last) { @plant.rules[last.id].least_stay } else { 0s }
+}
+
+fn Coordinator.is_stay_served(self) -> Bool {
+  if @last is some(last) { last.stayed(@now) >= @least_stay() } else { true }
 }
 
 fn Coordinator.current_stay(self) -> Stay? {
-  mode = @plant.lineup(@serving.target)
-  if mode.least_stay > 0s { Stay { mode: mode.name, time: mode.least_stay } } else { none }
+  mode = try @serving.target
+  time = @plant.rules[mode].least_stay
+  if time > 0s { Stay { mode: @plant.modes[mode].name, time } } else { none }
 }
 
 // No later time counts toward the stay, even if no other mode is entered.

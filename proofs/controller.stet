@@ -12,6 +12,10 @@ spec fn Controller.extends(self, before: Controller) -> Bool {
     and before.versions.is_prefix_of(@versions)
 }
 
+spec fn Controller.has_no_limits(self) -> Bool {
+  every rules in @rules { rules.limit is none }
+}
+
 spec fn has_timing(task: Task) -> Bool { 0s < task.cost <= task.period }
 
 spec fn has_no_repeats(names: [Text]) -> Bool {

@@ -13,8 +13,8 @@ proof fn none_ends_sooner(ends: [CycleEnd], runs: [Run?]) {
 // The clock can't pass what's left of a transition, and all of that leaves time for the stay.
 proof fn a_transition_leaves_time_to_stay(lead: Coordinator, at: Duration) {
   require lead.has_no_completion_due(), lead.has_nothing_before(at)
-  claim if lead.is_changing() and lead.time_up_at is some(end) and lead.last is some(last) {
-    last.least_stay <= 0s or at + last.least_stay <= end
+  claim if lead.is_changing() and lead.time_up_at is some(end) {
+    lead.least_stay() <= 0s or at + lead.least_stay() <= end
   }
 }
 
