@@ -26,64 +26,37 @@ pub fn Coordinator.route(self, mode: Str) -> List<Text> fails UnknownMode {
   @route_from(@serving.target, @plant.mode_id(mode)).map(id => @plant.modes[id].name)
 }
 
-fn Coordinator.submit(edit self, target: ModeId?, midway: Midway, limit_of: ModeId? = none) -> Int {
+// Makes a request from outside or from a task. A `target` of none is a stop.
+fn Coordinator.submit(edit self, target: ModeId?, midway: Midway) -> Int {
   require if target is some(mode) { mode < @plant.modes.size } else { midway is :redirect }
   claim @latest().target == target and @now == old @now
   claim if (old self).has_no_completion_due() { @has_no_completion_due() }
-
-  // Once the stay is served, a new redirect to another mode begins a transition at once.
-  spec is_free = midway is :redirect
-    and old @queue.is_empty()
-    and target != old @serving.target
-    and (old self).is_stay_served()
-  claim if is_free { @began_at == @now }
-
-  // Asking for the mode that it's in or entering doesn't start its time again.
-  claim if target == old @serving.target { @time_up_at == old @time_up_at }
+  claim if (old self).begins_at_once(target, midway) { @began_at == @now }
   claim if midway is :redirect and (target is none or @plant.has_no_lists_or_stays()) {
     @serving.target == target
   }
 
-  // A redirect that's repeated leaves the rest of its own route in the queue.
-  is_repeat = @latest().midway is :redirect and @latest().target == target
-  if midway is :redirect and not is_repeat { @drop_queue() }
-  latest = @latest()
-  if target == latest.target { return latest.number }
+  // Asking for the mode that it's in or entering doesn't start its time again.
+  claim if target == old @serving.target { @time_up_at == old @time_up_at }
 
-  if target is some(to) {
-    spec line_end = @last_in_line()
-    route = @route_from(latest.target, to)
-    for step, mode in route {
-      invariant if step == 0 {
-        @last_in_line() == line_end
-      } else {
-        @latest().target == route[step - 1]
-      }
-
-      invariant if midway is :redirect and @plant.has_no_lists_or_stays() { @queue.is_empty() }
-      invariant if target == old @serving.target {
-        @time_up_at == old @time_up_at and not @queue.is_empty()
-      }
-
-      invariant if is_free {
-        if step == 0 { @queue.is_empty() and @last == old @last } else { @began_at == @now }
-      }
-
-      @add_change(mode, midway, limit_of, takes_over: midway is :redirect and step == 0)
-    }
+  if midway is :redirect and not @is_repeat(target) { @drop_queue() }
+  if target == @latest().target { return @latest().number }
+  if target is some(mode) {
+    @add_route(mode, midway, limit_of: none)
   } else {
-    @add_change(none, midway, limit_of, takes_over: true)
+    @add_change(none, midway, limit_of: none, takes_over: true)
   }
 
   @last_number
 }
 
-fn Coordinator.limit_of(self, mode: ModeId) -> Limit {
-  @plant.rules[mode].limit else panic("only a mode that has a limit reaches one")
+// A redirect that's repeated leaves the rest of its own route in the queue.
+fn Coordinator.is_repeat(self, target: ModeId?) -> Bool {
+  @latest().midway is :redirect and @latest().target == target
 }
 
-// Moves on from a mode whose time is up. That's a redirect, so it keeps to the lists, but it's
-// never a repeat.
+// Moves on from a mode whose time is up. It drops the queue and keeps to the lists, as a redirect
+// does, but it's never a repeat.
 fn Coordinator.reach_limit(edit self) {
   // A limit never acts early, and never on a controller that has stopped or halted.
   proved require @serving.target is some(current)
@@ -97,7 +70,39 @@ fn Coordinator.reach_limit(edit self) {
 
   mode = @serving.target else panic("only a mode has a limit")
   @drop_queue()
-  _ = @submit(@limit_of(mode).then, :redirect, limit_of: mode)
+  @add_route(@limit_of(mode).then, :redirect, limit_of: mode)
+}
+
+fn Coordinator.limit_of(self, mode: ModeId) -> Limit {
+  @plant.rules[mode].limit else panic("only a mode that has a limit reaches one")
+}
+
+// Adds a change for each mode on the way to `to`, from where the queue ends.
+fn Coordinator.add_route(edit self, to: ModeId, midway: Midway, limit_of: ModeId?) {
+  proved require to < @plant.modes.size and @latest().target != to
+  proved require midway is :queue or @queue.is_empty()
+  claim @latest().target == to and @now == old @now
+  claim if (old self).has_no_completion_due() { @has_no_completion_due() }
+  claim if (old self).begins_at_once(to, midway) { @began_at == @now }
+  claim if midway is :redirect and @plant.has_no_lists_or_stays() { @queue.is_empty() }
+  claim if not old @queue.is_empty() { @time_up_at == old @time_up_at }
+
+  route = @route_from(@latest().target, to)
+  for step, mode in route {
+    invariant if step == 0 {
+      identical(self, old self)
+    } else {
+      @latest().target == route[step - 1]
+        and if (old self).begins_at_once(to, midway) { @began_at == @now }
+    }
+
+    invariant if midway is :redirect and @plant.has_no_lists_or_stays() { @queue.is_empty() }
+    invariant if not old @queue.is_empty() {
+      @time_up_at == old @time_up_at and not @queue.is_empty()
+    }
+
+    @add_change(mode, midway, limit_of, takes_over: midway is :redirect and step == 0)
+  }
 }
 
 // A `from` of none means stopped, which is no way around the order or a stay.

@@ -19,6 +19,11 @@ spec fn is_in_order(plant: Controller, last: ModeId?, queue: [Change]) -> Bool {
 // The mode that will be the last once the queue is empty.
 spec fn Coordinator.last_in_line(self) -> ModeId? { @latest().target else @last?.id }
 
+// Whether a request is a new redirect away from a mode whose stay is served, which nothing holds.
+spec fn Coordinator.begins_at_once(self, target: ModeId?, midway: Midway) -> Bool {
+  midway is :redirect and @queue.is_empty() and target != @serving.target and @is_stay_served()
+}
+
 spec fn Coordinator.stayed(self) -> Duration { @last?.stayed(@now) else 0s }
 
 // Whether the mode that it's in or on its way to has this run's task.
