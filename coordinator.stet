@@ -41,39 +41,73 @@ type Transition {
 pub type Coordinator {
   pub readonly now: Duration = 0s,
   internal readonly plant: Frozen<Controller>,
+
+  // Tasks and outputs.
   running: Ledger,
+  cycle_ends: Heap<CycleEnd> = Heap(),  // There's one for each running task.
   publisher: Publisher,
-  serving: Change = at_rest,                       // This is the last change to have begun.
+
+  // Transitions.
+  serving: Change = at_rest,  // This is the last change to have begun.
+  transition: Transition? = none,
+  entries: Deque<Entry> = Deque(),  // These are the newcomers that have yet to start, in order.
+
+  // The order of modes, stays and time limits.
+  queue: Deque<Change> = Deque(),
   last: LastMode? = none,                          // This outlasts a stop or a halt.
   time_up_at: Duration? = none,                    // This is when the current mode's time is up.
   began_at: ProofOnly<Duration> = proof_only(0s),  // This is when `serving` began.
-  queue: Deque<Change> = Deque(),
-  cycle_ends: Heap<CycleEnd> = Heap(),  // There's one for each running task.
-  entries: Deque<Entry> = Deque(),      // These are the newcomers that have yet to start, in order.
-  transition: Transition? = none,
+
+  // Timelines.
   last_number: Int = 0,
   timelines: Deque<Timeline> = Deque(),
 }
-  // The ledger goes by the declaration that the coordinator was made with.
-  claim @running.is_for(@plant.value)
+  // ---- The declaration ----
+  // It never changes, and the ledger and the modes go by it.
   claim every method { identical(@plant, old @plant) }
+  claim @running.is_for(@plant.value)
   claim if @serving.target is some(mode) { mode < @plant.modes.size }
-  // The clock never passes the end of a cycle or a planned start, so nothing is left out or late.
+  claim if @last is some(last) { last.id < @plant.modes.size }
+
+  // ---- Tasks and outputs ----
+  // The clock never passes the end of a cycle, so no release is left out or late.
   claim every slot in @running.runs {
     if slot is some(run) { @now <= run.cycle_end <= @now + run.version.period }
   }
+  claim is_heap(@cycle_ends.items(), is_sooner)
+    and lists_each_run(@cycle_ends.items(), @running.runs)
+  // Only the clock or a fault starts, moves or ends a cycle. A request never does.
+  claim every method except [advance, drive, tick, release, retire, start_next, halt] {
+    identical(@running.runs, old @running.runs)
+  }
+  // No change to an output is forgotten before it's written.
+  claim @publisher.follows(@running.outputs)
+
+  // ---- Transitions ----
+  // The clock never passes a planned start.
   claim is_in_order_from(@now, @entries.items())
   // What's left of the plan is right for what's running now, whatever was asked for midway.
   claim is_workable(@entries.items(), @plant.value, @running.runs, @plant.lineup(@serving.target))
-  claim is_heap(@cycle_ends.items(), is_sooner)
-    and lists_each_run(@cycle_ends.items(), @running.runs)
   claim if @transition is some(current) {
     current.exits_left
       == @running.runs.count(slot => is_leaving(slot, @plant.lineup(@serving.target)))
   }
+  // No caller ever finds a transition that's done but not completed, or a stay that hasn't started.
+  claim every pub method except [drive] {
+    if (old self).has_no_completion_due() { @has_no_completion_due() }
+  }
+
+  // ---- The order of modes ----
   // The last mode is the one that it's in or entering.
   claim if @serving.target is some(mode) { @last?.id == mode }
-  claim if @last is some(last) { last.id < @plant.modes.size }
+  // Each change in the queue may follow the one before it.
+  claim is_in_order(@plant.value, @last?.id, @queue.items())
+  // With no lists or stays, a redirect never waits.
+  claim if @plant.has_no_lists_or_stays() {
+    every change in @queue.items() { change.midway is :queue }
+  }
+
+  // ---- Stays ----
   // A stay only runs while the controller is settled in its mode.
   claim if @last is some(last) {
     last.stayed(@now) >= 0s
@@ -81,10 +115,12 @@ pub type Coordinator {
         start >= 0s and @serving.target == last.id and @transition is none
       }
   }
-  // Each change in the queue may follow the one before it.
-  claim is_in_order(@plant.value, @last?.id, @queue.items())
+  // A stay never grows by more than the time that passes.
+  claim every method { @stayed() - (old self).stayed() <= @now - old @now }
   // The clock never passes the end of a stay that a change is waiting for.
   claim @now >= 0s and if @waiting_until() is some(end) { @now <= end }
+
+  // ---- Time limits ----
   // Time counts from when the transition into a mode began. Without a mode and a limit, none does.
   claim if @serving.target is some(mode) and @plant.rules[mode].limit is some(limit) {
     @time_up_at == @began_at + limit.time
@@ -104,22 +140,8 @@ pub type Coordinator {
         }
       }
   }
-  // With no lists or stays, a redirect never waits.
-  claim if @plant.has_no_lists_or_stays() {
-    every change in @queue.items() { change.midway is :queue }
-  }
-  // A stay never grows by more than the time that passes.
-  claim every method { @stayed() - (old self).stayed() <= @now - old @now }
-  // No change to an output is forgotten before it's written.
-  claim @publisher.follows(@running.outputs)
-  // Only the clock or a fault starts, moves or ends a cycle. A request never does.
-  claim every method except [advance, drive, tick, release, retire, start_next, halt] {
-    identical(@running.runs, old @running.runs)
-  }
-  // No caller ever finds a transition that's done but not completed, or a stay that hasn't started.
-  claim every pub method except [drive] {
-    if (old self).has_no_completion_due() { @has_no_completion_due() }
-  }
+
+  // ---- Timelines ----
   // Only a halt gives a halted timeline, and only the caller takes one away.
   claim every method except [
     advance,
