@@ -18,6 +18,9 @@ import ./plan { Entry, Plan, Schedule, is_in_order_from, is_leaving, is_workable
 import ./publisher { Publisher }
 import ./timeline { Event, Outcome, ReachedLimit, Stay, TimedEvent, Timeline }
 
+// A Duration stops at its largest value, which is about 36,000 years.
+internal const end_of_time = Duration.from_seconds(Int.max_value())
+
 // One step of a route. A request makes a change for each mode on its way, and a change that has
 // begun is a transition.
 type Change {

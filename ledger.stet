@@ -132,6 +132,8 @@ pub fn Ledger.start(edit self, version: Frozen<Version>, now: Duration) -> Bool 
 
 // Begins a running task's next cycle, just as its last one ends.
 pub fn Ledger.release(edit self, task: TaskId, now: Duration) {
+  // The first is tested as it runs, so a build with no proofs still can't cut a cycle short. The
+  // second never runs, but makes each caller prove that the test will pass.
   require @is_due(task, now)
   proved require @is_due(task, now)
   claim (old @runs)[task] is some(before)
@@ -148,6 +150,7 @@ pub fn Ledger.release(edit self, task: TaskId, now: Duration) {
 
 // Ends a task, just as its last cycle ends.
 pub fn Ledger.retire(edit self, task: TaskId, now: Duration) {
+  // As in `release`, one is tested and the other is proved.
   require @is_due(task, now)
   proved require @is_due(task, now)
   claim @runs[task] is none and @keeps_all_but(task, old self)

@@ -9,13 +9,11 @@ pub module
 import cores
 import tasks { CancelReason, Limits, Notify, StopReport }
 import ./controller { TaskId }
+import ./coordinator { end_of_time }
 import ./crew
 import ./cycle { Effects, Release, perform }
 import ./modechange { Controller, Coordinator, Cycle, Midway, Timeline, UnknownMode }
 import ./reporter { Outbox, Reporter, Tray }
-
-// A Duration stops at its largest value, which is about 36,000 years.
-const end_of_time = Duration.from_seconds(Int.max_value())
 
 // How long each call of `report` may wait while halting. It's what the runtime allows a cleanup
 // after a cancel.

@@ -12,7 +12,8 @@ fn cycle_end(running: Ledger, task: TaskId) -> CycleEnd {
 
 // Does all that's due now. Cycles end first, since newcomers may be waiting for what they free.
 fn Coordinator.tick(edit self, edit releases: List<Release>) {
-  proved require @now < @now + 1us
+  // A cycle that began at the very end of time would end at once, and be due again and again.
+  proved require @now < end_of_time
   claim @has_clock_plant_and_change_of(old self)
   claim every task, slot in old @running.runs {
     if slot is some(run) { is_fair_to(run, @running.runs[task], @wants(run), @now) }

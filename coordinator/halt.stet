@@ -9,11 +9,12 @@ internal fn Coordinator.halt(edit self, write: fn(Duration, Str, Int)) {
   claim @halted_count() == (old self).halted_count() + 1
   claim @last?.id == old @last?.id and @has_no_completion_due()
 
-  if @is_changing() {
-    @end_transition(:halted)
-    @drop_queue()
-  } else {
-    @drop_queue()
+  // The timelines come in the order of their numbers. A transition that's under way is older than
+  // the queue, and the halt's own, which it needs only if there's no such transition, is newer.
+  was_changing = @is_changing()
+  @end_transition(:halted)
+  @drop_queue()
+  if not was_changing {
     @last_number += 1
     change = Change { number: @last_number, target: none, at: @now }
     @add_timeline(change, @empty_transition(), :halted)
