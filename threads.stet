@@ -6,14 +6,12 @@
 
 pub module
 
-import cores
-import tasks { CancelReason, Limits, Notify, StopReport }
-import ./controller { TaskId }
+import tasks { CancelReason, Limits, StopReport }
 import ./coordinator { end_of_time }
 import ./crew
-import ./cycle { Effects, Release, perform }
 import ./modechange { Controller, Coordinator, Cycle, Midway, Timeline, UnknownMode }
 import ./reporter { Outbox, Reporter, Tray }
+import ./workers { Mailboxes, Workers }
 
 // How long each call of `report` may wait while halting. It's what the runtime allows a cleanup
 // after a cancel.
@@ -71,36 +69,27 @@ pub fn run<S: Owned, E: Copy>(
     if not 0s <= request.at < until { fail OutsideRun { at: request.at } }
   }
 
-  bells =
-    List.filled_by(thread_count(plant), _ => Bells { posted: Notify.new(), finished: Notify.new() })
+  workers = Workers(plant)
   reporter = Reporter()
-  with Mailboxes = bells.map(_ => Mailbox {}), Watchdog = Watch {}, Outbox = Tray {} {
-    crew.each(bells.size + 1, core => {
+  with Mailboxes = workers.new_mailboxes(), Watchdog = Watch {}, Outbox = Tray {} {
+    crew.each(workers.count() + 1, core => {
       if core == 0 {
         fail_safe(plant, write, safe_write_limit, () => {
-          conduct(plant, requests, until, bells, reporter, write, report, safe_write_limit)
+          conduct(plant, requests, until, workers, reporter, write, report, safe_write_limit)
         })
 
-        for thread in 0..bells.size { post(bells, thread, :quit) }
+        workers.dismiss()
       } else if core == 1 {
         // No step runs during a report, so the reports needn't take a thread from the tasks.
         tasks.cancel_when(
-          () => tasks.isolated(() => serve(plant, 0, bells[0], new_state, step)),
+          () => tasks.isolated(() => workers.serve(0, new_state, step)),
           () => reporter.serve(report),
         )
       } else {
-        tasks.isolated(() => serve(plant, core - 1, bells[core - 1], new_state, step))
+        tasks.isolated(() => workers.serve(core - 1, new_state, step))
       }
     })
   }
-}
-
-// If there are more tasks than the runtime has threads, some share one. There's one even if there
-// are no tasks, since a port can't be provided by an empty list.
-fn thread_count(plant: Controller) -> Size { plant.task_names.size.clamp(1, cores.most_threads) }
-
-fn thread_of(plant: Controller, release: Release) -> Size {
-  plant.versions[release.version].task % thread_count(plant)
 }
 
 // The last resort, for a panic in the coordinator's own code. If `f` is
@@ -140,7 +129,7 @@ fn conduct(
   plant: Controller,
   requests: [Request],
   until: Duration,
-  bells: [Bells],
+  workers: Workers,
   reporter: Reporter,
   write: concurrent fn(Duration, Str, Int),
   report: concurrent fn(Timeline),
@@ -149,13 +138,13 @@ fn conduct(
   var lead = Coordinator(plant)
   {
     for request in requests.sorted_by(request => request.at) {
-      run_until(edit lead, request.at, bells, reporter, write)
+      run_until(edit lead, request.at, workers, reporter, write)
       lead.request(request.mode, request.midway)
     }
 
-    run_until(edit lead, until, bells, reporter, write)
+    run_until(edit lead, until, workers, reporter, write)
     lead.stop()
-    run_until(edit lead, end_of_time, bells, reporter, write)
+    run_until(edit lead, end_of_time, workers, reporter, write)
   } catch fault {
     // The first fault is the one to pass on.
     _ = halt(edit lead, reporter, write, report, safe_write_limit) catch _ {}
@@ -171,18 +160,17 @@ fn conduct(
 fn run_until(
   edit lead: Coordinator,
   until: Duration,
-  bells: [Bells],
+  workers: Workers,
   reporter: Reporter,
   write: concurrent fn(Duration, Str, Int),
 ) {
-  plant = copy lead.plant
   loop {
     instant = min(lead.next_instant() else until, until)
     next = min(instant + 1us, until)
     Watchdog.reach(instant)
     lead.drive(
       next,
-      (releases, edit effects) => dispatch(plant.value, bells, releases, edit effects),
+      (releases, edit effects) => workers.dispatch(releases, edit effects),
       (at, output, value) => call_out(() => write(at, output, value)),
     )
 
@@ -273,56 +261,3 @@ fn attempt(time: Duration, limits: Limits, f: concurrent fn()) -> Attempt {
     if ended is :whole(_) { :done } else { :timed_out }
   })
 }
-
-// Starts all of the releases, and then gathers their effects in the same order.
-fn dispatch(plant: Controller, bells: [Bells], releases: [Release], edit effects: Effects) {
-  for release in releases { post(bells, thread_of(plant, release), :run(release)) }
-  for release in releases {
-    thread = thread_of(plant, release)
-    :ok(done) = bells[thread].finished.wait_for_item(() => Mailboxes.take_effects(thread)) else {
-      fail tasks.cancel_reason() else panic("only a cancel ends this wait")
-    }
-
-    effects.writes.extend(done.writes)
-    effects.requests.extend(done.requests)
-  }
-}
-
-// A task's thread. If it fails, `crew.each` cancels the coordinator's wait, which halts the rest.
-fn serve<S: Owned, E>(
-  plant: Controller,
-  thread: Int,
-  bells: Bells,
-  new_state: fn(Str) -> S,
-  step: fn(edit S, edit Cycle) fails E,
-) fails E {
-  var states = Map<TaskId, S>()
-  while bells.posted.wait_for_item(() => Mailboxes.take_message(thread)) is :ok(:run(release)) {
-    task = plant.versions[release.version].task
-    edit state = states.get_or_insert_by(task, () => new_state(plant.task_names[task]))
-    var effects = Effects {}
-    perform(plant, release, edit effects, (edit current) => step(edit state, edit current))
-    Mailboxes.put_effects(thread, effects)
-    bells.finished.wake_all()
-  }
-}
-
-fn post(bells: [Bells], thread: Size, message: Message) {
-  Mailboxes.put_message(thread, message)
-  bells[thread].posted.wake_all()
-}
-
-type Message = run(Release) | quit
-
-// These are rung outside the mailbox's lock, so that a woken thread doesn't find it held.
-type Bells { posted: Notify, finished: Notify }
-
-// Each thread has its own mailbox and lock, which an operation's first argument picks.
-locked port Mailboxes = Mailbox { put_message, take_message, put_effects, take_effects }
-
-type Mailbox { messages: Deque<Message> = Deque(), done: Deque<Effects> = Deque() }
-
-fn Mailbox.put_message(edit self, _thread: Int, message: Message) { @messages.push_back(message) }
-fn Mailbox.take_message(edit self, _thread: Int) -> Message? { @messages.pop_front() }
-fn Mailbox.put_effects(edit self, _thread: Int, take effects: Effects) { @done.push_back(effects) }
-fn Mailbox.take_effects(edit self, _thread: Int) -> Effects? { @done.pop_front() }

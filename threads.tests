@@ -1,5 +1,5 @@
 import sim
-import ./cycle { NotOwner, Write }
+import ./cycle { Effects, NotOwner, Write }
 import ./record { Record, Seen, note_report, note_write }
 import ./samples { abc, task, three_outputs }
 
@@ -177,8 +177,9 @@ test "if the coordinator itself panics, every output that can be written is made
     },
     5s,
     () => {
-      var lead = Coordinator(abc([], []))
-      run_until(edit lead, 9ms, [], Reporter(), (_, _, _) => {})
+      plant = abc([], [])
+      var lead = Coordinator(plant)
+      run_until(edit lead, 9ms, Workers(plant), Reporter(), (_, _, _) => {})
       panic("a bug in the coordinator")
     },
   ) fails StopReport { .. }
