@@ -42,7 +42,7 @@ None.
 - A dropped change's timeline goes from the mode that the controller was in or entering, and not from the mode before it on its route.
 
 ### Under `threads.run`
-- A transition that ends at a request from outside is reported only after the next instant's steps. The times in its timeline aren't affected.
+- A transition that ends at a request from outside is reported only after the next instant's steps, or just before the next such request or the end of the run, if that comes first. The times in its timeline aren't affected.
 - No command is written after a `write` that panicked, or that a cancel may have cut short. Halting then tries each output's safe value once, and reports each timeline that's left, even if those calls panic too. The caller gets the first fault.
 - A safe write that's stopped for using up its processor time counts as timed out. One that returns after its limit isn't confirmed, even if it took effect, as it may inside `tasks.uncanceled`.
 - A cancel cuts short the waits of a `report` that's under way, and that timeline isn't reported again. If that report panics after the cancel, the caller still gets the cancel.

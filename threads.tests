@@ -169,17 +169,17 @@ test "no command is written after a write that panicked" {
 test "if the coordinator itself panics, every output that can be written is made safe"
     with Watchdog = Watch {}, Outbox = Tray {} {
   sim.allow_panics(2)
-  expect fail_safe(
-    sample(),
+  (plant, reporter) = (abc([], []), Reporter())
+  halter = Halter { outputs: plant.outputs, reporter, safe_write_limit: 5s }
+  expect halter.fail_safe(
     (at, output, value) => {
       if output == "heater" { panic("a bug in a driver") }
       Seen.write(at, output, value)
     },
-    5s,
     () => {
-      plant = abc([], [])
       var lead = Coordinator(plant)
-      run_until(edit lead, 9ms, Workers(plant), Reporter(), (_, _, _) => {})
+      workers = Workers(plant)
+      Conductor { plant, workers, reporter, halter }.run_until(edit lead, 9ms, (_, _, _) => {})
       panic("a bug in the coordinator")
     },
   ) fails StopReport { .. }
@@ -258,9 +258,11 @@ test "a timeline is still reported if a deadline came just before it was ready" 
 test "a deadline doesn't cut short the writes that follow a panic of the coordinator"
     with Watchdog = Watch {} {
   sim.allow_panics(1)
+  reporter = Reporter()
+  halter = Halter { outputs: three_outputs, reporter, safe_write_limit: 5s }
   expect tasks.limit_waits(
     500ms,
-    () => fail_safe(sample(), write_slowly, 5s, () => panic("a bug in the coordinator")),
+    () => halter.fail_safe(write_slowly, () => panic("a bug in the coordinator")),
   ) fails StopReport { .. }
   expect Seen.written() == ["0s heater=0", "0s valve=-1", "0s pump=-2"]
 }
