@@ -229,8 +229,14 @@ pub fn Controller.new(
     output_ids: number_outputs(outputs),
   }
 
+  controller.modes.reserve(modes.size)
+  controller.rules.reserve(modes.size)
+  controller.mode_ids.reserve(modes.size)
   for done, mode in modes {
     invariant known.matches(controller) and controller.modes.size == done
+
+    // Without this, showing that no limit can yet conflict with a stay takes the longer search.
+    invariant controller.has_no_limits()
 
     // The modes that were added earlier stay as they were declared.
     invariant every id in 0..done { controller.lines_up(controller.modes[id], modes[id]) }
