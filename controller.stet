@@ -234,8 +234,6 @@ pub fn Controller.new(
   controller.mode_ids.reserve(modes.size)
   for done, mode in modes {
     invariant known.matches(controller) and controller.modes.size == done
-
-    // Without this, showing that no limit can yet conflict with a stay takes the longer search.
     invariant controller.has_no_limits()
 
     // The modes that were added earlier stay as they were declared.
@@ -330,7 +328,7 @@ fn Controller.check_mode(self, mode: Mode) fails Invalid {
 fn Controller.add_mode(edit self, edit known: Known, mode: Mode) {
   proved require @accepts(mode.tasks) and known.matches(self)
   proved require @has_no_limits()
-  claim @extends(old self) and known.matches(self)
+  claim @extends(old self) and known.matches(self) and @has_no_limits()
   claim @modes.size == old @modes.size + 1 and (old @modes).is_prefix_of(@modes)
   claim @lines_up(@modes[old @modes.size], mode)
 
