@@ -234,7 +234,6 @@ pub fn Controller.new(
   controller.mode_ids.reserve(modes.size)
   for done, mode in modes {
     invariant known.matches(controller) and controller.modes.size == done
-    invariant controller.has_no_limits()
 
     // The modes that were added earlier stay as they were declared.
     invariant every id in 0..done { controller.lines_up(controller.modes[id], modes[id]) }

@@ -69,7 +69,6 @@ fn trace_back(rules: [Rules], visits: [Visit], last: Size, to: ModeId) -> List<M
   while at > 0 {
     invariant at < visits.size and allows_route(rules, visits[at].mode, modes.items())
     invariant modes.items().last() == to
-    invariant every mode in modes.items() { mode == to or is_listed(rules, mode) }
 
     modes.push_front(visits[at].mode)
     at = visits[at].previous

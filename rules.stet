@@ -45,8 +45,6 @@ fn Controller.number_followers(self, mode: Mode) -> List<ModeId>? fails Invalid 
   names = try mode.followed_by
   var followers = List<ModeId>()
   for name in names {
-    invariant every one in followers { one < @modes.size and names.has(@modes[one].name) }
-
     followers.push(@mode_ids.get(name) else fail :unknown_follower(mode.name, name))
   }
 

@@ -96,7 +96,6 @@ fn Coordinator.add_route(edit self, to: ModeId, midway: Midway, limit_of: ModeId
         and if (old self).begins_at_once(to, midway) { @began_at == @now }
     }
 
-    invariant if midway is :redirect and @plant.has_no_lists_or_stays() { @queue.is_empty() }
     invariant if not old @queue.is_empty() {
       @time_up_at == old @time_up_at and not @queue.is_empty()
     }

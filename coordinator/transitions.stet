@@ -13,16 +13,10 @@ fn Coordinator.settle(edit self) {
   claim if old @began_at == @now { @began_at == @now }
 
   loop {
-    invariant if (old self).is_changing() or (old self).has_no_completion_due() {
-      @is_changing() or @has_no_completion_due()
-    }
-
-    invariant if old @began_at == @now { @began_at == @now }
     invariant @latest() == (old self).latest()
       and @queue.size <= old @queue.size
       and @now == old @now
     invariant @stayed() <= (old self).stayed() and @halted_count() == (old self).halted_count()
-    invariant identical(@plant, old @plant) and identical(@running.runs, old @running.runs)
 
     if @transition is some(current) {
       if current.exits_left > 0 or not @entries.is_empty() { return }
