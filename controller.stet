@@ -231,7 +231,6 @@ pub fn Controller.new(
 
   controller.modes.reserve(modes.size)
   controller.rules.reserve(modes.size)
-  controller.mode_ids.reserve(modes.size)
   for done, mode in modes {
     invariant known.matches(controller) and controller.modes.size == done
 

@@ -14,8 +14,8 @@ pub data Rules {
 
 pub data Limit { time: Duration, then: ModeId }
 
-// A rule may name a mode that's declared later, so this comes once they all have their ids. Each
-// rule has a pass of its own, and their order decides which of several faults is named.
+// A rule may name a mode that's declared later, so this comes once they all have their ids. The
+// order of the passes decides which of several faults is named.
 fn Controller.number_rules(self, modes: [Mode]) -> List<Rules> fails Invalid {
   proved require modes.size == @modes.size and every mode in modes { mode.least_stay >= 0s }
   claim if succeeds {
@@ -27,9 +27,8 @@ fn Controller.number_rules(self, modes: [Mode]) -> List<Rules> fails Invalid {
   }
 
   // A negative stay is refused earlier, by `check_mode`, so that it's named before a task's fault.
-  var rules = modes.map(mode => Rules { least_stay: mode.least_stay })
-
-  for id, mode in modes { rules[id].followers = @number_followers(mode) }
+  var rules =
+    modes.map(mode => Rules { followers: @number_followers(mode), least_stay: mode.least_stay })
   if order.find_gap(rules) is some((from, to)) {
     fail :unreachable(modes[to].name, modes[from].name)
   }
